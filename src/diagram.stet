@@ -18,28 +18,105 @@ fn is_value(text: Str) -> Bool {
 
 pub data Place { x: i32, y: i32 }
 
-// A box in the diagram.
-pub data Node { value: Value, place: Place }
+// Every box has both of these arrows, which start out null.
+pub type Arrow = next | prev
 
-pub type Diagram { pub readonly boxes: Map<Name, Node> = Map() }
+// A box in the diagram. An arrow that's none is null.
+pub data Node { value: Value, place: Place, next: Name? = none, prev: Name? = none }
+
+pub fn Node.target(self, arrow: Arrow) -> Name? {
+  match arrow {
+    :next => @next
+    :prev => @prev
+  }
+}
+
+pub type Diagram {
+  pub readonly variables: Map<Name, Name?> = Map(),
+  pub readonly boxes: Map<Name, Node> = Map(),
+}
+  // Nothing points to a box that isn't there.
+  claim every _, target in @variables { is_valid_target(@boxes, target) }
+  claim every _, node in @boxes {
+    is_valid_target(@boxes, node.next) and is_valid_target(@boxes, node.prev)
+  }
+
+fn is_valid_target(boxes: Map<Name, Node>, target: Name?) -> Bool {
+  box = target else return true
+  boxes.has(box)
+}
 
 pub fn Diagram.new() -> Diagram { Diagram {} }
 
-pub type Edit = new_box(box: Name, value: Value, place: Place)
+pub type Edit =
+  | new_box(box: Name, value: Value, place: Place)
+  | set_value(box: Name, value: Value)
+  | move_box(box: Name, place: Place)
+  | link(box: Name, arrow: Arrow, target: Name?)
+  | delete_box(box: Name)  // Whatever pointed to the box becomes null.
+  | set_variable(variable: Name, target: Name?)
+  | remove_variable(variable: Name)
 
 // Why an edit makes no sense for a diagram.
-pub type Misfit = name_taken
+pub type Misfit = name_taken | no_such_box | no_such_variable
 
-pub fn Diagram.apply(edit self, change: Edit) fails Misfit {
+pub fn Diagram.misfit(self, change: Edit) -> Misfit? {
   match change {
-    :new_box(box, value, place) => {
-      if @boxes.has(box) { fail Misfit.name_taken }
-      @boxes[box] = Node { value, place }
-    }
+    :new_box(box, _, _) if @boxes.has(box) => :name_taken
+    :set_value(box, _) | :move_box(box, _) | :link(box, _, _) | :delete_box(box)
+      if not @boxes.has(box) => :no_such_box
+    :link(_, _, target) | :set_variable(_, target) if not is_valid_target(@boxes, target) =>
+      :no_such_box
+    :remove_variable(variable) if not @variables.has(variable) => :no_such_variable
+    else => none
   }
+}
+
+pub fn Diagram.apply(edit self, change: Edit) {
+  require @misfit(change) is none
+
+  match change {
+    :new_box(box, value, place) => @boxes[box] = Node { value, place }
+    :set_value(box, value) => @boxes[box].value = value
+    :move_box(box, place) => @boxes[box].place = place
+    :link(box, :next, target) => @boxes[box].next = target
+    :link(box, :prev, target) => @boxes[box].prev = target
+    :delete_box(box) => {
+      redirect(edit @variables, edit @boxes, box, none)
+      @boxes.swap_remove(box)
+    }
+    :set_variable(variable, target) => @variables[variable] = target
+    :remove_variable(variable) => @variables.swap_remove(variable)
+  }
+}
+
+// Makes whatever points to `from` point to `to`.
+fn redirect(edit variables: Map<Name, Name?>, edit boxes: Map<Name, Node>, from: Name, to: Name?) {
+  claim every name: Name { variables.has(name) == (old variables).has(name) }
+  claim every name: Name { boxes.has(name) == (old boxes).has(name) }
+  claim every name, target in variables { target == redirected((old variables)[name], from, to) }
+  claim every name, node in boxes { node == (old boxes)[name].with_redirect(from, to) }
+
+  for _, edit target in variables { target = redirected(target, from, to) }
+  for _, edit node in boxes { node = node.with_redirect(from, to) }
+}
+
+fn redirected(target: Name?, from: Name, to: Name?) -> Name? {
+  if target == from { to } else { target }
+}
+
+fn Node.with_redirect(self, from: Name, to: Name?) -> Node {
+  Node { ..self, next: redirected(@next, from, to), prev: redirected(@prev, from, to) }
 }
 
 // Returns the edits that draw this diagram on an empty board.
 pub fn Diagram.drawing(self) -> List<Edit> {
-  @boxes.map((box, node) => Edit.new_box(box, node.value, node.place))
+  var edits = @boxes.map((box, node) => Edit.new_box(box, node.value, node.place))
+  for box, node in @boxes {
+    for arrow in Arrow.all {
+      if node.target(arrow) is some(target) { edits.push(:link(box, arrow, target)) }
+    }
+  }
+
+  edits + @variables.map((variable, target) => Edit.set_variable(variable, target))
 }

@@ -1,5 +1,5 @@
 // The lines that clients send and receive. README.md describes them.
-import ./diagram { Edit, Name, Place, Value }
+import ./diagram { Arrow, Edit, Name, Place, Value }
 
 pub type Command = show | change(Edit)
 
@@ -11,11 +11,21 @@ pub fn parse_command(line: [u8]) -> Command? {
   }
 }
 
-fn parse_edit(words: [Str]) -> Edit? {
+pub fn parse_edit(words: [Str]) -> Edit? {
   match words {
     ["NEW", box, value, x, y] => {
       :new_box(try Name.of(box), try Value.of(value), try parse_place(x, y))
     }
+    ["VALUE", box, value] => :set_value(try Name.of(box), try Value.of(value))
+    ["MOVE", box, x, y] => :move_box(try Name.of(box), try parse_place(x, y))
+    ["LINK", box, arrow, "null"] => :link(try Name.of(box), try Arrow.from_name(arrow), none)
+    ["LINK", box, arrow, target] => {
+      :link(try Name.of(box), try Arrow.from_name(arrow), try Name.of(target))
+    }
+    ["DELETE", box] => :delete_box(try Name.of(box))
+    ["VAR", variable, "null"] => :set_variable(try Name.of(variable), none)
+    ["VAR", variable, target] => :set_variable(try Name.of(variable), try Name.of(target))
+    ["UNVAR", variable] => :remove_variable(try Name.of(variable))
     else => none
   }
 }
@@ -27,5 +37,11 @@ fn parse_place(x: Str, y: Str) -> Place? {
 pub fn format_edit(change: Edit) -> Text {
   match change {
     :new_box(box, value, place) => "NEW {box} {value} {place.x} {place.y}"
+    :set_value(box, value) => "VALUE {box} {value}"
+    :move_box(box, place) => "MOVE {box} {place.x} {place.y}"
+    :link(box, arrow, target) => "LINK {box} {arrow.name} {target else "null"}"
+    :delete_box(box) => "DELETE {box}"
+    :set_variable(variable, target) => "VAR {variable} {target else "null"}"
+    :remove_variable(variable) => "UNVAR {variable}"
   }
 }

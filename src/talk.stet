@@ -30,7 +30,10 @@ fn run_command(command: Command) -> Text {
       "BOARD\n{edits.map(change => "{protocol.format_edit(change)}\n").join("")}OK\n"
     }
     :change(change) => {
-      shared_state.change(Shared, (state, _) => state.board.apply(change)) catch misfit {
+      shared_state.change(Shared, (state, _) => {
+        if state.board.misfit(change) is some(misfit) { fail misfit }
+        state.board.apply(change)
+      }) catch misfit {
         return "ERR {misfit.name}\n"
       }
 

@@ -1,0 +1,35 @@
+test "an edit reads back as it was written" {
+  line = each(
+    "NEW a_1 é -2147483648 2147483647",
+    "VALUE a null",
+    "MOVE a 1 -2",
+    "LINK a next b",
+    "LINK a prev null",
+    "DELETE a",
+    "VAR head a",
+    "VAR head null",
+    "UNVAR head",
+    "VALUE {"n".repeat(32)} {"v".repeat(64)}",
+  )
+  expect parse_edit(line.words().list()) is some(change) and format_edit(change) == line
+}
+
+test "a malformed line isn't a command" {
+  line = each(
+    "",
+    "show",
+    "SHOW all",
+    "NEW a 1 0",
+    "NEW null 1 0 0",
+    "NEW a.b 1 0 0",
+    "NEW a 1 0 2147483648",
+    "MOVE a 0.5 0",
+    "LINK a left b",
+    "VALUE a \u{1b}[2J",
+    "DELETE {"n".repeat(33)}",
+    "VALUE a {"v".repeat(65)}",
+  )
+  expect parse_command(line) is none
+}
+
+expect parse_command(concat(["VALUE a ", [0xff]])) is none
