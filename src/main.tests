@@ -1,28 +1,97 @@
 // These tests run the real main on a simulated network and clock, so a wait takes no time and a
 // race can be repeated.
-import server/scenarios { checkpoint, send_sigterm, write_bytes }
+import tasks
+import server/scenarios { checkpoint, send_sigterm, wait, write_bytes }
 
 with scenarios
 
+const token = "0123456789abcdef0123456789abcdef"
+
 fn with_server(scenario: fn()) {
-  scenarios.run(main, settings: ["--listen", "127.0.0.1:8090"], scenario)
+  scenarios.run(main, settings: ["TEACHERS=ms-lee:{token}", "--listen", "127.0.0.1:8090"], scenario)
 }
 
-// Sends text on the named connection, which stays open, and returns what arrives within a second.
-fn send(connection: Str, text: Str) -> Text {
-  write_bytes(connection, text, 1s).bytes().utf8_lossy()
+// Sends lines on the named connection, which stays open, and returns the lines that arrive within a
+// second. Both are separated by semicolons.
+fn send(connection: Str, script: Str) -> Text {
+  lines_in(write_bytes(connection, "{script.replace("; ", "\n")}\n", 1s))
 }
 
-test "clients share the board" {
+fn receive(connection: Str) -> Text { lines_in(write_bytes(connection, "", 1s)) }
+
+fn lines_in(reply: scenarios.Reply) -> Text { reply.bytes().utf8_lossy().lines().join("; ") }
+
+// Starts the server with a teacher, two students, and the list head -> a:1 -> b:2 on the board.
+fn with_class(scenario: fn()) {
   with_server(() => {
-    expect send("a", "NEW a 1 0 -5\nNEW a 2 0 0\n") == "NEW a 1 0 -5\nOK\nERR name_taken\n"
-    expect send("b", "SHOW\n") == "BOARD\nNEW a 1 0 -5\nOK\n"
+    _ = send("teacher", "TEACH {token}; NEW a 1 0 0; NEW b 2 1 0; LINK a next b; VAR head a")
+    for student in ["ann", "bo"] {
+      expect send(student, "JOIN")
+        == "CLEAR; NEW a 1 0 0; NEW b 2 1 0; LINK a next b; VAR head a; OK"
+    }
+
+    scenario()
   })
 }
 
-test "a shutdown doesn't wait for an idle client" {
-  with_server(() => {
-    expect send("a", "SHOW\n") == "BOARD\nOK\n"
+test "the teacher's edits are mirrored to everyone, and a refused one to nobody" {
+  with_class(() => {
+    expect send("teacher", "VAR p b; NEW a 5 0 0; oops; DELETE b")
+      == "VAR p b; OK; ERR name_taken; ERR bad_command; DELETE b; OK"
+    expect receive("ann") == "VAR p b; DELETE b"
+    expect receive("bo") == "VAR p b; DELETE b"
+    expect send("bo", "SHOW") == "CLEAR; NEW a 1 0 0; VAR head a; VAR p null; OK"
+  })
+}
+
+test "a student can't change the board" {
+  with_class(() => {
+    expect send("ann", "DELETE a; TEACH {token}") == "ERR no_question; ERR bad_command"
+    expect receive("teacher") == "" and receive("bo") == ""
+  })
+}
+
+test "a bad first line closes the connection, and the lines after it aren't run" {
+  with_class(() => {
+    for (greeting, reason) in [("TEACH guess", "wrong_token"), ("HELLO", "bad_greeting")] {
+      reply = write_bytes(reason, "{greeting}\nDELETE a\n", 1s)
+      expect lines_in(reply) == "BYE {reason}" and reply.is_closed()
+    }
+
+    expect receive("ann") == ""
+  })
+}
+
+test "a line that's too long closes the connection" {
+  with_class(() => { expect send("ann", "x".repeat(1025)) == "BYE line_too_long" })
+}
+
+test "when two teachers edit at once, everyone hears it in the same order" {
+  with_class(() => {
+    _ = send("assistant", "TEACH {token}")
+    simulate(only: [], () => {
+      _ = tasks.map(["teacher", "assistant"], name => send(name, "VALUE a {name}; VALUE b {name}"))
+    })
+
+    heard = receive("ann")
+    expect heard.count("VALUE") == 4 and receive("bo") == heard
+
+    last_value =
+      heard.split(';').list().last_where(line => line.contains("VALUE a"))?.words().last()
+    expect send("bo", "SHOW").contains("NEW a {last_value else "?"} 0 0")
+  })
+}
+
+test "a student may listen in silence for a whole lesson" {
+  with_class(() => {
+    wait(3h)
+    expect send("teacher", "VAR p a") == "VAR p a; OK"
+    expect receive("ann") == "VAR p a"
+  })
+}
+
+test "a shutdown doesn't wait for idle clients" {
+  with_class(() => {
     since = checkpoint()
     send_sigterm()
     expect since.exit_codes() == [0]

@@ -1,9 +1,27 @@
 // The lines that clients send and receive. README.md describes them.
 import ./diagram { Arrow, Edit, Name, Place, Value }
+import ./messages { Event, Refusal, StudentCommand, TeacherCommand }
 
-pub type Command = show | change(Edit)
+// A connection's first line.
+pub type Greeting = join | teach(token: Text)
 
-pub fn parse_command(line: [u8]) -> Command? {
+pub fn parse_greeting(line: [u8]) -> Greeting? {
+  match (try line.utf8()).words().list() {
+    ["JOIN"] => :join
+    ["TEACH", token] => :teach(token)
+    else => none
+  }
+}
+
+pub fn parse_teacher_command(line: [u8]) -> TeacherCommand? {
+  words = (try line.utf8()).words().list()
+  match words {
+    ["SHOW"] => :show
+    else => :change_board(try parse_edit(words))
+  }
+}
+
+pub fn parse_student_command(line: [u8]) -> StudentCommand? {
   words = (try line.utf8()).words().list()
   match words {
     ["SHOW"] => :show
@@ -34,7 +52,35 @@ fn parse_place(x: Str, y: Str) -> Place? {
   Place { x: try i32.of(try x.to_int()), y: try i32.of(try y.to_int()) }
 }
 
-pub fn format_edit(change: Edit) -> Text {
+pub fn format_reply(events: [Event]) -> Text { "{format_events(events)}OK\n" }
+
+pub fn format_refusal(refusal: Refusal) -> Text {
+  reason: Str = match refusal {
+    :bad_command => "bad_command"
+    :misfit(misfit) => misfit.name
+    :too_many_boxes => "too_many_boxes"
+    :too_many_variables => "too_many_variables"
+    :no_question => "no_question"
+  }
+
+  "ERR {reason}\n"
+}
+
+pub fn format_events(events: [Event]) -> Text {
+  var text = ""
+  for event in events { text.add("{format_event(event)}\n") }
+
+  text
+}
+
+fn format_event(event: Event) -> Text {
+  match event {
+    :clear => "CLEAR"
+    :change(change) => format_edit(change)
+  }
+}
+
+fn format_edit(change: Edit) -> Text {
   match change {
     :new_box(box, value, place) => "NEW {box} {value} {place.x} {place.y}"
     :set_value(box, value) => "VALUE {box} {value}"

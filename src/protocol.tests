@@ -29,7 +29,7 @@ test "a malformed line isn't a command" {
     "DELETE {"n".repeat(33)}",
     "VALUE a {"v".repeat(65)}",
   )
-  expect parse_command(line) is none
+  expect parse_teacher_command(line) is none and parse_student_command(line) is none
 }
 
-expect parse_command(concat(["VALUE a ", [0xff]])) is none
+expect parse_student_command(concat(["VALUE a ", [0xff]])) is none

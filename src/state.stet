@@ -1,10 +1,91 @@
-// The state that all connections share. A change runs on a draft, so if it fails or panics, the
-// state stays as it was and the other connections carry on.
-import shared_state { SharedState }
-import ./diagram { Diagram }
+// The state that all connections share: the classroom, and an outbox for each client. A change runs
+// on a draft, so if it fails or panics, the state stays as it was and the other clients carry on.
+//
+// A command and all that it sends are one change, so every client hears of events in one order.
+import shared_state { SharedState, Table, Tx, Visitor }
+import tasks
+import ./classroom { Classroom }
+import ./messages { Event, Refusal, StudentCommand, TeacherCommand }
+import ./outbox { Delivery, Outbox }
+import ./protocol
+
+const max_students = 500
+const output_added = tasks.Notify.new()
+
+pub type Role = teacher | student
+
+// One connection that has signed in. A number is never used twice.
+pub data Client { role: Role, number: Int }
+
+pub fn Client.output_added(self) -> tasks.Notify { output_added.derive(@number) }
 
 pub shared port Shared = SharedState<State>
 
-pub data State { board: Diagram = Diagram() }
+// The classroom is Frozen so that a change that only empties an outbox doesn't copy it.
+pub type State {
+  classroom: Frozen<Classroom> = Frozen.of(Classroom()),
+  outboxes: Table<Client, Outbox> = Table(),
+  last_number: Int = 0,
+}
 
-pub fn new() -> SharedState<State> { shared_state.new(State {}) }
+fn State.visit_tables(edit self, edit visitor: Visitor) {
+  @outboxes.visit_with_rows(edit visitor, Outbox.visit_tables)
+}
+
+pub fn new() -> SharedState<State> { shared_state.new(State {}, State.visit_tables) }
+
+// Returns none if the class is full. There's always room for a teacher.
+pub fn State.join(edit self, edit tx: Tx, role: Role) -> Client? {
+  if role is :student and @outboxes.count((client, _) => client.role is :student) >= max_students {
+    return none
+  }
+
+  @last_number += 1
+  client = Client { role, number: @last_number }
+  @outboxes.put(client, Outbox())
+  match role {
+    :teacher => @run_teacher(edit tx, client, :show)
+    :student => @run_student(edit tx, client, :show)
+  } catch _ {
+    panic("SHOW is never refused")
+  }
+
+  client
+}
+
+pub fn State.leave(edit self, client: Client) { @outboxes.remove(client) }
+
+pub fn State.run_teacher(edit self, edit tx: Tx, teacher: Client, command: TeacherCommand) {
+  news = @classroom.edit_value(room => room.run_teacher(command))
+  @tell_all(edit tx, @outboxes.keys(), news.to_everyone)
+  @reply(edit tx, teacher, news.reply)
+}
+
+pub fn State.run_student(edit self, edit tx: Tx, student: Client, command: StudentCommand) {
+  @reply(edit tx, student, @classroom.run_student(command))
+}
+
+pub fn State.refuse(edit self, edit tx: Tx, client: Client, refusal: Refusal) {
+  @send(edit tx, client, Frozen.of(protocol.format_refusal(refusal)))
+}
+
+fn State.reply(edit self, edit tx: Tx, client: Client, events: [Event]) {
+  @send(edit tx, client, Frozen.of(protocol.format_reply(events)))
+}
+
+fn State.tell_all(edit self, edit tx: Tx, clients: [Client], events: [Event]) {
+  if events.is_empty() { return }
+  message = Frozen.of(protocol.format_events(events))
+  for client in clients { @send(edit tx, client, message) }
+}
+
+fn State.send(edit self, edit tx: Tx, client: Client, message: Frozen<Text>) {
+  @outboxes.at_to_edit(client).add(message)
+  tx.wake_all(client.output_added())
+}
+
+pub fn State.has_output(self, client: Client) -> Bool { not @outboxes.at(client).is_empty() }
+
+pub fn State.take_output(edit self, client: Client) -> Delivery {
+  @outboxes.at_to_edit(client).take_all()
+}

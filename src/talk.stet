@@ -1,43 +1,87 @@
-// Handles one connection: it reads each line, parses it, and sends the reply.
+// Handles one connection: it signs the client in, and then runs its commands and sends its outbox.
 import net
-import shared_state
+import shared_state { Tx }
+import server/auth_throttle
+import server/config
 import server/listener
-import ./protocol { Command }
-import ./state { Shared }
+import ./messages { Refusal }
+import ./protocol
+import ./state { Client, Role, Shared, State }
 
 const max_line_size = 1024
 
 pub const options: listener.Options = listener.Options {
   shutdown_timeout: 4s,
   files_per_connection: 0,
+  memory_per_connection: 256 << 10,
 }
 
-pub fn handle_connection(edit connection: listener.Connection) {
-  loop {
-    connection.mark_idle()  // A shutdown doesn't wait for a connection that is between requests.
-    line = connection.read_line(max_line_size)
+// However the connection ends, even in a panic, its Member is dropped, and that runs the cleanup.
+unique type Member { client: Client } cleanup leave(client)
 
-    // A bad line closes the connection, since the client may be speaking some other protocol.
-    command = protocol.parse_command(line) else return connection.send("ERR bad_command\n")
-    connection.send(run_command(command))
+fn leave(client: Client) {
+  shared_state.change(Shared, (state, _) => state.leave(client))
+}
+
+pub fn handle_connection(edit connection: listener.Connection, teachers: config.Tokens) {
+  role = sign_in(edit connection, teachers) else return
+  client = shared_state.change(Shared, (state, tx) => state.join(edit tx, role))
+    else return connection.send("BYE class_full\n")
+  member = Member { client }
+
+  // A student may only listen for a whole lesson. TCP keepalive drops a dead one.
+  connection.read_timeout = connection.idle_timeout
+  connection.idle_timeout = forever
+  loop {
+    delivery = shared_state.change(Shared, (state, _) => state.take_output(member.client))
+    connection.send(delivery.text)
+    if delivery.is_last { return connection.send("BYE too_slow\n") }
+
+    connection.mark_idle()
+    line = connection.read_line_or(
+      max_line_size,
+      client.output_added(),
+      () => shared_state.read(Shared, state => state.has_output(client)),
+    ) else continue
+
+    shared_state.change(
+      Shared,
+      (state, tx) => run_line(edit state, edit tx, client, line),
+    ) catch refusal {
+      shared_state.change(Shared, (state, tx) => state.refuse(edit tx, client, refusal))
+    }
   }
 }
 
-fn run_command(command: Command) -> Text {
-  match command {
-    :show => {
-      edits = shared_state.read(Shared, state => state.board.drawing())
-      "BOARD\n{edits.map(change => "{protocol.format_edit(change)}\n").join("")}OK\n"
+// Returns none if the client has been turned away.
+fn sign_in(edit connection: listener.Connection, teachers: config.Tokens) -> Role? {
+  connection.mark_idle()
+  line = connection.read_line(max_line_size)
+  reason: Str = match protocol.parse_greeting(line) {
+    some(:join) => return :student
+    some(:teach(token)) => match auth_throttle.verify_token_text(
+      connection.socket, token, teachers,
+    ) {
+      :valid(_) => return :teacher
+      :invalid => "wrong_token"
+      :try_later => "try_later"
     }
-    :change(change) => {
-      shared_state.change(Shared, (state, _) => {
-        if state.board.misfit(change) is some(misfit) { fail misfit }
-        state.board.apply(change)
-      }) catch misfit {
-        return "ERR {misfit.name}\n"
-      }
+    none => "bad_greeting"
+  }
 
-      "{protocol.format_edit(change)}\nOK\n"
+  connection.send("BYE {reason}\n")
+  none
+}
+
+fn run_line(edit state: State, edit tx: Tx, client: Client, line: [u8]) fails Refusal {
+  match client.role {
+    :teacher => {
+      command = protocol.parse_teacher_command(line) else fail Refusal.bad_command
+      state.run_teacher(edit tx, client, command)
+    }
+    :student => {
+      command = protocol.parse_student_command(line) else fail Refusal.bad_command
+      state.run_student(edit tx, client, command)
     }
   }
 }

@@ -1,0 +1,9 @@
+test "an outbox that overflows ends with the last message that fit, and never skips one" {
+  var outbox = Outbox()
+  outbox.add(Frozen.of("a".repeat(max_size)))
+  expect outbox.take_all() == Delivery { text: "a".repeat(max_size), is_last: false }
+  expect outbox.is_empty()
+
+  for text in ["b", "c".repeat(max_size), "d"] { outbox.add(Frozen.of(text)) }
+  expect outbox.take_all() == Delivery { text: "b", is_last: true }
+}
