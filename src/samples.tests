@@ -1,5 +1,5 @@
 // Diagrams for tests.
-import ./diagram { Diagram, Edit }
+import ./diagram { Arrow, Diagram, Edit }
 import ./protocol
 
 pub fn edit_of(line: Str) -> Edit {
@@ -19,4 +19,38 @@ pub fn three_boxes() -> Diagram {
     Diagram(),
     "NEW a 1 0 0; NEW b 2 1 0; NEW c 3 2 0; LINK a next b; LINK b next c; VAR head a",
   )
+}
+
+// Generated edits use only a few names and values, so that they often meet.
+pub type SmallBox = a | b | c | d
+pub type SmallVariable = head | tail
+
+pub type SmallEdit =
+  | new_box(SmallBox, Bool)
+  | set_value(SmallBox, Bool)
+  | move_box(SmallBox, Bool)
+  | link(SmallBox, Arrow, SmallBox?)
+  | delete_box(SmallBox)
+  | set_variable(SmallVariable, SmallBox?)
+  | remove_variable(SmallVariable)
+
+pub fn SmallEdit.full(self) -> Edit {
+  edit_of(match self {
+    :new_box(box, is_one) => "NEW {box.name} {if is_one { 1 } else { 2 }} 0 0"
+    :set_value(box, is_one) => "VALUE {box.name} {if is_one { 1 } else { 2 }}"
+    :move_box(box, is_left) => "MOVE {box.name} {if is_left { 0 } else { 1 }} 0"
+    :link(box, arrow, target) => "LINK {box.name} {arrow.name} {target?.name else "null"}"
+    :delete_box(box) => "DELETE {box.name}"
+    :set_variable(variable, target) => "VAR {variable.name} {target?.name else "null"}"
+    :remove_variable(variable) => "UNVAR {variable.name}"
+  })
+}
+
+// Returns a diagram after those of the edits that fit it.
+pub fn scribbled(take start: Diagram, edits: [SmallEdit]) -> Diagram {
+  for small in edits {
+    if start.misfit(small.full()) is none { start.apply(small.full()) }
+  }
+
+  start
 }
