@@ -1,4 +1,5 @@
 // The rules of the class: what each command changes, and who is told what. Nothing here waits.
+import ./correction
 import ./diagram { Diagram, Edit }
 import ./messages { Event, Refusal, StudentCommand, TeacherCommand }
 
@@ -40,5 +41,5 @@ fn edited(before: Diagram, change: Edit) -> Frozen<Diagram> fails Refusal {
 }
 
 fn redraw(shown: Diagram) -> List<Event> {
-  [Event.clear] + shown.drawing().map(change => Event.change(change))
+  [Event.clear] + correction.edits_between(Diagram(), shown).map(change => Event.change(change))
 }

@@ -74,6 +74,10 @@ pub fn Diagram.misfit(self, change: Edit) -> Misfit? {
 
 pub fn Diagram.apply(edit self, change: Edit) {
   require @misfit(change) is none
+  claim every name: Name { @boxes.get(name) == (old self).box_after(change, name) }
+  claim every name: Name {
+    @variables.get(name) == (old self).variable_after(change, name)
+  }
 
   match change {
     :new_box(box, value, place) => @boxes[box] = Node { value, place }
@@ -87,6 +91,38 @@ pub fn Diagram.apply(edit self, change: Edit) {
     }
     :set_variable(variable, target) => @variables[variable] = target
     :remove_variable(variable) => @variables.swap_remove(variable)
+  }
+}
+
+// Returns the edited diagram, or none if the edit doesn't fit.
+pub fn Diagram.after(self, change: Edit) -> Diagram? {
+  if @misfit(change) is not none { return none }
+  var edited = copy self
+  edited.apply(change)
+  edited
+}
+
+// What an edit does to one box.
+pub spec fn Diagram.box_after(self, change: Edit, name: Name) -> Node? {
+  node = @boxes.get(name)
+  match change {
+    :new_box(box, value, place) if box == name => Node { value, place }
+    :set_value(box, value) if box == name => Node { ..try node, value }
+    :move_box(box, place) if box == name => Node { ..try node, place }
+    :link(box, :next, target) if box == name => Node { ..try node, next: target }
+    :link(box, :prev, target) if box == name => Node { ..try node, prev: target }
+    :delete_box(box) => if box == name { none } else { (try node).with_redirect(box, none) }
+    else => node
+  }
+}
+
+// What an edit does to one variable. It's none if there's no such variable afterward.
+pub spec fn Diagram.variable_after(self, change: Edit, name: Name) -> (Name?)? {
+  match change {
+    :set_variable(variable, target) if variable == name => some(target)
+    :remove_variable(variable) if variable == name => none
+    :delete_box(box) => some(redirected(try @variables.get(name), box, none))
+    else => @variables.get(name)
   }
 }
 
@@ -107,16 +143,4 @@ fn redirected(target: Name?, from: Name, to: Name?) -> Name? {
 
 fn Node.with_redirect(self, from: Name, to: Name?) -> Node {
   Node { ..self, next: redirected(@next, from, to), prev: redirected(@prev, from, to) }
-}
-
-// Returns the edits that draw this diagram on an empty board.
-pub fn Diagram.drawing(self) -> List<Edit> {
-  var edits = @boxes.map((box, node) => Edit.new_box(box, node.value, node.place))
-  for box, node in @boxes {
-    for arrow in Arrow.all {
-      if node.target(arrow) is some(target) { edits.push(:link(box, arrow, target)) }
-    }
-  }
-
-  edits + @variables.map((variable, target) => Edit.set_variable(variable, target))
 }
