@@ -1,35 +1,142 @@
 // The rules of the class: what each command changes, and who is told what. Nothing here waits.
-import ./correction
+import ./correction { edits_between }
 import ./diagram { Diagram, Edit }
-import ./messages { Event, Refusal, StudentCommand, TeacherCommand }
+import ./messages { Event, Question, Refusal, StudentCommand, TeacherCommand }
 
+const max_students = 500
 const max_boxes = 200
 const max_variables = 100
 
-pub type Classroom { board: Frozen<Diagram> }
+// The student's copy is the diagram that their client shows.
+data Student { diagram: Frozen<Diagram> }
+
+// An open question, and what the students mustn't see yet.
+data Round { question: Question, answer: Frozen<Diagram> }
+
+pub type Classroom {
+  board: Frozen<Diagram>,
+  round: Round? = none,
+  students: Map<Int, Student> = Map(),
+}
 
 pub fn Classroom.new() -> Classroom { Classroom { board: Frozen.of(Diagram()) } }
 
+// Returns false if the class is full.
+pub fn Classroom.join(edit self, id: Int) -> Bool {
+  if @students.size >= max_students { return false }
+  @students[id] = Student { diagram: @board }
+  true
+}
+
+pub fn Classroom.leave(edit self, id: Int) { @students.swap_remove(id) }
+
+// ## Teachers
+
+pub type StudentNews = nothing | same(List<Event>) | separate(Map<Int, List<Event>>)
+
 // What comes of a teacher's command. `reply` is for the teacher who sent it.
-pub data News { to_everyone: List<Event> = [], reply: List<Event> = [] }
+pub data News {
+  to_students: StudentNews = :nothing,
+  to_teachers: List<Event> = [],
+  reply: List<Event> = [],
+}
+
+fn to_everyone(event: Event) -> News { News { to_students: :same([event]), to_teachers: [event] } }
 
 pub fn Classroom.run_teacher(edit self, command: TeacherCommand) -> News fails Refusal {
   match command {
-    :show => News { reply: redraw(@board) }
+    :show => News { reply: @teacher_view() }
     :change_board(change) => {
-      @board = edited(@board, change)
-      News { to_everyone: [:change(change)] }
+      if @round is not none { fail Refusal.question_open }
+      @settle_on(edited(@board, change))
+      to_everyone(:change(change))
+    }
+    :ask(question) => {
+      if @round is not none { fail Refusal.question_open }
+      @round = Round { question, answer: @board }
+      to_everyone(:asked(question))
+    }
+    :change_answer(change) => {
+      edit round = @round else fail Refusal.no_question
+      round.answer = edited(round.answer, change)
+      News { to_teachers: [:answer(change)] }
+    }
+    :reveal_answer => @reveal_answer()
+    :cancel => @cancel()
+  }
+}
+
+fn Classroom.teacher_view(self) -> List<Event> {
+  round = @round else return redraw(@board)
+  hidden = edits_between(@board, round.answer).map(change => Event.answer(change))
+  redraw(@board) + [Event.asked(round.question)] + hidden
+}
+
+fn Classroom.reveal_answer(edit self) -> News fails Refusal {
+  answer = copy (@round else fail Refusal.no_question).answer
+  var corrections = Map<Int, List<Event>>()
+  for id, student in @students {
+    corrections[id] = [:revealed(edits_between(student.diagram, answer))]
+  }
+
+  to_teachers: List<Event> = [:revealed(edits_between(@board, answer))]
+  @settle_on(answer)
+  News { to_students: :separate(corrections), to_teachers }
+}
+
+fn Classroom.cancel(edit self) -> News fails Refusal {
+  if @round is none { fail Refusal.no_question }
+  var corrections = Map<Int, List<Event>>()
+  for id, student in @students {
+    corrections[id] = [:canceled(edits_between(student.diagram, @board))]
+  }
+
+  @settle_on(@board)
+  News { to_students: :separate(corrections), to_teachers: [:canceled([])] }
+}
+
+// Ends any question, and gives everyone the same diagram.
+fn Classroom.settle_on(edit self, board: Frozen<Diagram>) {
+  @board = board
+  @round = none
+  for _, edit student in @students { student = Student { diagram: board } }
+}
+
+// ## Students
+
+// Returns the reply. A student's command sends nothing to any other student.
+pub fn Classroom.run_student(edit self, id: Int, command: StudentCommand) -> List<Event>
+    fails Refusal {
+  @students[id].run(@board, @round?.question, command)
+}
+
+// This is given only what the student may see.
+fn Student.run(
+  edit self,
+  board: Frozen<Diagram>,
+  question: Question?,
+  command: StudentCommand,
+) -> List<Event> fails Refusal {
+  match command {
+    :show => {
+      var events = redraw(@diagram)
+      if question is some(text) { events.push(:asked(text)) }
+      events
+    }
+    _ if question is none => fail Refusal.no_question
+    :change(change) => {
+      @diagram = edited(@diagram, change)
+      [:change(change)]
+    }
+    :reset => {
+      undoing = edits_between(@diagram, board)
+      @diagram = board
+      undoing.map(change => Event.change(change))
     }
   }
 }
 
-// Returns the student's reply.
-pub fn Classroom.run_student(self, command: StudentCommand) -> List<Event> fails Refusal {
-  match command {
-    :show => redraw(@board)
-    :change(_) => fail Refusal.no_question
-  }
-}
+// ## Both
 
 fn edited(before: Diagram, change: Edit) -> Frozen<Diagram> fails Refusal {
   if before.misfit(change) is some(misfit) { fail Refusal.misfit(misfit) }
@@ -41,5 +148,5 @@ fn edited(before: Diagram, change: Edit) -> Frozen<Diagram> fails Refusal {
 }
 
 fn redraw(shown: Diagram) -> List<Event> {
-  [Event.clear] + correction.edits_between(Diagram(), shown).map(change => Event.change(change))
+  [Event.clear] + edits_between(Diagram(), shown).map(change => Event.change(change))
 }

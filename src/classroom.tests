@@ -12,5 +12,14 @@ test "the board has room for 200 boxes and 100 variables" {
 
   expect room.run_teacher(:change_board(edit_of("NEW extra 1 0 0"))) fails :too_many_boxes
   expect room.run_teacher(:change_board(edit_of("VAR extra null"))) fails :too_many_variables
-  expect room.run_teacher(:change_board(edit_of("VAR v0 b0"))).to_everyone.size == 1
+  expect room.run_teacher(:change_board(edit_of("VAR v0 b0"))).to_teachers.size == 1
+}
+
+test "a class has room for 500 students" {
+  var room = Classroom()
+  for id in 0..500 { expect room.join(id) }
+  expect not room.join(500)
+
+  room.leave(7)
+  expect room.join(500)
 }

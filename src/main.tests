@@ -1,7 +1,7 @@
 // These tests run the real main on a simulated network and clock, so a wait takes no time and a
 // race can be repeated.
 import tasks
-import server/scenarios { checkpoint, send_sigterm, wait, write_bytes }
+import server/scenarios { checkpoint, close, send_sigterm, wait, write_bytes }
 
 with scenarios
 
@@ -48,6 +48,72 @@ test "a student can't change the board" {
   with_class(() => {
     expect send("ann", "DELETE a; TEACH {token}") == "ERR no_question; ERR bad_command"
     expect receive("teacher") == "" and receive("bo") == ""
+  })
+}
+
+// Opens a question whose hidden answer is that head moves to b.
+fn ask() {
+  expect send("teacher", "ASK head = head.next; ANSWER VAR head b")
+    == "ASKED head = head.next; OK; ANSWER VAR head b; OK"
+  for student in ["ann", "bo"] { expect receive(student) == "ASKED head = head.next" }
+}
+
+test "guesses and the answer stay private, and then each student gets their own correction" {
+  with_class(() => {
+    ask()
+    expect send("ann", "DELETE a; VAR p b") == "DELETE a; OK; VAR p b; OK"
+    expect send("ann", "REVEAL; ANSWER DELETE b") == "ERR bad_command; ERR bad_command"
+    expect receive("bo") == ""
+
+    unchanged =
+      "CLEAR; NEW a 1 0 0; NEW b 2 1 0; LINK a next b; VAR head a; ASKED head = head.next; OK"
+    expect send("bo", "SHOW") == unchanged and send("late", "JOIN") == unchanged
+
+    expect send("teacher", "REVEAL") == "REVEALED 1; VAR head b; OK"
+    expect receive("ann") == "REVEALED 4; UNVAR p; NEW a 1 0 0; LINK a next b; VAR head b"
+    expect receive("bo") == "REVEALED 1; VAR head b" and receive("late") == "REVEALED 1; VAR head b"
+    expect send("ann", "DELETE a") == "ERR no_question"
+  })
+}
+
+test "RESET and CANCEL take a copy back to the board, and the answer is never shown" {
+  with_class(() => {
+    ask()
+    expect send("ann", "VALUE a 7; RESET; UNVAR head")
+      == "VALUE a 7; OK; VALUE a 1; OK; UNVAR head; OK"
+    expect send("teacher", "CANCEL") == "CANCELED 0; OK"
+    expect receive("ann") == "CANCELED 1; VAR head a" and receive("bo") == "CANCELED 0"
+  })
+}
+
+test "an edit that's meant for the answer never lands on the board" {
+  with_class(() => {
+    expect send("teacher", "AKS oops; ANSWER DELETE a; REVEAL; CANCEL")
+      == "ERR bad_command; ERR no_question; ERR no_question; ERR no_question"
+    ask()
+    expect send("teacher", "DELETE a; ASK again") == "ERR question_open; ERR question_open"
+    expect receive("ann") == ""
+  })
+}
+
+test "a teacher who reconnects finds the question and its answer" {
+  with_class(() => {
+    ask()
+    close("teacher")
+    expect send("teacher", "TEACH {token}")
+      .ends_with("VAR head a; ASKED head = head.next; ANSWER VAR head b; OK")
+  })
+}
+
+test "an edit that races the reveal is either corrected or refused" {
+  with_class(() => {
+    ask()
+    (heard, _) = simulate(
+      only: [],
+      () => tasks.all(() => send("ann", "VALUE b 7"), () => send("teacher", "REVEAL")),
+    )
+    expect heard == "VALUE b 7; OK; REVEALED 2; VALUE b 2; VAR head b"
+      or heard == "REVEALED 1; VAR head b; ERR no_question"
   })
 }
 

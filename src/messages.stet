@@ -1,12 +1,36 @@
 // What clients ask for and are told, apart from how it's spelled, which is in protocol.stet.
 import ./diagram { Edit, Misfit }
 
-pub type TeacherCommand = show | change_board(Edit)
+pub type Question = Text where is_question(it)
 
-pub type StudentCommand = show | change(Edit)
+fn is_question(text: Str) -> Bool {
+  not text.is_empty() and text.chars.all(char => not char.is_unsafe_to_print())
+}
+
+// An edit to the answer is a different command from one to the board, so that a teacher who
+// mistakenly thinks that a question is open can't show the answer to the class.
+pub type TeacherCommand =
+  | show
+  | change_board(Edit)
+  | ask(Question)
+  | change_answer(Edit)
+  | reveal_answer
+  | cancel
+
+pub type StudentCommand = show | change(Edit) | reset
 
 pub type Event =
   | clear  // The client's diagram starts again from an empty one.
   | change(Edit)
+  | asked(Question)
+  | answer(Edit)
+  | revealed(correction: List<Edit>)
+  | canceled(correction: List<Edit>)
 
-pub type Refusal = bad_command | misfit(Misfit) | too_many_boxes | too_many_variables | no_question
+pub type Refusal =
+  | bad_command
+  | misfit(Misfit)
+  | too_many_boxes
+  | too_many_variables
+  | no_question
+  | question_open

@@ -1,6 +1,6 @@
 // The lines that clients send and receive. README.md describes them.
 import ./diagram { Arrow, Edit, Name, Place, Value }
-import ./messages { Event, Refusal, StudentCommand, TeacherCommand }
+import ./messages { Event, Question, Refusal, StudentCommand, TeacherCommand }
 
 // A connection's first line.
 pub type Greeting = join | teach(token: Text)
@@ -17,6 +17,10 @@ pub fn parse_teacher_command(line: [u8]) -> TeacherCommand? {
   words = (try line.utf8()).words().list()
   match words {
     ["SHOW"] => :show
+    ["ASK", ..] => :ask(try Question.of(words[1..].join(" ")))
+    ["ANSWER", ..] => :change_answer(try parse_edit(words[1..]))
+    ["REVEAL"] => :reveal_answer
+    ["CANCEL"] => :cancel
     else => :change_board(try parse_edit(words))
   }
 }
@@ -25,6 +29,7 @@ pub fn parse_student_command(line: [u8]) -> StudentCommand? {
   words = (try line.utf8()).words().list()
   match words {
     ["SHOW"] => :show
+    ["RESET"] => :reset
     else => :change(try parse_edit(words))
   }
 }
@@ -61,6 +66,7 @@ pub fn format_refusal(refusal: Refusal) -> Text {
     :too_many_boxes => "too_many_boxes"
     :too_many_variables => "too_many_variables"
     :no_question => "no_question"
+    :question_open => "question_open"
   }
 
   "ERR {reason}\n"
@@ -77,7 +83,19 @@ fn format_event(event: Event) -> Text {
   match event {
     :clear => "CLEAR"
     :change(change) => format_edit(change)
+    :asked(question) => "ASKED {question}"
+    :answer(change) => "ANSWER {format_edit(change)}"
+    :revealed(correction) => format_correction("REVEALED", correction)
+    :canceled(correction) => format_correction("CANCELED", correction)
   }
+}
+
+// The first line says how many edits follow.
+fn format_correction(heading: Str, edits: [Edit]) -> Text {
+  var text = "{heading} {edits.size}"
+  for change in edits { text.add("\n{format_edit(change)}") }
+
+  text
 }
 
 fn format_edit(change: Edit) -> Text {

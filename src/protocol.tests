@@ -19,6 +19,10 @@ test "a malformed line isn't a command" {
     "",
     "show",
     "SHOW all",
+    "ASK",
+    "ASK what\u{1b}[2J",
+    "ANSWER",
+    "ANSWER REVEAL",
     "NEW a 1 0",
     "NEW null 1 0 0",
     "NEW a.b 1 0 0",

@@ -9,7 +9,6 @@ import ./messages { Event, Refusal, StudentCommand, TeacherCommand }
 import ./outbox { Delivery, Outbox }
 import ./protocol
 
-const max_students = 500
 const output_added = tasks.Notify.new()
 
 pub type Role = teacher | student
@@ -36,12 +35,12 @@ pub fn new() -> SharedState<State> { shared_state.new(State {}, State.visit_tabl
 
 // Returns none if the class is full. There's always room for a teacher.
 pub fn State.join(edit self, edit tx: Tx, role: Role) -> Client? {
-  if role is :student and @outboxes.count((client, _) => client.role is :student) >= max_students {
+  @last_number += 1
+  client = Client { role, number: @last_number }
+  if role is :student and not @classroom.edit_value(room => room.join(client.number)) {
     return none
   }
 
-  @last_number += 1
-  client = Client { role, number: @last_number }
   @outboxes.put(client, Outbox())
   match role {
     :teacher => @run_teacher(edit tx, client, :show)
@@ -53,16 +52,28 @@ pub fn State.join(edit self, edit tx: Tx, role: Role) -> Client? {
   client
 }
 
-pub fn State.leave(edit self, client: Client) { @outboxes.remove(client) }
+pub fn State.leave(edit self, client: Client) {
+  @outboxes.remove(client)
+  if client.role is :student { @classroom.edit_value(room => room.leave(client.number)) }
+}
 
 pub fn State.run_teacher(edit self, edit tx: Tx, teacher: Client, command: TeacherCommand) {
   news = @classroom.edit_value(room => room.run_teacher(command))
-  @tell_all(edit tx, @outboxes.keys(), news.to_everyone)
+  match news.to_students {
+    :nothing => {}
+    :same(events) => @tell_all(edit tx, :student, events)
+    :separate(letters) => for number, events in letters {
+      @send(edit tx, Client { role: :student, number }, Frozen.of(protocol.format_events(events)))
+    }
+  }
+
+  @tell_all(edit tx, :teacher, news.to_teachers)
   @reply(edit tx, teacher, news.reply)
 }
 
 pub fn State.run_student(edit self, edit tx: Tx, student: Client, command: StudentCommand) {
-  @reply(edit tx, student, @classroom.run_student(command))
+  events = @classroom.edit_value(room => room.run_student(student.number, command))
+  @reply(edit tx, student, events)
 }
 
 pub fn State.refuse(edit self, edit tx: Tx, client: Client, refusal: Refusal) {
@@ -73,10 +84,12 @@ fn State.reply(edit self, edit tx: Tx, client: Client, events: [Event]) {
   @send(edit tx, client, Frozen.of(protocol.format_reply(events)))
 }
 
-fn State.tell_all(edit self, edit tx: Tx, clients: [Client], events: [Event]) {
+fn State.tell_all(edit self, edit tx: Tx, role: Role, events: [Event]) {
   if events.is_empty() { return }
   message = Frozen.of(protocol.format_events(events))
-  for client in clients { @send(edit tx, client, message) }
+  for client in @outboxes.keys_where((client, _) => client.role == role) {
+    @send(edit tx, client, message)
+  }
 }
 
 fn State.send(edit self, edit tx: Tx, client: Client, message: Frozen<Text>) {
