@@ -1,17 +1,18 @@
 // The rules of the class: what each command changes, and who is told what. Nothing here waits.
 import ./correction { edits_between }
 import ./diagram { Diagram, Edit }
-import ./messages { Event, Question, Refusal, StudentCommand, TeacherCommand }
+import ./messages { Count, Event, Question, Refusal, StudentCommand, TeacherCommand }
+import ./tally { Tally }
 
 const max_students = 500
 const max_boxes = 200
 const max_variables = 100
 
 // The student's copy is the diagram that their client shows.
-data Student { diagram: Frozen<Diagram> }
+data Student { diagram: Frozen<Diagram>, has_submitted: Bool = false }
 
 // An open question, and what the students mustn't see yet.
-data Round { question: Question, answer: Frozen<Diagram> }
+data Round { question: Question, answer: Frozen<Diagram>, tally: Tally = Tally() }
 
 pub type Classroom {
   board: Frozen<Diagram>,
@@ -28,7 +29,15 @@ pub fn Classroom.join(edit self, id: Int) -> Bool {
   true
 }
 
-pub fn Classroom.leave(edit self, id: Int) { @students.swap_remove(id) }
+pub fn Classroom.leave(edit self, id: Int) {
+  @students.swap_remove(id)
+  if edit @round is some(round) { round.tally.withdraw(id) }
+}
+
+// The teachers' live count, or none between questions.
+pub fn Classroom.count(self) -> Count? {
+  Count { students: @students.size, ideas: (try @round).tally.counts() }
+}
 
 // ## Teachers
 
@@ -61,15 +70,25 @@ pub fn Classroom.run_teacher(edit self, command: TeacherCommand) -> News fails R
       round.answer = edited(round.answer, change)
       News { to_teachers: [:answer(change)] }
     }
+    :show_idea(number) => {
+      round = @round else fail Refusal.no_question
+      example = round.tally.example(number) else fail Refusal.no_such_idea
+      News { reply: edits_between(@board, example).map(change => Event.idea(number, change)) }
+    }
     :reveal_answer => @reveal_answer()
     :cancel => @cancel()
   }
 }
 
 fn Classroom.teacher_view(self) -> List<Event> {
-  round = @round else return redraw(@board)
-  hidden = edits_between(@board, round.answer).map(change => Event.answer(change))
-  redraw(@board) + [Event.asked(round.question)] + hidden
+  var events = redraw(@board)
+  if @round is some(round) {
+    events.push(:asked(round.question))
+    for change in edits_between(@board, round.answer) { events.push(:answer(change)) }
+  }
+
+  if @count() is some(count) { events.push(:count(count)) }
+  events
 }
 
 fn Classroom.reveal_answer(edit self) -> News fails Refusal {
@@ -107,7 +126,18 @@ fn Classroom.settle_on(edit self, board: Frozen<Diagram>) {
 // Returns the reply. A student's command sends nothing to any other student.
 pub fn Classroom.run_student(edit self, id: Int, command: StudentCommand) -> List<Event>
     fails Refusal {
-  @students[id].run(@board, @round?.question, command)
+  var student = @students[id]
+  events = student.run(@board, @round?.question, command)
+  if edit @round is some(round) {
+    if not student.has_submitted {
+      round.tally.withdraw(id)
+    } else if not round.tally.predictions.has(id) {
+      round.tally.submit(id, student.diagram)
+    }
+  }
+
+  @students[id] = student
+  events
 }
 
 // This is given only what the student may see.
@@ -124,16 +154,21 @@ fn Student.run(
       events
     }
     _ if question is none => fail Refusal.no_question
-    :change(change) => {
-      @diagram = edited(@diagram, change)
-      [:change(change)]
-    }
-    :reset => {
-      undoing = edits_between(@diagram, board)
-      @diagram = board
-      undoing.map(change => Event.change(change))
+    :change(change) => @change_to(edited(@diagram, change), [change])
+    :reset => @change_to(board, edits_between(@diagram, board))
+    :submit => {
+      @has_submitted = true
+      []
     }
   }
+}
+
+// Changing a copy withdraws its prediction, so the teacher never counts a half-made one.
+fn Student.change_to(edit self, changed: Frozen<Diagram>, edits: [Edit]) -> List<Event> {
+  var events = edits.map(change => Event.change(change))
+  if @has_submitted { events.push(:withdrawn) }
+  self = Student { diagram: changed }
+  events
 }
 
 // ## Both

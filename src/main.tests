@@ -54,7 +54,7 @@ test "a student can't change the board" {
 // Opens a question whose hidden answer is that head moves to b.
 fn ask() {
   expect send("teacher", "ASK head = head.next; ANSWER VAR head b")
-    == "ASKED head = head.next; OK; ANSWER VAR head b; OK"
+    == "ASKED head = head.next; COUNT 0/2; OK; ANSWER VAR head b; OK"
   for student in ["ann", "bo"] { expect receive(student) == "ASKED head = head.next" }
 }
 
@@ -68,11 +68,45 @@ test "guesses and the answer stay private, and then each student gets their own 
     unchanged =
       "CLEAR; NEW a 1 0 0; NEW b 2 1 0; LINK a next b; VAR head a; ASKED head = head.next; OK"
     expect send("bo", "SHOW") == unchanged and send("late", "JOIN") == unchanged
+    expect receive("teacher") == "COUNT 0/3"
 
     expect send("teacher", "REVEAL") == "REVEALED 1; VAR head b; OK"
     expect receive("ann") == "REVEALED 4; UNVAR p; NEW a 1 0 0; LINK a next b; VAR head b"
     expect receive("bo") == "REVEALED 1; VAR head b" and receive("late") == "REVEALED 1; VAR head b"
     expect send("ann", "DELETE a") == "ERR no_question"
+  })
+}
+
+test "the teacher has a live count of each idea, and can look at one" {
+  with_class(() => {
+    ask()
+    expect send("ann", "VAR head null; SUBMIT; SUBMIT") == "VAR head null; OK; OK; OK"
+    expect receive("teacher") == "COUNT 1/2 1:1"
+    _ = send("bo", "VAR head b; SUBMIT")
+    expect receive("teacher") == "COUNT 2/2 1:1 2:1"
+    _ = send("cy", "JOIN")
+    expect receive("teacher") == "COUNT 2/3 1:1 2:1"
+    _ = send("cy", "NEW mine 2 7 7; VAR head mine; SUBMIT")
+    expect receive("teacher") == "COUNT 3/3 2:2 1:1"
+    expect send("teacher", "IDEA 1; IDEA 3") == "IDEA 1 VAR head null; OK; ERR no_such_idea"
+
+    expect send("ann", "IDEA 2; DELETE z; VAR head a")
+      == "ERR bad_command; ERR no_such_box; VAR head a; WITHDRAWN; OK"
+    expect receive("teacher") == "COUNT 2/3 2:2"
+    close("bo")
+    expect receive("teacher") == "COUNT 1/2 2:1"
+    expect receive("ann") == "" and receive("cy") == ""
+  })
+}
+
+test "students who submit at once are each counted once" {
+  with_class(() => {
+    ask()
+    simulate(only: [], () => {
+      _ = tasks.map(["ann", "bo"], name => send(name, "NEW {name} 2 0 0; VAR head {name}; SUBMIT"))
+    })
+
+    expect receive("teacher").ends_with("COUNT 2/2 1:2")
   })
 }
 
@@ -101,7 +135,7 @@ test "a teacher who reconnects finds the question and its answer" {
     ask()
     close("teacher")
     expect send("teacher", "TEACH {token}")
-      .ends_with("VAR head a; ASKED head = head.next; ANSWER VAR head b; OK")
+      .ends_with("VAR head a; ASKED head = head.next; ANSWER VAR head b; COUNT 0/2; OK")
   })
 }
 

@@ -14,16 +14,23 @@ pub type TeacherCommand =
   | change_board(Edit)
   | ask(Question)
   | change_answer(Edit)
+  | show_idea(Int)
   | reveal_answer
   | cancel
 
-pub type StudentCommand = show | change(Edit) | reset
+pub type StudentCommand = show | change(Edit) | reset | submit
+
+// How many students are in the class, and how many of them hold each idea.
+pub data Count { students: Int, ideas: Map<Int, Int> }
 
 pub type Event =
   | clear  // The client's diagram starts again from an empty one.
   | change(Edit)
   | asked(Question)
   | answer(Edit)
+  | count(Count)
+  | idea(number: Int, change: Edit)
+  | withdrawn
   | revealed(correction: List<Edit>)
   | canceled(correction: List<Edit>)
 
@@ -34,3 +41,4 @@ pub type Refusal =
   | too_many_variables
   | no_question
   | question_open
+  | no_such_idea

@@ -7,3 +7,13 @@ test "an outbox that overflows ends with the last message that fit, and never sk
   for text in ["b", "c".repeat(max_size), "d"] { outbox.add(Frozen.of(text)) }
   expect outbox.take_all() == Delivery { text: "b", is_last: true }
 }
+
+test "a status replaces the one just before it, and keeps its place among the messages" {
+  var outbox = Outbox()
+  for text in ["1", "2"] { outbox.set_status(Frozen.of(text)) }
+  expect not outbox.is_empty()
+
+  outbox.add(Frozen.of("a"))
+  for text in ["3", "4"] { outbox.set_status(Frozen.of(text)) }
+  expect outbox.take_all().text == "2a4" and outbox.is_empty()
+}

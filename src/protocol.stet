@@ -1,6 +1,6 @@
 // The lines that clients send and receive. README.md describes them.
 import ./diagram { Arrow, Edit, Name, Place, Value }
-import ./messages { Event, Question, Refusal, StudentCommand, TeacherCommand }
+import ./messages { Count, Event, Question, Refusal, StudentCommand, TeacherCommand }
 
 // A connection's first line.
 pub type Greeting = join | teach(token: Text)
@@ -19,6 +19,7 @@ pub fn parse_teacher_command(line: [u8]) -> TeacherCommand? {
     ["SHOW"] => :show
     ["ASK", ..] => :ask(try Question.of(words[1..].join(" ")))
     ["ANSWER", ..] => :change_answer(try parse_edit(words[1..]))
+    ["IDEA", number] => :show_idea(try number.to_int())
     ["REVEAL"] => :reveal_answer
     ["CANCEL"] => :cancel
     else => :change_board(try parse_edit(words))
@@ -29,6 +30,7 @@ pub fn parse_student_command(line: [u8]) -> StudentCommand? {
   words = (try line.utf8()).words().list()
   match words {
     ["SHOW"] => :show
+    ["SUBMIT"] => :submit
     ["RESET"] => :reset
     else => :change(try parse_edit(words))
   }
@@ -67,6 +69,7 @@ pub fn format_refusal(refusal: Refusal) -> Text {
     :too_many_variables => "too_many_variables"
     :no_question => "no_question"
     :question_open => "question_open"
+    :no_such_idea => "no_such_idea"
   }
 
   "ERR {reason}\n"
@@ -85,9 +88,22 @@ fn format_event(event: Event) -> Text {
     :change(change) => format_edit(change)
     :asked(question) => "ASKED {question}"
     :answer(change) => "ANSWER {format_edit(change)}"
+    :count(count) => format_count(count)
+    :idea(number, change) => "IDEA {number} {format_edit(change)}"
+    :withdrawn => "WITHDRAWN"
     :revealed(correction) => format_correction("REVEALED", correction)
     :canceled(correction) => format_correction("CANCELED", correction)
   }
+}
+
+// The most popular idea comes first, and of two that tie, the older.
+fn format_count(count: Count) -> Text {
+  var text = "COUNT {count.ideas.values().sum()}/{count.students}"
+  for idea in count.ideas.entry_list().sorted_by(idea => (-idea.value, idea.key)) {
+    text.add(" {idea.key}:{idea.value}")
+  }
+
+  text
 }
 
 // The first line says how many edits follow.

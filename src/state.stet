@@ -5,7 +5,7 @@
 import shared_state { SharedState, Table, Tx, Visitor }
 import tasks
 import ./classroom { Classroom }
-import ./messages { Event, Refusal, StudentCommand, TeacherCommand }
+import ./messages { Count, Event, Refusal, StudentCommand, TeacherCommand }
 import ./outbox { Delivery, Outbox }
 import ./protocol
 
@@ -25,6 +25,7 @@ pub type State {
   classroom: Frozen<Classroom> = Frozen.of(Classroom()),
   outboxes: Table<Client, Outbox> = Table(),
   last_number: Int = 0,
+  last_count: Frozen<Count?> = Frozen.of(none),  // What the teachers were last told.
 }
 
 fn State.visit_tables(edit self, edit visitor: Visitor) {
@@ -52,9 +53,10 @@ pub fn State.join(edit self, edit tx: Tx, role: Role) -> Client? {
   client
 }
 
-pub fn State.leave(edit self, client: Client) {
+pub fn State.leave(edit self, edit tx: Tx, client: Client) {
   @outboxes.remove(client)
   if client.role is :student { @classroom.edit_value(room => room.leave(client.number)) }
+  @publish_count(edit tx)
 }
 
 pub fn State.run_teacher(edit self, edit tx: Tx, teacher: Client, command: TeacherCommand) {
@@ -68,16 +70,35 @@ pub fn State.run_teacher(edit self, edit tx: Tx, teacher: Client, command: Teach
   }
 
   @tell_all(edit tx, :teacher, news.to_teachers)
+  @publish_count(edit tx)
   @reply(edit tx, teacher, news.reply)
 }
 
 pub fn State.run_student(edit self, edit tx: Tx, student: Client, command: StudentCommand) {
   events = @classroom.edit_value(room => room.run_student(student.number, command))
+  @publish_count(edit tx)
   @reply(edit tx, student, events)
 }
 
 pub fn State.refuse(edit self, edit tx: Tx, client: Client, refusal: Refusal) {
   @send(edit tx, client, Frozen.of(protocol.format_refusal(refusal)))
+}
+
+// Tells the teachers the count, if it has changed.
+fn State.publish_count(edit self, edit tx: Tx) {
+  latest = @classroom.count()
+  if latest == @last_count.value { return }
+  @last_count = Frozen.of(latest)
+  count = latest else return
+  status = Frozen.of(protocol.format_events([:count(count)]))
+  for teacher in @clients(:teacher) {
+    @outboxes.at_to_edit(teacher).set_status(status)
+    tx.wake_all(teacher.output_added())
+  }
+}
+
+fn State.clients(self, role: Role) -> List<Client> {
+  @outboxes.keys_where((client, _) => client.role == role)
 }
 
 fn State.reply(edit self, edit tx: Tx, client: Client, events: [Event]) {
@@ -87,9 +108,7 @@ fn State.reply(edit self, edit tx: Tx, client: Client, events: [Event]) {
 fn State.tell_all(edit self, edit tx: Tx, role: Role, events: [Event]) {
   if events.is_empty() { return }
   message = Frozen.of(protocol.format_events(events))
-  for client in @outboxes.keys_where((client, _) => client.role == role) {
-    @send(edit tx, client, message)
-  }
+  for client in @clients(role) { @send(edit tx, client, message) }
 }
 
 fn State.send(edit self, edit tx: Tx, client: Client, message: Frozen<Text>) {

@@ -20,7 +20,7 @@ pub const options: listener.Options = listener.Options {
 unique type Member { client: Client } cleanup leave(client)
 
 fn leave(client: Client) {
-  shared_state.change(Shared, (state, _) => state.leave(client))
+  shared_state.change(Shared, (state, tx) => state.leave(edit tx, client))
 }
 
 pub fn handle_connection(edit connection: listener.Connection, teachers: config.Tokens) {
