@@ -1,5 +1,5 @@
 // The rules of the class: what each command changes, and who is told what. Nothing here waits.
-import ./correction { edits_between }
+import ./correction { correct, edits_between }
 import ./diagram { Diagram, Edit }
 import ./messages { Count, Event, Question, Refusal, StudentCommand, TeacherCommand }
 import ./tally { Tally }
@@ -95,7 +95,7 @@ fn Classroom.reveal_answer(edit self) -> News fails Refusal {
   answer = copy (@round else fail Refusal.no_question).answer
   var corrections = Map<Int, List<Event>>()
   for id, student in @students {
-    corrections[id] = [:revealed(edits_between(student.diagram, answer))]
+    corrections[id] = [:revealed(correct(student.diagram, answer))]
   }
 
   to_teachers: List<Event> = [:revealed(edits_between(@board, answer))]

@@ -1,5 +1,6 @@
 // Works out the edits that turn one diagram into another.
-import ./diagram { Arrow, Diagram, Edit, Name }
+import ./diagram { Diagram, Edit, Name }
+import ./structure
 
 // The diagram after each edit in turn, or none if one of them doesn't fit.
 pub spec fn replayed(start: Diagram, edits: [Edit]) -> Diagram? {
@@ -17,12 +18,33 @@ pub fn edits_between(start: Diagram, goal: Diagram) -> List<Edit> {
   claim leads_to(start, result, goal)
 
   var script = Script { start: proof_only(start), edits: [], current: start }
-  script.remove_extra_variables(goal)
-  script.delete_extra_boxes(goal)
-  script.draw_boxes(goal)
-  script.draw_arrows(goal)
-  script.set_variables(goal)
+  script.finish(goal)
   script.edits
+}
+
+// Like `edits_between`, but a box that the student only named differently is renamed and not drawn
+// again. So a student who was right isn't told to change any value or arrow that a variable
+// reaches.
+pub fn correct(guess: Diagram, answer: Diagram) -> List<Edit> {
+  claim leads_to(guess, result, answer)
+
+  var script = Script { start: proof_only(guess), edits: [], current: guess }
+  script.rename_boxes(structure.pair_boxes(guess, answer) else pair_by_value(guess, answer), answer)
+  script.finish(answer)
+  script.edits
+}
+
+// Pairs boxes that only the guess has with boxes of the same value that only the answer has.
+fn pair_by_value(guess: Diagram, answer: Diagram) -> Map<Name, Name> {
+  var missing = answer.boxes.entry_list().filter(box => not guess.boxes.has(box.key))
+  var partners = Map<Name, Name>()
+  for box, node in guess.boxes {
+    if answer.boxes.has(box) { continue }
+    at = missing.find_where(other => other.value.value == node.value) else continue
+    partners[box] = missing.remove(at).key
+  }
+
+  partners
 }
 
 // The edits so far, and where they lead.
@@ -41,6 +63,49 @@ fn Script.add(edit self, change: Edit) {
 
   @current.apply(change)
   @edits.push(change)
+}
+
+// Gives each box its partner's name. No two boxes have the same partner.
+fn Script.rename_boxes(edit self, partners: Map<Name, Name>, goal: Diagram) {
+  claim identical(@start, old @start)
+
+  var waiting = partners.filter((box, partner) => box != partner)
+  while not waiting.is_empty() {
+    invariant identical(@start, old @start)
+
+    (box, name) = (copy waiting.key_at(0), copy waiting.value_at(0))
+    waiting.swap_remove(box)
+
+    // A box that has the name already steps aside if it has a partner too, and otherwise goes.
+    if waiting.swap_remove(name) is some(its_partner) {
+      spare = spare_name(@current, goal)
+      @add(:rename_box(name, spare))
+      waiting[spare] = its_partner
+    } else if @current.boxes.has(name) {
+      @add(:delete_box(name))
+    }
+
+    @add(:rename_box(box, name))
+  }
+}
+
+fn spare_name(current: Diagram, goal: Diagram) -> Name {
+  var number = 1
+  loop {
+    name = Name.of("spare{number}") else panic("a number has at most 19 digits")
+    if not current.boxes.has(name) and not goal.boxes.has(name) { return name }
+    number += 1
+  }
+}
+
+fn Script.finish(edit self, goal: Diagram) {
+  claim leads_to(old @start, @edits, goal)
+
+  @remove_extra_variables(goal)
+  @delete_extra_boxes(goal)
+  @draw_boxes(goal)
+  @draw_arrows(goal)
+  @set_variables(goal)
 }
 
 spec fn has_no_extra_variables(current: Diagram, goal: Diagram) -> Bool {

@@ -53,7 +53,8 @@ pub type Edit =
   | set_value(box: Name, value: Value)
   | move_box(box: Name, place: Place)
   | link(box: Name, arrow: Arrow, target: Name?)
-  | delete_box(box: Name)  // Whatever pointed to the box becomes null.
+  | rename_box(box: Name, name: Name)  // Whatever pointed to the box still does.
+  | delete_box(box: Name)              // Whatever pointed to the box becomes null.
   | set_variable(variable: Name, target: Name?)
   | remove_variable(variable: Name)
 
@@ -65,6 +66,8 @@ pub fn Diagram.misfit(self, change: Edit) -> Misfit? {
     :new_box(box, _, _) if @boxes.has(box) => :name_taken
     :set_value(box, _) | :move_box(box, _) | :link(box, _, _) | :delete_box(box)
       if not @boxes.has(box) => :no_such_box
+    :rename_box(box, _) if not @boxes.has(box) => :no_such_box
+    :rename_box(_, name) if @boxes.has(name) => :name_taken
     :link(_, _, target) | :set_variable(_, target) if not is_valid_target(@boxes, target) =>
       :no_such_box
     :remove_variable(variable) if not @variables.has(variable) => :no_such_variable
@@ -85,6 +88,11 @@ pub fn Diagram.apply(edit self, change: Edit) {
     :move_box(box, place) => @boxes[box].place = place
     :link(box, :next, target) => @boxes[box].next = target
     :link(box, :prev, target) => @boxes[box].prev = target
+    :rename_box(box, name) => {
+      redirect(edit @variables, edit @boxes, box, name)
+      node = @boxes.swap_remove(box) else panic("the edit fits")
+      @boxes[name] = node
+    }
     :delete_box(box) => {
       redirect(edit @variables, edit @boxes, box, none)
       @boxes.swap_remove(box)
@@ -111,6 +119,9 @@ pub spec fn Diagram.box_after(self, change: Edit, name: Name) -> Node? {
     :move_box(box, place) if box == name => Node { ..try node, place }
     :link(box, :next, target) if box == name => Node { ..try node, next: target }
     :link(box, :prev, target) if box == name => Node { ..try node, prev: target }
+    :rename_box(box, _) if box == name => none
+    :rename_box(box, to) =>
+      (try @boxes.get(if to == name { box } else { name })).with_redirect(box, to)
     :delete_box(box) => if box == name { none } else { (try node).with_redirect(box, none) }
     else => node
   }
@@ -121,6 +132,7 @@ pub spec fn Diagram.variable_after(self, change: Edit, name: Name) -> (Name?)? {
   match change {
     :set_variable(variable, target) if variable == name => some(target)
     :remove_variable(variable) if variable == name => none
+    :rename_box(box, to) => some(redirected(try @variables.get(name), box, to))
     :delete_box(box) => some(redirected(try @variables.get(name), box, none))
     else => @variables.get(name)
   }
@@ -133,8 +145,13 @@ fn redirect(edit variables: Map<Name, Name?>, edit boxes: Map<Name, Node>, from:
   claim every name, target in variables { target == redirected((old variables)[name], from, to) }
   claim every name, node in boxes { node == (old boxes)[name].with_redirect(from, to) }
 
-  for _, edit target in variables { target = redirected(target, from, to) }
-  for _, edit node in boxes { node = node.with_redirect(from, to) }
+  for _, edit target in variables {
+    if target == from { target = to }
+  }
+
+  for _, edit node in boxes {
+    if node.next == from or node.prev == from { node = node.with_redirect(from, to) }
+  }
 }
 
 fn redirected(target: Name?, from: Name, to: Name?) -> Name? {

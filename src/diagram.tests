@@ -17,10 +17,26 @@ test "deleting a box makes whatever pointed to it null" {
     == edited(Diagram(), "NEW a 1 0 0; NEW c 3 2 0; VAR head a; VAR p null")
 }
 
+test "renaming a box keeps its arrows, and whatever pointed to it" {
+  expect edited(three_boxes(), "VAR p b; LINK b prev b; RENAME b z") == edited(
+    three_boxes(),
+    "DELETE b; NEW z 2 1 0; LINK a next z; LINK z next c; LINK z prev z; VAR p z",
+  )
+}
+
 test "an edit that doesn't fit is told why" {
   expect three_boxes().misfit(edit_of("NEW a 1 0 0")) == :name_taken
+  expect three_boxes().misfit(edit_of("RENAME a b")) == :name_taken
   expect three_boxes().misfit(edit_of("UNVAR a")) == :no_such_variable
 
-  line = each("VALUE z 1", "MOVE z 0 0", "LINK z next a", "LINK a prev z", "DELETE z", "VAR p z")
+  line = each(
+    "VALUE z 1",
+    "MOVE z 0 0",
+    "LINK z next a",
+    "LINK a prev z",
+    "RENAME z y",
+    "DELETE z",
+    "VAR p z",
+  )
   expect three_boxes().misfit(edit_of(line)) == :no_such_box
 }

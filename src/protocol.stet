@@ -47,6 +47,7 @@ pub fn parse_edit(words: [Str]) -> Edit? {
     ["LINK", box, arrow, target] => {
       :link(try Name.of(box), try Arrow.from_name(arrow), try Name.of(target))
     }
+    ["RENAME", box, name] => :rename_box(try Name.of(box), try Name.of(name))
     ["DELETE", box] => :delete_box(try Name.of(box))
     ["VAR", variable, "null"] => :set_variable(try Name.of(variable), none)
     ["VAR", variable, target] => :set_variable(try Name.of(variable), try Name.of(target))
@@ -120,6 +121,7 @@ fn format_edit(change: Edit) -> Text {
     :set_value(box, value) => "VALUE {box} {value}"
     :move_box(box, place) => "MOVE {box} {place.x} {place.y}"
     :link(box, arrow, target) => "LINK {box} {arrow.name} {target else "null"}"
+    :rename_box(box, name) => "RENAME {box} {name}"
     :delete_box(box) => "DELETE {box}"
     :set_variable(variable, target) => "VAR {variable} {target else "null"}"
     :remove_variable(variable) => "UNVAR {variable}"

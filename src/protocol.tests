@@ -5,6 +5,7 @@ test "an edit reads back as it was written" {
     "MOVE a 1 -2",
     "LINK a next b",
     "LINK a prev null",
+    "RENAME a b",
     "DELETE a",
     "VAR head a",
     "VAR head null",

@@ -30,6 +30,7 @@ pub type SmallEdit =
   | set_value(SmallBox, Bool)
   | move_box(SmallBox, Bool)
   | link(SmallBox, Arrow, SmallBox?)
+  | rename_box(SmallBox, SmallBox)
   | delete_box(SmallBox)
   | set_variable(SmallVariable, SmallBox?)
   | remove_variable(SmallVariable)
@@ -40,6 +41,7 @@ pub fn SmallEdit.full(self) -> Edit {
     :set_value(box, is_one) => "VALUE {box.name} {if is_one { 1 } else { 2 }}"
     :move_box(box, is_left) => "MOVE {box.name} {if is_left { 0 } else { 1 }} 0"
     :link(box, arrow, target) => "LINK {box.name} {arrow.name} {target?.name else "null"}"
+    :rename_box(box, name) => "RENAME {box.name} {name.name}"
     :delete_box(box) => "DELETE {box.name}"
     :set_variable(variable, target) => "VAR {variable.name} {target?.name else "null"}"
     :remove_variable(variable) => "UNVAR {variable.name}"
