@@ -2,6 +2,7 @@
 import ./correction { correct, edits_between }
 import ./diagram { Diagram, Edit }
 import ./messages { Count, Event, Question, Refusal, StudentCommand, TeacherCommand }
+import ./structure { have_same_structure }
 import ./tally { Tally }
 
 const max_students = 500
@@ -92,13 +93,17 @@ fn Classroom.teacher_view(self) -> List<Event> {
 }
 
 fn Classroom.reveal_answer(edit self) -> News fails Refusal {
-  answer = copy (@round else fail Refusal.no_question).answer
+  Round { answer, tally, .. } = copy @round else fail Refusal.no_question
   var corrections = Map<Int, List<Event>>()
   for id, student in @students {
-    corrections[id] = [:revealed(correct(student.diagram, answer))]
+    is_right = have_same_structure(student.diagram, answer)
+    corrections[id] = [:verdict(is_right), :revealed(correct(student.diagram, answer))]
   }
 
-  to_teachers: List<Event> = [:revealed(edits_between(@board, answer))]
+  to_teachers: List<Event> = [
+    :right_idea(tally.idea_like(answer)),
+    :revealed(edits_between(@board, answer)),
+  ]
   @settle_on(answer)
   News { to_students: :separate(corrections), to_teachers }
 }

@@ -70,9 +70,13 @@ test "guesses and the answer stay private, and then each student gets their own 
     expect send("bo", "SHOW") == unchanged and send("late", "JOIN") == unchanged
     expect receive("teacher") == "COUNT 0/3"
 
-    expect send("teacher", "REVEAL") == "REVEALED 1; VAR head b; OK"
-    expect receive("ann") == "REVEALED 4; UNVAR p; NEW a 1 0 0; LINK a next b; VAR head b"
-    expect receive("bo") == "REVEALED 1; VAR head b" and receive("late") == "REVEALED 1; VAR head b"
+    expect send("teacher", "REVEAL") == "VERDICT no_idea; REVEALED 1; VAR head b; OK"
+    expect receive("ann")
+      == "VERDICT wrong; REVEALED 4; UNVAR p; NEW a 1 0 0; LINK a next b; VAR head b"
+    for student in ["bo", "late"] {
+      expect receive(student) == "VERDICT wrong; REVEALED 1; VAR head b"
+    }
+
     expect send("ann", "DELETE a") == "ERR no_question"
   })
 }
@@ -96,6 +100,10 @@ test "the teacher has a live count of each idea, and can look at one" {
     close("bo")
     expect receive("teacher") == "COUNT 1/2 2:1"
     expect receive("ann") == "" and receive("cy") == ""
+
+    expect send("teacher", "REVEAL") == "VERDICT idea 2; REVEALED 1; VAR head b; OK"
+    expect receive("cy")
+      == "VERDICT right; REVEALED 4; DELETE b; RENAME mine b; MOVE b 1 0; LINK a next b"
   })
 }
 
@@ -146,8 +154,8 @@ test "an edit that races the reveal is either corrected or refused" {
       only: [],
       () => tasks.all(() => send("ann", "VALUE b 7"), () => send("teacher", "REVEAL")),
     )
-    expect heard == "VALUE b 7; OK; REVEALED 2; VALUE b 2; VAR head b"
-      or heard == "REVEALED 1; VAR head b; ERR no_question"
+    expect heard == "VALUE b 7; OK; VERDICT wrong; REVEALED 2; VALUE b 2; VAR head b"
+      or heard == "VERDICT wrong; REVEALED 1; VAR head b; ERR no_question"
   })
 }
 

@@ -31,6 +31,8 @@ pub type Event =
   | count(Count)
   | idea(number: Int, change: Edit)
   | withdrawn
+  | verdict(is_right: Bool)
+  | right_idea(Int?)
   | revealed(correction: List<Edit>)
   | canceled(correction: List<Edit>)
 

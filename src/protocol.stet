@@ -92,6 +92,9 @@ fn format_event(event: Event) -> Text {
     :count(count) => format_count(count)
     :idea(number, change) => "IDEA {number} {format_edit(change)}"
     :withdrawn => "WITHDRAWN"
+    :verdict(is_right) => if is_right { "VERDICT right" } else { "VERDICT wrong" }
+    :right_idea(some(number)) => "VERDICT idea {number}"
+    :right_idea(none) => "VERDICT no_idea"
     :revealed(correction) => format_correction("REVEALED", correction)
     :canceled(correction) => format_correction("CANCELED", correction)
   }
