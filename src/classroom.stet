@@ -1,8 +1,8 @@
 // The rules of the class: what each command changes, and who is told what. Nothing here waits.
-import ./correction { correct, edits_between }
+import ./correction { correct, edits_between, leads_to }
 import ./diagram { Diagram, Edit }
 import ./messages { Count, Event, Question, Refusal, StudentCommand, TeacherCommand }
-import ./structure { have_same_structure }
+import ./structure { have_same_structure, is_alike }
 import ./tally { Tally }
 
 const max_students = 500
@@ -20,11 +20,29 @@ pub type Classroom {
   round: Round? = none,
   students: Map<Int, Student> = Map(),
 }
+  // **Mirroring.** Between questions, everyone's copy is the board.
+  claim @round is not none or every _, student in @students {
+    identical(student.diagram, @board) and not student.has_submitted
+  }
+
+  // **Counting.** The tally has the present copy of each student who has submitted, and no other.
+  claim if @round is some(round) {
+    every id: Int {
+      identical(round.tally.predictions.get(id)?.guess, submitted(@students, id))
+    }
+  }
+
+spec fn submitted(students: Map<Int, Student>, id: Int) -> Frozen<Diagram>? {
+  student = try students.get(id)
+  if student.has_submitted { student.diagram } else { none }
+}
 
 pub fn Classroom.new() -> Classroom { Classroom { board: Frozen.of(Diagram()) } }
 
 // Returns false if the class is full.
 pub fn Classroom.join(edit self, id: Int) -> Bool {
+  require not @students.has(id)
+
   if @students.size >= max_students { return false }
   @students[id] = Student { diagram: @board }
   true
@@ -54,6 +72,13 @@ pub data News {
 fn to_everyone(event: Event) -> News { News { to_students: :same([event]), to_teachers: [event] } }
 
 pub fn Classroom.run_teacher(edit self, command: TeacherCommand) -> News fails Refusal {
+  claim if command is :reveal_answer and old @round is some(round) {
+    succeeds
+      and corrects_everyone(old @students, result.to_students, round.answer)
+      and identical(@board, round.answer)
+      and @round is none
+  }
+
   match command {
     :show => News { reply: @teacher_view() }
     :change_board(change) => {
@@ -92,13 +117,37 @@ fn Classroom.teacher_view(self) -> List<Event> {
   events
 }
 
+// **Corrections.** Each student is told truly whether they were right, and is sent edits that take
+// their own copy exactly to the answer.
+spec fn corrects_everyone(students: Map<Int, Student>, news: StudentNews, answer: Diagram) -> Bool {
+  news is :separate(letters) and every id, student in students {
+    letters.get(id) is some(letter) and is_correction(letter, student.diagram, answer)
+  }
+}
+
+spec fn is_correction(letter: [Event], guess: Diagram, answer: Diagram) -> Bool {
+  letter is [:verdict(is_right), :revealed(edits)]
+    and is_right == is_alike(guess, answer)
+    and leads_to(guess, edits, answer)
+}
+
+fn correction_for(guess: Diagram, answer: Diagram) -> List<Event> {
+  claim is_correction(result, guess, answer)
+
+  [:verdict(have_same_structure(guess, answer)), :revealed(correct(guess, answer))]
+}
+
 fn Classroom.reveal_answer(edit self) -> News fails Refusal {
+  claim if old @round is some(round) {
+    succeeds
+      and corrects_everyone(old @students, result.to_students, round.answer)
+      and identical(@board, round.answer)
+      and @round is none
+  }
+
   Round { answer, tally, .. } = copy @round else fail Refusal.no_question
   var corrections = Map<Int, List<Event>>()
-  for id, student in @students {
-    is_right = have_same_structure(student.diagram, answer)
-    corrections[id] = [:verdict(is_right), :revealed(correct(student.diagram, answer))]
-  }
+  for id, student in @students { corrections[id] = correction_for(student.diagram, answer) }
 
   to_teachers: List<Event> = [
     :right_idea(tally.idea_like(answer)),
@@ -121,6 +170,8 @@ fn Classroom.cancel(edit self) -> News fails Refusal {
 
 // Ends any question, and gives everyone the same diagram.
 fn Classroom.settle_on(edit self, board: Frozen<Diagram>) {
+  claim identical(@board, board), @round is none
+
   @board = board
   @round = none
   for _, edit student in @students { student = Student { diagram: board } }
