@@ -5,6 +5,8 @@ import ./messages { Count, Event, Question, Refusal, StudentCommand, TeacherComm
 import ./structure { have_same_structure, is_alike }
 import ./tally { Tally }
 
+part secrecy
+
 const max_students = 500
 const max_boxes = 200
 const max_variables = 100
@@ -157,12 +159,25 @@ fn Classroom.reveal_answer(edit self) -> News fails Refusal {
   News { to_students: :separate(corrections), to_teachers }
 }
 
+fn cancellation_for(guess: Diagram, board: Diagram) -> List<Event> {
+  claim result is [:canceled(edits)] and leads_to(guess, edits, board)
+
+  [:canceled(edits_between(guess, board))]
+}
+
 fn Classroom.cancel(edit self) -> News fails Refusal {
+  claim fails == (old @round is none)
+  claim @round is none, identical(@board, old @board)
+  claim every id: Int { @students.has(id) == (old @students).has(id) }
+  claim if succeeds {
+    result.to_students is :separate(letters) and every id, student in old @students {
+      identical(letters.get(id), cancellation_for(student.diagram, @board))
+    }
+  }
+
   if @round is none { fail Refusal.no_question }
   var corrections = Map<Int, List<Event>>()
-  for id, student in @students {
-    corrections[id] = [:canceled(edits_between(student.diagram, @board))]
-  }
+  for id, student in @students { corrections[id] = cancellation_for(student.diagram, @board) }
 
   @settle_on(@board)
   News { to_students: :separate(corrections), to_teachers: [:canceled([])] }
@@ -171,6 +186,7 @@ fn Classroom.cancel(edit self) -> News fails Refusal {
 // Ends any question, and gives everyone the same diagram.
 fn Classroom.settle_on(edit self, board: Frozen<Diagram>) {
   claim identical(@board, board), @round is none
+  claim every id: Int { @students.has(id) == (old @students).has(id) }
 
   @board = board
   @round = none

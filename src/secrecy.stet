@@ -1,0 +1,88 @@
+// **Secrecy.** Until the reveal, nothing that a student is told depends on the answer or on a
+// classmate's guess.
+//
+// Each function here makes the same call in two classrooms that look the same to one student, and
+// claims that the student is told the same in both, and that they still look the same. So it holds
+// for any series of calls. Nothing runs these functions. They're only here to be proved.
+part of classroom
+
+// The rooms may differ in the answer, the tally, and everything about the other students.
+spec fn look_the_same(a: Classroom, b: Classroom, viewer: Int) -> Bool {
+  identical(a.board, b.board)
+    and a.round?.question == b.round?.question
+    and a.students.has(viewer)
+    and identical(a.students.get(viewer), b.students.get(viewer))
+}
+
+type Reply = accepted(List<Event>) | refused(Refusal)
+
+fn Classroom.reply_to(edit self, id: Int, command: StudentCommand) -> Reply {
+  :accepted(@run_student(id, command) catch refusal { return :refused(refusal) })
+}
+
+// Returns what one student is sent because of a teacher's command.
+fn Classroom.overhear(edit self, viewer: Int, command: TeacherCommand) -> List<Event> {
+  news = @run_teacher(command) catch _ { return [] }
+  match news.to_students {
+    :nothing => []
+    :same(events) => events
+    :separate(letters) => letters.get(viewer) else []
+  }
+}
+
+pub fn own_command_shows_nothing(
+  take a: Classroom,
+  take b: Classroom,
+  viewer: Int,
+  command: StudentCommand,
+) -> ProofOnly<Bool> fails nothing {
+  proved require look_the_same(a, b, viewer)
+  claim result
+
+  (in_a, in_b) = (a.reply_to(viewer, command), b.reply_to(viewer, command))
+  proof_only(identical(in_a, in_b) and look_the_same(a, b, viewer))
+}
+
+pub fn teacher_shows_nothing(
+  take a: Classroom,
+  take b: Classroom,
+  viewer: Int,
+  command: TeacherCommand,
+) -> ProofOnly<Bool> fails nothing {
+  proved require look_the_same(a, b, viewer), command is not :reveal_answer
+  claim result
+
+  (in_a, in_b) = (a.overhear(viewer, command), b.overhear(viewer, command))
+  proof_only(identical(in_a, in_b) and look_the_same(a, b, viewer))
+}
+
+// The rest may happen in just one of the rooms, so they have to leave no trace at all.
+
+pub fn answer_leaves_no_trace(take room: Classroom, viewer: Int, change: Edit) -> ProofOnly<Bool>
+    fails nothing {
+  proved require room.students.has(viewer)
+  claim result
+
+  heard = room.overhear(viewer, :change_answer(change))
+  proof_only(heard.is_empty() and look_the_same(old room, room, viewer))
+}
+
+type ClassmateAction = join | leave | run(StudentCommand)
+
+pub fn classmate_leaves_no_trace(
+  take room: Classroom,
+  viewer: Int,
+  classmate: Int,
+  action: ClassmateAction,
+) -> ProofOnly<Bool> fails nothing {
+  proved require room.students.has(viewer), classmate != viewer
+  claim result
+
+  match action {
+    :join => _ = room.join(classmate)
+    :leave => room.leave(classmate)
+    :run(command) => _ = room.reply_to(classmate, command)
+  }
+
+  proof_only(look_the_same(old room, room, viewer))
+}
