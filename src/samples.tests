@@ -14,12 +14,10 @@ pub fn edited(take start: Diagram, script: Str) -> Diagram {
 }
 
 // head -> a:1 -> b:2 -> c:3
-pub fn three_boxes() -> Diagram {
-  edited(
-    Diagram(),
-    "NEW a 1 0 0; NEW b 2 1 0; NEW c 3 2 0; LINK a next b; LINK b next c; VAR head a",
-  )
-}
+pub const three_boxes_script =
+  "NEW a 1 0 0; NEW b 2 1 0; NEW c 3 2 0; LINK a next b; LINK b next c; VAR head a"
+
+pub fn three_boxes() -> Diagram { edited(Diagram(), three_boxes_script) }
 
 // Generated edits use only a few names and values, so that they often meet.
 pub type SmallBox = a | b | c | d

@@ -28,11 +28,13 @@ pub type State {
   last_count: Frozen<Count?> = Frozen.of(none),  // What the teachers were last told.
 }
 
+pub fn State.new() -> State { State {} }
+
 fn State.visit_tables(edit self, edit visitor: Visitor) {
   @outboxes.visit_with_rows(edit visitor, Outbox.visit_tables)
 }
 
-pub fn new() -> SharedState<State> { shared_state.new(State {}, State.visit_tables) }
+pub fn new() -> SharedState<State> { shared_state.new(State(), State.visit_tables) }
 
 // Returns none if the class is full. There's always room for a teacher.
 pub fn State.join(edit self, edit tx: Tx, role: Role) -> Client? {
