@@ -190,6 +190,20 @@ test "when two teachers edit at once, everyone hears it in the same order" {
   })
 }
 
+test "a student who stops reading is dropped, and holds nobody up" {
+  with_class(() => {
+    question = "?".repeat(1000)
+    for _ in 0..25 {
+      expect send("teacher", List.filled(50, "ASK {question}; CANCEL").join("; ")).count("OK")
+        == 100
+      expect receive("bo").count("CANCELED 0") == 50
+    }
+
+    expect receive("ann").ends_with("; BYE too_slow")
+    expect send("teacher", "ASK who is left?") == "ASKED who is left?; COUNT 0/1; OK"
+  })
+}
+
 test "a student may listen in silence for a whole lesson" {
   with_class(() => {
     wait(3h)
