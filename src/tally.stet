@@ -23,8 +23,17 @@ pub fn Tally.idea_like(self, drawn: Diagram) -> Int? {
 
   claim if result is some(idea) { idea <= @last_idea }
 
+  var ruled_out = Set<Int>()
   for _, prediction in @predictions {
+    invariant every _, other in @predictions {
+      if ruled_out.has(other.idea) { not is_alike(other.guess, drawn) }
+    }
+
+    invariant every id, other in @predictions { _rest.has(id) or ruled_out.has(other.idea) }
+
+    if ruled_out.has(prediction.idea) { continue }
     if have_same_structure(prediction.guess, drawn) { return prediction.idea }
+    ruled_out.add(prediction.idea)
   }
 
   none
