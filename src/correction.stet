@@ -71,8 +71,6 @@ fn Script.rename_boxes(edit self, partners: Map<Name, Name>, goal: Diagram) {
 
   var waiting = partners.filter((box, partner) => box != partner)
   while not waiting.is_empty() {
-    invariant identical(@start, old @start)
-
     (box, name) = (copy waiting.key_at(0), copy waiting.value_at(0))
     waiting.swap_remove(box)
 
@@ -134,7 +132,6 @@ fn Script.remove_extra_variables(edit self, goal: Diagram) {
 
   names = @current.variables.keys()
   for at, name in names {
-    invariant identical(@start, old @start)
     invariant every left: Name {
       if @current.variables.has(left) { goal.variables.has(left) or names[at..].has(left) }
     }
@@ -150,8 +147,6 @@ fn Script.delete_extra_boxes(edit self, goal: Diagram) {
 
   boxes = @current.boxes.keys()
   for at, box in boxes {
-    invariant identical(@start, old @start)
-    invariant has_no_extra_variables(@current, goal)
     invariant every left: Name {
       if @current.boxes.has(left) { goal.boxes.has(left) or boxes[at..].has(left) }
     }
@@ -185,7 +180,6 @@ fn Script.draw_arrows(edit self, goal: Diagram) {
   claim every box: Name { @current.boxes.get(box) == goal.boxes.get(box) }
 
   for box, wanted in goal.boxes {
-    invariant identical(@start, old @start)
     invariant has_no_extra_variables(@current, goal), has_no_extra_boxes(@current, goal)
     invariant every any_box, _ in goal.boxes { is_drawn(@current, goal, any_box) }
     invariant every done, node in goal.boxes { _rest.has(done) or @current.boxes.get(done) == node }
@@ -202,9 +196,7 @@ fn Script.set_variables(edit self, goal: Diagram) {
   claim every name: Name { @current.variables.get(name) == goal.variables.get(name) }
 
   for name, target in goal.variables {
-    invariant identical(@start, old @start)
     invariant has_no_extra_variables(@current, goal)
-    invariant every box: Name { @current.boxes.get(box) == (old @current).boxes.get(box) }
     invariant every done, _ in goal.variables {
       _rest.has(done) or @current.variables.get(done) == goal.variables.get(done)
     }

@@ -42,10 +42,6 @@ proof fn path_is_met(a: Diagram, b: Diagram, path: Path) {
   claim is_met(a, b, reach(a, path), reach(b, path))
 }
 
-proof fn reaches_a_box(drawn: Diagram, path: Path) {
-  claim if reach(drawn, path) is some(box) { drawn.boxes.has(box) }
-}
-
 proof fn variable_is_met(a: Diagram, b: Diagram, name: Name) {
   require a.variables.has(name), b.variables.has(name)
   claim is_met(a, b, a.variables[name], b.variables[name])
@@ -71,34 +67,9 @@ proof fn arrows_are_met(a: Diagram, b: Diagram, box: Name, partner: Name) {
         and value_at(b, path) == right.value
     }
   } by {
-    reaches_a_box(a, path)
-    reaches_a_box(b, path)
     path_is_met(a, b, :follow(path, :next))
     path_is_met(a, b, :follow(path, :prev))
   }
-}
-
-proof fn nulls_agree(a: Diagram, b: Diagram, left: Name?, right: Name?) {
-  require is_alike(a, b), is_met(a, b, left, right)
-  claim (left is none) == (right is none)
-
-  prove every path: Path { (reach(a, path) is none) == (reach(b, path) is none) } by {
-    reaches_a_box(a, path)
-    reaches_a_box(b, path)
-    prove value_at(a, path) == value_at(b, path)
-  }
-}
-
-proof fn sharing_agrees(
-  a: Diagram,
-  b: Diagram,
-  left: Name?,
-  right: Name?,
-  box: Name?,
-  partner: Name?,
-) {
-  require is_alike(a, b), is_met(a, b, left, right), is_met(a, b, box, partner)
-  claim (left == box) == (right == partner)
 }
 
 proof fn clash_is_a_difference(
@@ -110,13 +81,6 @@ proof fn clash_is_a_difference(
 ) {
   require all_met(a, b, partners), is_met(a, b, left, right)
   claim if is_alike(a, b) { not clashes(partners, left, right) }
-
-  if is_alike(a, b) {
-    nulls_agree(a, b, left, right)
-    prove every box, partner in partners { (left == box) == (right == partner) } by {
-      sharing_agrees(a, b, left, right, box, partner)
-    }
-  }
 }
 
 // ## No difference is missed
