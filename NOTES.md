@@ -16,3 +16,17 @@ SPEC.md is silent on these, and each is decided as follows until the owner says 
 5. Only the teacher changes the board, and between questions everyone's copy is the board.
 6. No arrow points to a box that isn't there.
 7. A slow or broken client doesn't hold up the class.
+
+## Other rules
+- Students have no names or accounts. Each connection that joins is one student, and one who joins during a question starts from the board.
+- Values are compared as text, so 7 and 07 differ. Boxes and variables have separate names, and case matters.
+- A student who never submits still gets a verdict and a correction, for their copy as it stands.
+- Any accepted edit or RESET withdraws a prediction, even one that changes nothing.
+- A student's command applies to the question that's open when it arrives.
+- Ideas are numbered from 1 in each question. One that nobody holds any more disappears, and its number isn't used again. COUNT lists the most popular first, and the older of two that tie.
+- A teacher who is behind gets only the latest of several counts in a row.
+- A correction removes before it adds, so it stays within a diagram's limits. When two boxes have to trade names, one is briefly called `spare1`, or the next such name that's free.
+- Teachers may be connected several times, and all share one board and one question.
+- Once a client has signed in, a line that isn't a command gets an error and doesn't close the connection, so that a typo doesn't cost a student their guess.
+- A client that has signed in may be silent for any time, but only for a minute before that or partway through a line. One that falls 1 MiB behind, or reads nothing that it's sent for a minute, is disconnected.
+- Runs of whitespace in a question become one space. Control characters are refused in questions and values.

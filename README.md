@@ -1,3 +1,95 @@
 # Predict The Pointer Board
 
-A TCP server that mirrors a teacher's box-and-arrow diagram, takes students' predictions of the next step, and groups those that have the same structure.
+A TCP server for teaching linked lists. It mirrors the teacher's diagram of variables, boxes and arrows to a class. When the teacher asks a question, each student edits a private copy to show what they expect, and the teacher sees a live count of each idea. At the reveal, every student gets the edits that turn their guess into the true diagram.
+
+## Running it
+    stet build
+    export TEACHERS="ms-lee:$(openssl rand -hex 16)"; echo "$TEACHERS"
+    tmp/main --listen 127.0.0.1:7000
+
+The teacher's token is the part after the colon. For more teachers, add more pairs with commas. Connect with any line-based client, such as `nc 127.0.0.1 7000`. Nothing is saved to disk, and the connection isn't encrypted, so use a network that you trust, or a tunnel.
+
+In this lesson, `>` marks what's typed. The server's echo of each edit and its `OK` are left out.
+
+    Teacher                             Student
+    > TEACH <token>
+    CLEAR
+    > NEW a 1 0 0
+    > VAR head a                        > JOIN
+                                        CLEAR
+                                        NEW a 1 0 0
+                                        VAR head a
+    > ASK push(0)
+    ASKED push(0)                       ASKED push(0)
+    COUNT 0/1
+    > ANSWER NEW b 0 -1 0               > NEW mine 0 5 5
+    > ANSWER LINK b next a              > VAR head mine
+    > ANSWER VAR head b                 > SUBMIT
+    COUNT 1/1 1:1
+    > REVEAL
+    VERDICT no_idea                     VERDICT wrong
+    REVEALED 3                          REVEALED 3
+    NEW b 0 -1 0                        RENAME mine b
+    LINK b next a                       MOVE b -1 0
+    VAR head b                          LINK b next a
+
+## The protocol
+Lines are UTF-8, with words separated by spaces. A client's first line is `JOIN` for a student, or `TEACH token`, and is answered as `SHOW` is. The reply to each command ends with `OK`, or is just `ERR reason` if the command changed nothing. Other lines can arrive between replies. `BYE reason` means that the server is closing the connection.
+
+A client keeps one diagram, and applies each edit line that it *receives*. Its own edits are echoed back when they're accepted.
+
+| Edit | Meaning |
+|-|-|
+| `NEW box value x y` | Adds a box, whose arrows are null |
+| `VALUE box value`, `MOVE box x y` | Changes its value, or its place |
+| `LINK box next target`, `LINK box prev target` | Points an arrow at a box, or at `null` |
+| `RENAME box name` | Whatever pointed to the box still does |
+| `DELETE box` | Whatever pointed to the box becomes null |
+| `VAR variable target`, `UNVAR variable` | Adds or changes a variable, or removes it |
+
+A name is 1 to 32 ASCII letters, digits or underscores, and can't be `null`. A value is one word of up to 64 bytes, and x and y are 32-bit integers.
+
+| From | Command | Meaning |
+|-|-|-|
+| anyone | `SHOW` | Sends `CLEAR` and the edits that draw your diagram, and then any open question. A teacher also gets its answer and count |
+| teacher | an edit | Changes the board for everyone. It's refused while a question is open |
+| teacher | `ASK text` | Opens a question. The answer and each student's copy start as the board |
+| teacher | `ANSWER edit` | Changes the hidden answer. Teachers get the same line, which isn't for the board |
+| teacher | `IDEA n` | Sends `IDEA n edit` for each edit from the board to one student's drawing of that idea |
+| teacher | `REVEAL` | Ends the question, and makes the answer the board |
+| teacher | `CANCEL` | Ends the question, and throws the answer away unseen |
+| student | an edit, `RESET` | Changes your copy, or takes it back to the board, while a question is open |
+| student | `SUBMIT` | Makes your copy your prediction |
+
+| The server sends | Meaning |
+|-|-|
+| `CLEAR` | Empty your diagram |
+| `ASKED text` | A question is open |
+| `COUNT 5/8 2:4 1:1` | To teachers: 5 of 8 students have submitted. Four hold idea 2, and one holds idea 1 |
+| `WITHDRAWN` | You changed your copy, so it isn't counted until you submit it again |
+| `VERDICT right`, `VERDICT wrong` | To a student at the reveal: whether your copy has the answer's structure |
+| `VERDICT idea n`, `VERDICT no_idea` | To teachers at the reveal: which idea was right |
+| `REVEALED n`, `CANCELED n` | The question is over, and the next n lines are the edits that take your diagram to the board |
+
+`ERR`'s reasons are `bad_command`, `name_taken`, `no_such_box`, `no_such_variable`, `no_such_idea`, `no_question`, `question_open`, `too_many_boxes` and `too_many_variables`. `BYE`'s are `bad_greeting`, `wrong_token`, `try_later`, `class_full`, `full`, `line_too_long`, `too_slow`, `idle` and `shutting_down`.
+
+There's room for 500 students, 200 boxes and 100 variables in a diagram, and 1,024 bytes in a line. With all of those at their limits, one `SUBMIT` took up to about 30 ms, and a reveal 0.6 s, during which other clients wait.
+
+## What's proved
+These hold for every input, for calls that return.
+- **Grouping.** Two submitted predictions are one idea exactly when they have the same variables, every path such as `head.next.prev` finds the same value in both, and two paths that meet in one also meet in the other.
+- **Counting.** The tally has the present copy of each student who has submitted and no other, and its number for an idea is how many of those hold it.
+- **Corrections.** A reveal of an open question has a correction and a true verdict for every student. Each edit in it fits, and they take the server's record of that student's copy exactly to the answer, including names and places.
+- **Secrecy.** Until the reveal, the events and refusals that the class's rules give a student are the same whatever the answer is and whatever classmates do.
+- **Mirroring.** Between questions, the server's record of every copy is the board.
+- No arrow or variable points to a missing box.
+
+## What's only tested
+The proofs end at the class's rules. These are only tested: signing in, parsing and printing lines, delivering each to the right client in order, that a client which follows them has the same copy as the server's record, that `SUBMIT` and later edits mark a copy as submitted or not, the limits, dropping a slow client, and that a right guess stays right through its correction. That the edits in a correction fit is also checked at run time.
+
+The tests include random lessons against a plain model, and against a twin lesson with no secrets. test/full_class.py runs the built server at its limits. Nothing covers what a student might learn from how long a reply takes.
+
+## The code
+- **diagram**, **structure**, **correction** and **tally** are about diagrams: editing, comparing, correcting and grouping them.
+- **classroom** has the rules of a lesson, in terms of **messages**, and **secrecy** states what they keep hidden.
+- **protocol** reads and writes lines, **state** puts them in each client's **outbox**, and **talk** runs a connection.
