@@ -147,6 +147,24 @@ test "a teacher who reconnects finds the question and its answer" {
   })
 }
 
+test "a second teacher hears all that's meant for teachers, and none of the first one's replies" {
+  with_class(() => {
+    _ = send("projector", "TEACH {token}")
+    _ = send("teacher", "VAR p b; SHOW; oops; ASK next?; ANSWER VAR head b")
+    expect receive("projector") == "VAR p b; ASKED next?; COUNT 0/2; ANSWER VAR head b"
+
+    _ = send("ann", "VAR head b; SUBMIT")
+    expect send("teacher", "IDEA 1") == "COUNT 1/2 1:1; IDEA 1 VAR head b; OK"
+    expect receive("projector") == "COUNT 1/2 1:1"
+
+    _ = send("teacher", "REVEAL")
+    expect receive("projector") == "VERDICT idea 1; REVEALED 1; VAR head b"
+
+    _ = send("projector", "ASK again?; CANCEL")
+    expect receive("teacher") == "ASKED again?; COUNT 0/2; CANCELED 0"
+  })
+}
+
 test "an edit that races the reveal is either corrected or refused" {
   with_class(() => {
     ask()
