@@ -19,6 +19,13 @@ fn send(connection: Str, script: Str) -> Text {
 
 fn receive(connection: Str) -> Text { lines_in(write_bytes(connection, "", 1s)) }
 
+// Like `receive`, and the server has to have closed the connection.
+fn last_words(connection: Str) -> Text {
+  reply = write_bytes(connection, "", 1s)
+  expect reply.is_closed()
+  lines_in(reply)
+}
+
 fn lines_in(reply: scenarios.Reply) -> Text { reply.bytes().utf8_lossy().lines().join("; ") }
 
 // Starts the server with a teacher, two students, and the list head -> a:1 -> b:2 on the board.
@@ -189,7 +196,11 @@ test "a bad first line closes the connection, and the lines after it aren't run"
 }
 
 test "a line that's too long closes the connection" {
-  with_class(() => { expect send("ann", "x".repeat(1025)) == "BYE line_too_long" })
+  with_class(() => {
+    expect send("ann", "x".repeat(1024)) == "ERR bad_command"
+    reply = write_bytes("ann", "{"x".repeat(1025)}\n", 1s)
+    expect lines_in(reply) == "BYE line_too_long" and reply.is_closed()
+  })
 }
 
 test "when two teachers edit at once, everyone hears it in the same order" {
@@ -230,6 +241,77 @@ test "a student may listen in silence for a whole lesson" {
   })
 }
 
+test "a client that doesn't sign in is dropped after a minute" {
+  with_server(() => {
+    _ = write_bytes("stranger", each("", "JOI"), 1s)
+    wait(55s)
+    expect receive("stranger") == ""
+
+    wait(5s)
+    expect last_words("stranger") == "BYE idle"
+  })
+}
+
+test "a client that stops partway through a line is dropped after a minute, and the line isn't run" {
+  with_class(() => {
+    name = each("ann", "teacher")
+    _ = write_bytes(name, each("DELETE a", "SHOW\nDELETE a"), 1s)
+    wait(55s)
+    expect receive(name) == ""
+
+    wait(5s)
+    expect last_words(name) == "BYE idle"
+    expect receive("bo") == ""
+  })
+}
+
+test "what a stalled student is sent buys them no time, and their prediction goes with them" {
+  with_class(() => {
+    _ = write_bytes("ann", "SH", 1s)
+    wait(30s)
+    ask()
+    _ = write_bytes("bo", "SUBMIT\nSH", 1s)
+    expect receive("teacher") == "COUNT 1/2 1:1"
+
+    wait(31s)
+    expect last_words("ann") == "BYE idle"
+    expect receive("teacher") == "COUNT 1/1 1:1"
+
+    wait(30s)
+    expect last_words("bo") == "BYE idle"
+    expect receive("teacher") == "COUNT 0/0"
+  })
+}
+
+test "a line may arrive in slow pieces, and its sender may then be silent again" {
+  with_class(() => {
+    for piece in ["VAR ", "p "] {
+      _ = write_bytes("teacher", piece, 1s)
+      wait(50s)
+    }
+
+    expect send("teacher", "a\r") == "VAR p a; OK"
+    wait(3h)
+    expect send("teacher", "UNVAR p") == "UNVAR p; OK"
+  })
+}
+
+test "a student who reads nothing for a minute is dropped, even if they aren't far behind" {
+  with_class(() => {
+    close("bo")
+
+    // This is more than the network holds, and far less than an outbox does.
+    for _ in 0..2 {
+      _ = send("teacher", List.filled(50, "ASK {"?".repeat(1000)}; CANCEL").join("; "))
+    }
+
+    wait(50s)
+    expect send("teacher", "ASK who is left?") == "ASKED who is left?; COUNT 0/1; OK"
+    wait(15s)
+    expect receive("teacher") == "COUNT 0/0"
+  })
+}
+
 test "a shutdown doesn't wait for idle clients" {
   with_class(() => {
     since = checkpoint()
@@ -237,5 +319,6 @@ test "a shutdown doesn't wait for idle clients" {
     expect since.exit_codes() == [0]
     elapsed_ms = checkpoint().at - since.at
     expect elapsed_ms < 1000
+    expect last_words("ann") == "BYE shutting_down"
   })
 }
