@@ -34,6 +34,17 @@ pub type Classroom {
     }
   }
 
+  // **Limits.** The numbers here and in `is_within_limits` are README.md's. They don't use the
+  // constants above, or a slip in one of those would change the claim too.
+  claim @students.size <= 500
+  claim is_within_limits(@board)
+  claim if @round is some(round) { is_within_limits(round.answer) }
+  claim every _, student in @students { is_within_limits(student.diagram) }
+
+spec fn is_within_limits(drawn: Diagram) -> Bool {
+  drawn.boxes.size <= 200 and drawn.variables.size <= 100
+}
+
 spec fn submitted(students: Map<Int, Student>, id: Int) -> Frozen<Diagram>? {
   student = try students.get(id)
   if student.has_submitted { student.diagram } else { none }
@@ -44,6 +55,7 @@ pub fn Classroom.new() -> Classroom { Classroom { board: Frozen.of(Diagram()) } 
 // Returns false if the class is full.
 pub fn Classroom.join(edit self, id: Int) -> Bool {
   require not @students.has(id)
+  claim result == ((old @students).size < 500)
 
   if @students.size >= max_students { return false }
   @students[id] = Student { diagram: @board }
@@ -185,6 +197,7 @@ fn Classroom.cancel(edit self) -> News fails Refusal {
 
 // Ends any question, and gives everyone the same diagram.
 fn Classroom.settle_on(edit self, board: Frozen<Diagram>) {
+  proved require is_within_limits(board)
   claim identical(@board, board), @round is none
   claim every id: Int { @students.has(id) == (old @students).has(id) }
 

@@ -1,18 +1,34 @@
 import ./samples { edit_of }
 
-test "the board has room for 200 boxes and 100 variables" {
+type Surface = board | answer | guess
+
+fn Classroom.draw(edit self, surface: Surface, line: Str) {
+  match surface {
+    :board => {
+      news = @run_teacher(:change_board(edit_of(line)))
+      expect news.to_teachers.size == 1
+    }
+    :answer => _ = @run_teacher(:change_answer(edit_of(line)))
+    :guess => _ = @run_student(1, :change(edit_of(line)))
+  }
+}
+
+test "the board, the answer and a student's copy each have room for 200 boxes and 100 variables" {
+  surface = each(Surface.all)
   var room = Classroom()
-  for i in 0..200 {
-    _ = room.run_teacher(:change_board(edit_of("NEW b{i} 1 0 0")))
-  }
+  expect room.join(1)
+  if surface is not :board { _ = room.run_teacher(:ask("what next?")) }
 
-  for i in 0..100 {
-    _ = room.run_teacher(:change_board(edit_of("VAR v{i} null")))
-  }
+  for i in 0..200 { room.draw(surface, "NEW b{i} 1 0 0") }
+  for i in 0..100 { room.draw(surface, "VAR v{i} null") }
 
-  expect room.run_teacher(:change_board(edit_of("NEW extra 1 0 0"))) fails :too_many_boxes
-  expect room.run_teacher(:change_board(edit_of("VAR extra null"))) fails :too_many_variables
-  expect room.run_teacher(:change_board(edit_of("VAR v0 b0"))).to_teachers.size == 1
+  expect room.draw(surface, "NEW extra 1 0 0") fails :too_many_boxes
+  expect room.draw(surface, "VAR extra null") fails :too_many_variables
+  for line in [
+    "VAR v0 b0", "RENAME b0 c", "DELETE c", "NEW extra 1 0 0", "UNVAR v0", "VAR extra null",
+  ] {
+    expect room.draw(surface, line) succeeds
+  }
 }
 
 test "a class has room for 500 students" {

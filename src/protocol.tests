@@ -38,3 +38,6 @@ test "a malformed line isn't a command" {
 }
 
 expect parse_student_command(concat(["VALUE a ", [0xff]])) is none
+
+expect format_refusal(:too_many_boxes) == "ERR too_many_boxes\n"
+expect format_refusal(:too_many_variables) == "ERR too_many_variables\n"
