@@ -69,6 +69,14 @@ pub fn Classroom.leave(edit self, id: Int) {
 
 // The teachers' live count, or none between questions.
 pub fn Classroom.count(self) -> Count? {
+  claim (result is none) == (@round is none)
+  claim if result is some(count) and @round is some(round) {
+    count.students == @students.size and every idea: Int {
+      (count.ideas.get(idea) else 0)
+        == round.tally.predictions.values().count(prediction => prediction.idea == idea)
+    }
+  }
+
   Count { students: @students.size, ideas: (try @round).tally.counts() }
 }
 
@@ -89,6 +97,7 @@ pub fn Classroom.run_teacher(edit self, command: TeacherCommand) -> News fails R
   claim if command is :reveal_answer and old @round is some(round) {
     succeeds
       and corrects_everyone(old @students, result.to_students, round.answer)
+      and names_right_idea(round, result.to_teachers)
       and identical(@board, round.answer)
       and @round is none
   }
@@ -145,6 +154,11 @@ spec fn is_correction(letter: [Event], guess: Diagram, answer: Diagram) -> Bool 
     and leads_to(guess, edits, answer)
 }
 
+// **The right idea.** The teachers are told the idea of exactly those who predicted the answer.
+spec fn names_right_idea(round: Round, events: [Event]) -> Bool {
+  events is [:right_idea(idea), :revealed(_)] and round.tally.is_idea_of(idea, round.answer)
+}
+
 fn correction_for(guess: Diagram, answer: Diagram) -> List<Event> {
   claim is_correction(result, guess, answer)
 
@@ -155,6 +169,7 @@ fn Classroom.reveal_answer(edit self) -> News fails Refusal {
   claim if old @round is some(round) {
     succeeds
       and corrects_everyone(old @students, result.to_students, round.answer)
+      and names_right_idea(round, result.to_teachers)
       and identical(@board, round.answer)
       and @round is none
   }

@@ -114,6 +114,28 @@ test "the teacher has a live count of each idea, and can look at one" {
   })
 }
 
+test "the verdict names the right idea, though it's neither the first, the last nor the most popular" {
+  with_class(() => {
+    ask()
+    for student in ["ann", "bo"] { _ = send(student, "VAR head null; SUBMIT") }
+    _ = send("cy", "JOIN; VAR head b; SUBMIT")
+    _ = send("di", "JOIN; SUBMIT")
+    expect receive("teacher").ends_with("COUNT 4/4 1:2 2:1 3:1")
+    expect send("teacher", "REVEAL") == "VERDICT idea 2; REVEALED 1; VAR head b; OK"
+  })
+}
+
+test "a right guess that was withdrawn is right for its student, but isn't an idea" {
+  with_class(() => {
+    ask()
+    _ = send("ann", "VAR head b; SUBMIT; MOVE a 0 0")
+    _ = send("bo", "SUBMIT")
+    expect receive("teacher").ends_with("COUNT 1/2 2:1")
+    expect send("teacher", "REVEAL") == "VERDICT no_idea; REVEALED 1; VAR head b; OK"
+    expect receive("ann") == "VERDICT right; REVEALED 0"
+  })
+}
+
 test "students who submit at once are each counted once" {
   with_class(() => {
     ask()

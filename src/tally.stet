@@ -15,12 +15,20 @@ pub type Tally { pub readonly predictions: Map<Int, Prediction> = Map(), last_id
 
 pub fn Tally.new() -> Tally { Tally {} }
 
+pub spec fn Tally.is_held(self, idea: Int) -> Bool {
+  any _, prediction in @predictions { prediction.idea == idea }
+}
+
+// Exactly those who predicted this structure hold the idea, and it's none if nobody did.
+pub spec fn Tally.is_idea_of(self, idea: Int?, drawn: Diagram) -> Bool {
+  (every _, prediction in @predictions {
+    (idea == prediction.idea) == is_alike(prediction.guess, drawn)
+  }) and if idea is some(number) { @is_held(number) }
+}
+
 // Returns the idea that has this diagram's structure, if anyone holds it.
 pub fn Tally.idea_like(self, drawn: Diagram) -> Int? {
-  claim every _, prediction in @predictions {
-    (result == prediction.idea) == is_alike(prediction.guess, drawn)
-  }
-
+  claim @is_idea_of(result, drawn)
   claim if result is some(idea) { idea <= @last_idea }
 
   var ruled_out = Set<Int>()
@@ -66,5 +74,12 @@ pub fn Tally.counts(self) -> Map<Int, Int> {
 
 // One student's drawing of an idea.
 pub fn Tally.example(self, idea: Int) -> Frozen<Diagram>? {
+  claim (result is not none) == @is_held(idea)
+  claim if result is some(guess) {
+    any _, prediction in @predictions {
+      prediction.idea == idea and identical(prediction.guess, guess)
+    }
+  }
+
   @predictions.values().first_where(prediction => prediction.idea == idea)?.guess
 }
