@@ -2,6 +2,7 @@
 import ./correction { correct, edits_between, leads_to }
 import ./diagram { Diagram, Edit }
 import ./messages { Count, Event, Question, Refusal, StudentCommand, TeacherCommand }
+import ./screen { brings }
 import ./structure { have_same_structure, is_alike }
 import ./tally { Tally }
 
@@ -226,6 +227,18 @@ fn Classroom.settle_on(edit self, board: Frozen<Diagram>) {
 // Returns the reply. A student's command sends nothing to any other student.
 pub fn Classroom.run_student(edit self, id: Int, command: StudentCommand) -> List<Event>
     fails Refusal {
+  // **Screens.** The reply keeps the student's screen the same as the record of their copy, and
+  // SHOW's makes it the same whatever it was.
+  claim if succeeds {
+    brings((old @students)[id].diagram, result, @students[id].diagram)
+  }
+
+  claim if command is :show {
+    succeeds and every shown: Diagram { brings(shown, result, @students[id].diagram) }
+  }
+
+  claim if fails { identical(self, old self) }
+
   var student = @students[id]
   events = student.run(@board, @round?.question, command)
   if edit @round is some(round) {
@@ -247,6 +260,11 @@ fn Student.run(
   question: Question?,
   command: StudentCommand,
 ) -> List<Event> fails Refusal {
+  claim if succeeds { brings(old @diagram, result, @diagram) }
+  claim if command is :show {
+    succeeds and every shown: Diagram { brings(shown, result, @diagram) }
+  }
+
   match command {
     :show => {
       var events = redraw(@diagram)
@@ -265,6 +283,10 @@ fn Student.run(
 
 // Changing a copy withdraws its prediction, so the teacher never counts a half-made one.
 fn Student.change_to(edit self, changed: Frozen<Diagram>, edits: [Edit]) -> List<Event> {
+  proved require leads_to(@diagram, edits, changed)
+  claim brings(old @diagram, result, @diagram)
+
+  proof screen.follows_edits(@diagram, [], @diagram, edits)
   var events = edits.map(change => Event.change(change))
   if @has_submitted { events.push(:withdrawn) }
   self = Student { diagram: changed }
@@ -283,5 +305,9 @@ fn edited(before: Diagram, change: Edit) -> Frozen<Diagram> fails Refusal {
 }
 
 fn redraw(shown: Diagram) -> List<Event> {
+  claim every start: Diagram { brings(start, result, shown) } by {
+    screen.follows_edits(start, [:clear], Diagram(), edits_between(Diagram(), shown))
+  }
+
   [Event.clear] + edits_between(Diagram(), shown).map(change => Event.change(change))
 }
