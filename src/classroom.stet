@@ -103,6 +103,19 @@ pub fn Classroom.run_teacher(edit self, command: TeacherCommand) -> News fails R
       and @round is none
   }
 
+  // **Screens.** What's sent keeps each student's screen the same as the record of their copy, and
+  // each teacher's the same as the board. SHOW makes a teacher's the same whatever it was.
+  claim if succeeds { keeps_screens(old @students, result.to_students, @students) }
+  claim if succeeds {
+    brings(old @board, result.to_teachers, @board) and brings(@board, result.reply, @board)
+  }
+
+  claim if command is :show {
+    succeeds and every shown: Diagram { brings(shown, result.reply, @board) }
+  }
+
+  claim if fails { identical(self, old self) }
+
   match command {
     :show => News { reply: @teacher_view() }
     :change_board(change) => {
@@ -130,7 +143,27 @@ pub fn Classroom.run_teacher(edit self, command: TeacherCommand) -> News fails R
   }
 }
 
+spec fn keeps_screens(
+  before: Map<Int, Student>,
+  news: StudentNews,
+  after: Map<Int, Student>,
+) -> Bool {
+  every id, student in before {
+    after.get(id) is some(now) and brings(student.diagram, news.sent_to(id), now.diagram)
+  }
+}
+
+spec fn StudentNews.sent_to(self, id: Int) -> [Event] {
+  match self {
+    :nothing => []
+    :same(events) => events
+    :separate(letters) => letters.get(id) else []
+  }
+}
+
 fn Classroom.teacher_view(self) -> List<Event> {
+  claim every shown: Diagram { brings(shown, result, @board) }
+
   var events = redraw(@board)
   if @round is some(round) {
     events.push(:asked(round.question))
@@ -175,6 +208,13 @@ fn Classroom.reveal_answer(edit self) -> News fails Refusal {
       and @round is none
   }
 
+  claim if succeeds { keeps_screens(old @students, result.to_students, @students) }
+  claim if succeeds {
+    brings(old @board, result.to_teachers, @board) and result.reply.is_empty()
+  }
+
+  claim if fails { identical(self, old self) }
+
   Round { answer, tally, .. } = copy @round else fail Refusal.no_question
   var corrections = Map<Int, List<Event>>()
   for id, student in @students { corrections[id] = correction_for(student.diagram, answer) }
@@ -202,6 +242,13 @@ fn Classroom.cancel(edit self) -> News fails Refusal {
       identical(letters.get(id), cancellation_for(student.diagram, @board))
     }
   }
+
+  claim if succeeds { keeps_screens(old @students, result.to_students, @students) }
+  claim if succeeds {
+    brings(old @board, result.to_teachers, @board) and result.reply.is_empty()
+  }
+
+  claim if fails { identical(self, old self) }
 
   if @round is none { fail Refusal.no_question }
   var corrections = Map<Int, List<Event>>()
