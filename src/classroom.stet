@@ -57,6 +57,11 @@ pub fn Classroom.new() -> Classroom { Classroom { board: Frozen.of(Diagram()) } 
 pub fn Classroom.join(edit self, id: Int) -> Bool {
   require not @students.has(id)
   claim result == ((old @students).size < 500)
+  claim if result {
+    identical(@students.get(id), Student { diagram: @board, has_submitted: false })
+  }
+
+  claim changes_only(id, old self, self)
 
   if @students.size >= max_students { return false }
   @students[id] = Student { diagram: @board }
@@ -64,6 +69,8 @@ pub fn Classroom.join(edit self, id: Int) -> Bool {
 }
 
 pub fn Classroom.leave(edit self, id: Int) {
+  claim not @students.has(id), changes_only(id, old self, self)
+
   @students.swap_remove(id)
   if edit @round is some(round) { round.tally.withdraw(id) }
 }
@@ -101,6 +108,19 @@ pub fn Classroom.run_teacher(edit self, command: TeacherCommand) -> News fails R
       and names_right_idea(round, result.to_teachers)
       and identical(@board, round.answer)
       and @round is none
+  }
+
+  // An edit is accepted exactly when it should be, and lands where it was meant to.
+  claim if command is :change_board(change) {
+    succeeds == (old @round is none and allows(old @board, change))
+      and if succeeds { leads_to(old @board, [change], @board) }
+  }
+
+  claim if command is :change_answer(change) and old @round is some(round) {
+    succeeds == allows(round.answer, change)
+      and if succeeds {
+        @round is some(now) and leads_to(round.answer, [change], now.answer)
+      }
   }
 
   // **Screens.** What's sent keeps each student's screen the same as the record of their copy, and
@@ -286,6 +306,28 @@ pub fn Classroom.run_student(edit self, id: Int, command: StudentCommand) -> Lis
 
   claim if fails { identical(self, old self) }
 
+  // **Submitting.** SUBMIT marks the copy as it stands, and any accepted edit or RESET unmarks it.
+  spec before = (old @students)[id]
+  spec is_open = old @round is not none
+  claim match command {
+    :show => identical(@students[id], before)
+    :submit => succeeds == is_open
+      and if succeeds {
+        @students[id].has_submitted and identical(@students[id].diagram, before.diagram)
+      }
+    :reset => succeeds == is_open
+      and if succeeds {
+        not @students[id].has_submitted and identical(@students[id].diagram, @board)
+      }
+    :change(change) => succeeds == (is_open and allows(before.diagram, change))
+      and if succeeds {
+        not @students[id].has_submitted
+          and leads_to(before.diagram, [change], @students[id].diagram)
+      }
+  }
+
+  claim changes_only(id, old self, self)
+
   var student = @students[id]
   events = student.run(@board, @round?.question, command)
   if edit @round is some(round) {
@@ -298,6 +340,17 @@ pub fn Classroom.run_student(edit self, id: Int, command: StudentCommand) -> Lis
 
   @students[id] = student
   events
+}
+
+// **Only the teacher** changes the board, the question or the answer, and nobody changes a
+// classmate's copy or withdraws their prediction.
+spec fn changes_only(id: Int, before: Classroom, after: Classroom) -> Bool {
+  identical(after.board, before.board)
+    and after.round?.question == before.round?.question
+    and identical(after.round?.answer, before.round?.answer)
+    and every other: Int {
+      other == id or identical(after.students.get(other), before.students.get(other))
+    }
 }
 
 // This is given only what the student may see.
@@ -341,6 +394,10 @@ fn Student.change_to(edit self, changed: Frozen<Diagram>, edits: [Edit]) -> List
 }
 
 // ## Both
+
+spec fn allows(before: Diagram, change: Edit) -> Bool {
+  before.after(change) is some(after) and is_within_limits(after)
+}
 
 fn edited(before: Diagram, change: Edit) -> Frozen<Diagram> fails Refusal {
   if before.misfit(change) is some(misfit) { fail Refusal.misfit(misfit) }
