@@ -1,6 +1,6 @@
 // Works out the edits that turn one diagram into another.
 import ./diagram { Diagram, Edit, Name }
-import ./structure
+import ./structure { pairs_only_boxes }
 
 // The diagram after each edit in turn, or none if one of them doesn't fit.
 pub spec fn replayed(start: Diagram, edits: [Edit]) -> Diagram? {
@@ -36,9 +36,14 @@ pub fn correct(guess: Diagram, answer: Diagram) -> List<Edit> {
 
 // Pairs boxes that only the guess has with boxes of the same value that only the answer has.
 fn pair_by_value(guess: Diagram, answer: Diagram) -> Map<Name, Name> {
+  claim pairs_only_boxes(result, guess, answer)
+
   var missing = answer.boxes.entry_list().filter(box => not guess.boxes.has(box.key))
   var partners = Map<Name, Name>()
   for box, node in guess.boxes {
+    invariant pairs_only_boxes(partners, guess, answer)
+    invariant every other in missing { answer.boxes.has(other.key) }
+
     if answer.boxes.has(box) { continue }
     at = missing.find_where(other => other.value.value == node.value) else continue
     partners[box] = missing.remove(at).key
@@ -52,6 +57,8 @@ type Script { start: ProofOnly<Diagram>, edits: List<Edit>, current: Diagram }
   claim replayed(@start, @edits) is some(end) and identical(end, @current)
 
 fn Script.add(edit self, change: Edit) {
+  // An edit that didn't fit would panic, and then one odd guess could stop the whole reveal.
+  proved require @current.misfit(change) is none
   claim identical(@start, old @start)
   claim every name: Name {
     @current.boxes.get(name) == (old @current).box_after(change, name)
@@ -61,18 +68,29 @@ fn Script.add(edit self, change: Edit) {
     @current.variables.get(name) == (old @current).variable_after(change, name)
   }
 
+  claim if change is :rename_box(box, to) {
+    every name: Name {
+      @current.boxes.has(name) == (name == to or (name != box and (old @current).boxes.has(name)))
+    }
+  }
+
   @current.apply(change)
   @edits.push(change)
 }
 
 // Gives each box its partner's name. No two boxes have the same partner.
 fn Script.rename_boxes(edit self, partners: Map<Name, Name>, goal: Diagram) {
+  proved require pairs_only_boxes(partners, @current, goal)
   claim identical(@start, old @start)
 
   var waiting = partners.filter((box, partner) => box != partner)
   while not waiting.is_empty() {
+    invariant pairs_only_boxes(waiting, @current, goal)
+    invariant every box, partner in waiting { box != partner }
+
     (box, name) = (copy waiting.key_at(0), copy waiting.value_at(0))
     waiting.swap_remove(box)
+    prove pairs_only_boxes(waiting, @current, goal)
 
     // A box that has the name already steps aside if it has a partner too, and otherwise goes.
     if waiting.swap_remove(name) is some(its_partner) {
@@ -83,11 +101,15 @@ fn Script.rename_boxes(edit self, partners: Map<Name, Name>, goal: Diagram) {
       @add(:delete_box(name))
     }
 
+    prove not waiting.has(box)
+    prove pairs_only_boxes(waiting, @current, goal)
     @add(:rename_box(box, name))
   }
 }
 
 fn spare_name(current: Diagram, goal: Diagram) -> Name {
+  claim not current.boxes.has(result) and not goal.boxes.has(result)
+
   var number = 1
   loop {
     name = Name.of("spare{number}") else panic("a number has at most 19 digits")
@@ -136,6 +158,8 @@ fn Script.remove_extra_variables(edit self, goal: Diagram) {
       if @current.variables.has(left) { goal.variables.has(left) or names[at..].has(left) }
     }
 
+    invariant every i in at..names.size { @current.variables.has(names[i]) }
+
     if not goal.variables.has(name) { @add(:remove_variable(name)) }
   }
 }
@@ -150,6 +174,8 @@ fn Script.delete_extra_boxes(edit self, goal: Diagram) {
     invariant every left: Name {
       if @current.boxes.has(left) { goal.boxes.has(left) or boxes[at..].has(left) }
     }
+
+    invariant every i in at..boxes.size { @current.boxes.has(boxes[i]) }
 
     if not goal.boxes.has(box) { @add(:delete_box(box)) }
   }
@@ -190,6 +216,7 @@ fn Script.draw_arrows(edit self, goal: Diagram) {
 }
 
 fn Script.set_variables(edit self, goal: Diagram) {
+  proved require every box, _ in goal.boxes { @current.boxes.has(box) }
   proved require has_no_extra_variables(@current, goal)
   claim identical(@start, old @start)
   claim every box: Name { @current.boxes.get(box) == (old @current).boxes.get(box) }

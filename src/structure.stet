@@ -54,10 +54,15 @@ fn Pairing.add(edit self, left: Name?, right: Name?) -> Bool {
   true
 }
 
+pub spec fn pairs_only_boxes(partners: Map<Name, Name>, a: Diagram, b: Diagram) -> Bool {
+  every box, partner in partners { a.boxes.has(box) and b.boxes.has(partner) }
+}
+
 // Walks both diagrams in step from their variables. If they have the same structure, it returns the
 // partner in `b` of each box that a variable reaches in `a`.
 pub fn pair_boxes(a: Diagram, b: Diagram) -> Map<Name, Name>? {
   claim (result is not none) == is_alike(a, b)
+  claim if result is some(partners) { pairs_only_boxes(partners, a, b) }
 
   if b.variables.any((name, _) => not a.variables.has(name)) { return none }
 
