@@ -1,26 +1,11 @@
 // Random lessons, from the lines that clients send to the lines that they get, with no network.
 import ./diagram { Diagram }
-import ./plain
-import ./samples { SmallEdit, edit_of, scribbled, three_boxes }
-
-type Seat = ann | bo | cy
-
-type Step =
-  | draw(SmallEdit)
-  | ask
-  | answer(SmallEdit)
-  | end_question(is_revealed: Bool)
-  | teacher_shows
-  | scribble(Seat, SmallEdit)
-  | guess(Seat, SmallEdit)  // An edit, and then SUBMIT.
-  | submit(Seat)
-  | reset(Seat)
-  | show(Seat)
-  | rejoin(Seat)
+import ./model { Desk, Model, Seat, Step, StudentStep, TeacherStep }
+import ./samples { SmallEdit, edit_of, three_boxes }
 
 fn line_of(small: SmallEdit) -> Text { protocol.format_events([:change(small.full())]).trim() }
 
-type Lesson { server: State, teacher: Client, students: List<Client> }
+type Lesson { server: State, teachers: List<Client>, students: List<Client> }
 
 fn sign_on(edit server: State, role: Role) -> Client {
   var tx = Tx.for_test()
@@ -30,12 +15,12 @@ fn sign_on(edit server: State, role: Role) -> Client {
 // Starts with three boxes on the board, and a question open.
 fn Lesson.new() -> Lesson {
   var server = State()
-  teacher = sign_on(edit server, :teacher)
+  teachers = Desk.all.map(_ => sign_on(edit server, :teacher))
   students = Seat.all.map(_ => sign_on(edit server, :student))
-  var lesson = Lesson { server, teacher, students }
-  for line in samples.three_boxes_script.split(';') { lesson.say(teacher, line) }
+  var lesson = Lesson { server, teachers, students }
+  for line in samples.three_boxes_script.split(';') { lesson.say(teachers[0], line) }
 
-  lesson.say(teacher, "ASK what next?")
+  lesson.say(teachers[0], "ASK what next?")
   lesson
 }
 
@@ -48,103 +33,152 @@ fn Lesson.say(edit self, client: Client, line: [u8]) {
   @server = draft
 }
 
+fn Lesson.rejoin(edit self, client: Client) -> Client {
+  var tx = Tx.for_test()
+  @server.leave(edit tx, client)
+  sign_on(edit @server, client.role)
+}
+
 fn Lesson.play(edit self, step: Step) {
   match step {
-    :draw(small) => @say(@teacher, line_of(small))
-    :ask => @say(@teacher, "ASK what next?")
-    :answer(small) => @say(@teacher, "ANSWER {line_of(small)}")
-    :end_question(is_revealed) => @say(@teacher, if is_revealed { "REVEAL" } else { "CANCEL" })
-    :teacher_shows => @say(@teacher, "SHOW")
-    :scribble(seat, small) => @say(@students[Int(seat)], line_of(small))
-    :guess(seat, small) => for line in [line_of(small), "SUBMIT"] {
-      @say(@students[Int(seat)], line)
+    :teacher(desk, action) => @play_teacher(desk, action)
+    :student(seat, action) => @play_student(seat, action)
+  }
+}
+
+fn Lesson.play_teacher(edit self, desk: Desk, action: TeacherStep) {
+  teacher = @teachers[Int(desk)]
+  match action {
+    :draw(small) => @say(teacher, line_of(small))
+    :ask => @say(teacher, "ASK what next?")
+    :answer(small) => @say(teacher, "ANSWER {line_of(small)}")
+    :show_idea(number) => @say(teacher, "IDEA {number}")
+    :end_question(is_revealed) => @say(teacher, if is_revealed { "REVEAL" } else { "CANCEL" })
+    :show => @say(teacher, "SHOW")
+    :rejoin => @teachers[Int(desk)] = @rejoin(teacher)
+  }
+}
+
+fn Lesson.play_student(edit self, seat: Seat, action: StudentStep) {
+  student = @students[Int(seat)]
+  match action {
+    :scribble(small) => @say(student, line_of(small))
+    :guess(small) => for line in [line_of(small), "SUBMIT"] { @say(student, line) }
+    :submit => @say(student, "SUBMIT")
+    :reset => @say(student, "RESET")
+    :show => @say(student, "SHOW")
+    :rejoin => @students[Int(seat)] = @rejoin(student)
+  }
+}
+
+// What a client shows if it follows README.md. `answer` is none between questions, and `ideas` has
+// the drawings that came in the latest output.
+type Screen {
+  drawn: Diagram = Diagram(),
+  answer: Diagram? = none,
+  ideas: Map<Text, Diagram> = Map(),
+}
+
+fn is_edit(line: Str) -> Bool { protocol.parse_edit(line.words().list()) is not none }
+
+// Applies the edits that one step sent, and returns the other lines, as the model has them.
+fn Screen.follow(edit self, role: Role, output: Str) -> List<Text> {
+  lines = output.lines()
+  var others = List<Text>()
+  for at, line in lines {
+    match line.cut(' ') {
+      ("CLEAR", none) => {
+        self = Screen {}
+        others.push(line)
+      }
+      ("ASKED", _) => {
+        @answer = @drawn
+        others.push(line)
+      }
+      ("ANSWER", some(change)) if role is :teacher => {
+        edit answer = @answer else panic("no question is open")
+        answer.apply(edit_of(change))
+      }
+      ("IDEA", some(rest)) if role is :teacher => {
+        (number, change) = rest.cut(' ')
+        @ideas.get_or_insert(number, @drawn).apply(edit_of(change else ""))
+      }
+      (heading, size) if heading == "REVEALED" or heading == "CANCELED" => {
+        later = lines[at + 1..]
+        expect size?.to_int() == (later.find_where(next => not is_edit(next)) else later.size)
+        @answer = none
+        others.push(heading)
+      }
+      else => if is_edit(line) { @drawn.apply(edit_of(line)) } else { others.push(line) }
     }
-    :submit(seat) => @say(@students[Int(seat)], "SUBMIT")
-    :reset(seat) => @say(@students[Int(seat)], "RESET")
-    :show(seat) => @say(@students[Int(seat)], "SHOW")
-    :rejoin(seat) => {
-      var tx = Tx.for_test()
-      @server.leave(edit tx, @students[Int(seat)])
-      @students[Int(seat)] = sign_on(edit @server, :student)
+  }
+
+  others
+}
+
+// A lesson and its model, side by side.
+type Comparison { lesson: Lesson, expected: Model, screens: Map<Client, Screen> = Map() }
+
+fn Comparison.new() -> Comparison {
+  var both = Comparison { lesson: Lesson(), expected: Model(three_boxes()) }
+  for client in both.lesson.teachers + both.lesson.students { _ = both.receive(client) }
+
+  both
+}
+
+fn Comparison.receive(edit self, client: Client) -> List<Text> {
+  edit screen = @screens.get_or_insert(client, Screen {})
+  screen.ideas.clear()
+  screen.follow(client.role, @lesson.server.take_output(client).text)
+}
+
+fn Comparison.play(edit self, step: Step) {
+  @lesson.play(step)
+  @expected.play(step)
+  for at, student in copy @lesson.students {
+    expect @receive(student) == replace(edit @expected.to_students[at], [])
+    expect @screens[student].drawn == @expected.copies[at]
+  }
+
+  for at, teacher in copy @lesson.teachers {
+    expect @receive(teacher) == replace(edit @expected.to_teachers[at], [])
+    screen = @screens[teacher]
+    expect screen.drawn == @expected.board and screen.answer == @expected.answer
+
+    if step is :teacher(desk, :show_idea(number))
+        and Int(desk) == at
+        and not @expected.drawings_of(number).is_empty() {
+      expect screen.ideas.keys().all(label => label == "{number}")
+      expect @expected.drawings_of(number).has(screen.ideas.get("{number}") else screen.drawn)
+    } else {
+      expect screen.ideas.is_empty()
     }
   }
 }
 
-// What a client shows if it follows README.md.
-type Screen { drawn: Diagram = Diagram(), count: Text = "" }
-
-fn Screen.follow(edit self, output: Str) {
-  for line in output.lines() {
-    match line.cut(' ').0 {
-      "CLEAR" => @drawn = Diagram()
-      "COUNT" => @count = line
-      "OK" | "ERR" | "ASKED" | "ANSWER" | "WITHDRAWN" | "VERDICT" | "REVEALED" | "CANCELED" => {}
-      else => @drawn.apply(edit_of(line))
-    }
-  }
+test "every screen, and every line that anyone is sent, agrees with a plain model" (steps: [Step]) {
+  var both = Comparison()
+  for step in steps { both.play(step) }
 }
 
-// What should be true of the class. `answer` is none between questions.
-type Model { board: Diagram, answer: Diagram?, copies: List<Diagram>, submitted: Set<Seat> = Set() }
-
-fn model_of(board: Diagram, answer: Diagram?) -> Model {
-  Model { board, answer, copies: List.filled(Seat.all.size, board) }
-}
-
-fn Model.play(edit self, step: Step) {
-  answer = copy @answer else {
-    if step is :draw(small) { self = model_of(scribbled(@board, [small]), none) }
-    if step is :ask { @answer = @board }
-    return
-  }
-
-  match step {
-    :draw(_) | :ask | :teacher_shows | :show(_) => {}
-    :answer(small) => @answer = scribbled(answer, [small])
-    :end_question(is_revealed) => self = model_of(if is_revealed { answer } else { @board }, none)
-    :scribble(seat, small) => {
-      @copies[Int(seat)] = @copies[Int(seat)].after(small.full()) else return
-      @submitted.swap_remove(seat)
-    }
-    :guess(seat, small) => {
-      @play(:scribble(seat, small))
-      @submitted.add(seat)
-    }
-    :submit(seat) => @submitted.add(seat)
-    :reset(seat) | :rejoin(seat) => {
-      @copies[Int(seat)] = @board
-      @submitted.swap_remove(seat)
+// Random steps seldom get as far as a reveal with several ideas, one of which is right.
+test "a question that the whole class answers agrees with the model too" (
+  guesses: [[SmallEdit; 2]; 3],
+  right: Seat?,
+  second_thoughts: [(Seat, StudentStep)],
+) {
+  var both = Comparison()
+  for seat in Seat.all {
+    for small in guesses[Int(seat)] {
+      both.play(:student(seat, :guess(small)))
+      if right == seat { both.play(:teacher(:laptop, :answer(small))) }
     }
   }
-}
 
-// The size of each group of predictions, largest first.
-fn Model.group_sizes(self) -> List<Int> {
-  var groups = Map<Text, Int>()
-  for seat in @submitted { groups.increment(plain.outline(@copies[Int(seat)])) }
+  for (seat, action) in second_thoughts { both.play(:student(seat, action)) }
+  for number in 1..=4 { both.play(:teacher(:projector, :show_idea(number))) }
 
-  groups.values().sorted().reversed()
-}
-
-test "every screen and the teacher's count agree with a plain model" (steps: [Step]) {
-  var lesson = Lesson(), model = model_of(three_boxes(), three_boxes())
-  var projector = Screen {}, screens = List.filled(Seat.all.size, Screen {})
-  for step in steps {
-    lesson.play(step)
-    model.play(step)
-    for at, edit screen in screens {
-      screen.follow(lesson.server.take_output(lesson.students[at]).text)
-      expect screen.drawn == model.copies[at]
-    }
-
-    projector.follow(lesson.server.take_output(lesson.teacher).text)
-    expect projector.drawn == model.board
-    if model.answer is not none {
-      words = projector.count.words().list()
-      expect words[1] == "{model.submitted.size}/3"
-      expect words[2..].filter_map(idea => idea.cut(':').1?.to_int()) == model.group_sizes()
-    }
-  }
+  both.play(:teacher(:laptop, :end_question(true)))
 }
 
 test "until the reveal, Ann gets the same bytes as if there were no answer and no other guesses" (
@@ -152,16 +186,10 @@ test "until the reveal, Ann gets the same bytes as if there were no answer and n
 ) {
   var busy = Lesson(), quiet = Lesson()
   for step in steps {
-    if step is :end_question(true) { continue }
+    if step is :teacher(_, :end_question(true)) { continue }
     is_secret = match step {
-      :answer(_) => true
-      :scribble(seat, _)
-        | :guess(seat, _)
-        | :submit(seat)
-        | :reset(seat)
-        | :show(seat)
-        | :rejoin(seat) => seat != :ann
-      :draw(_) | :ask | :end_question(_) | :teacher_shows => false
+      :teacher(_, action) => action is :answer(_) | :show_idea(_)
+      :student(seat, _) => seat != :ann
     }
 
     busy.play(step)
@@ -172,7 +200,7 @@ test "until the reveal, Ann gets the same bytes as if there were no answer and n
 
 test "any line gets exactly one OK or ERR, which comes last" (line: [u8], is_teacher: Bool) {
   var lesson = Lesson()
-  client = if is_teacher { lesson.teacher } else { lesson.students[0] }
+  client = if is_teacher { lesson.teachers[0] } else { lesson.students[0] }
   _ = lesson.server.take_output(client)
   lesson.say(client, line)
 

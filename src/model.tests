@@ -1,0 +1,208 @@
+// A slow and obvious model of a lesson, from README.md and NOTES.md. Of the server's code, it only
+// uses Diagram.apply.
+import ./diagram { Diagram, Edit, Name }
+import ./plain
+import ./samples { SmallEdit }
+
+pub type Seat = ann | bo | cy
+pub type Desk = laptop | projector  // The teacher's two connections.
+pub type SmallNumber = Int where 0 <= it <= 4
+
+pub type TeacherStep =
+  | draw(SmallEdit)
+  | ask
+  | answer(SmallEdit)
+  | show_idea(SmallNumber)
+  | end_question(is_revealed: Bool)
+  | show
+  | rejoin
+
+pub type StudentStep =
+  | scribble(SmallEdit)
+  | guess(SmallEdit)  // An edit, and then SUBMIT.
+  | submit
+  | reset
+  | show
+  | rejoin
+
+pub type Step = teacher(Desk, TeacherStep) | student(Seat, StudentStep)
+
+// `answer` is none between questions. `to_teachers` and `to_students` are the lines that each
+// client has yet to read, apart from those that hold edits, which are judged by where they lead.
+pub data Model {
+  board: Diagram,
+  answer: Diagram?,
+  copies: List<Diagram>,
+  ideas: Map<Seat, Int> = Map(),
+  last_idea: Int = 0,
+  to_teachers: List<List<Text>> = [[], []],
+  to_students: List<List<Text>> = [[], [], []],
+}
+
+// Starts with a question open.
+pub fn Model.new(board: Diagram) -> Model {
+  Model { board, answer: board, copies: List.filled(Seat.all.size, board) }
+}
+
+pub fn Model.play(edit self, step: Step) {
+  match step {
+    :teacher(desk, action) => {
+      reply = @run_teacher(action)
+      @to_teachers[Int(desk)].append(reply)
+    }
+    :student(seat, action) => {
+      reply = @run_student(seat, action)
+      @to_students[Int(seat)].append(reply)
+    }
+  }
+}
+
+// The copies of those who hold an idea.
+pub fn Model.drawings_of(self, number: Int) -> List<Diagram> {
+  Seat.all.filter(seat => @ideas.get(seat) == number).map(seat => copy @copies[Int(seat)])
+}
+
+fn Model.run_teacher(edit self, action: TeacherStep) -> List<Text> {
+  answer = copy @answer else return @run_teacher_between_questions(action)
+  match action {
+    :show | :rejoin => return ["CLEAR", "ASKED what next?", @count(), "OK"]
+    :draw(_) | :ask => return ["ERR question_open"]
+    :answer(small) => {
+      if refusal(answer, small.full()) is some(line) { return [line] }
+      @answer = applied(answer, small.full())
+    }
+    :show_idea(number) => if @drawings_of(number).is_empty() { return ["ERR no_such_idea"] }
+    :end_question(true) => {
+      var verdict: Text = "VERDICT no_idea"
+      for seat in Seat.all {
+        is_right = plain.outline(@copies[Int(seat)]) == plain.outline(answer)
+        @to_students[Int(seat)].push(if is_right { "VERDICT right" } else { "VERDICT wrong" })
+        if is_right and @ideas.get(seat) is some(number) { verdict = "VERDICT idea {number}" }
+      }
+
+      for edit lines in @to_teachers { lines.push(verdict) }
+      @tell_everyone("REVEALED")
+      @settle_on(answer)
+    }
+    :end_question(false) => {
+      @tell_everyone("CANCELED")
+      @settle_on(@board)
+    }
+  }
+
+  ["OK"]
+}
+
+fn Model.run_teacher_between_questions(edit self, action: TeacherStep) -> List<Text> {
+  match action {
+    :show | :rejoin => return ["CLEAR", "OK"]
+    :answer(_) | :show_idea(_) | :end_question(_) => return ["ERR no_question"]
+    :draw(small) => {
+      if refusal(@board, small.full()) is some(line) { return [line] }
+      @settle_on(applied(@board, small.full()))
+    }
+    :ask => {
+      @answer = @board
+      @tell_everyone("ASKED what next?")
+      @tell_count()
+    }
+  }
+
+  ["OK"]
+}
+
+fn Model.run_student(edit self, seat: Seat, action: StudentStep) -> List<Text> {
+  match action {
+    :guess(small) => @run_student(seat, :scribble(small)) + @run_student(seat, :submit)
+    :show | :rejoin if @answer is none => ["CLEAR", "OK"]
+    _ if @answer is none => ["ERR no_question"]
+    :show => ["CLEAR", "ASKED what next?", "OK"]
+    :rejoin => {
+      _ = @change_copy(seat, @board)
+      @tell_count()
+      @run_student(seat, :show)
+    }
+    :scribble(small) => {
+      if refusal(@copies[Int(seat)], small.full()) is some(line) { return [line] }
+      @change_copy(seat, applied(@copies[Int(seat)], small.full()))
+    }
+    :reset => @change_copy(seat, @board)
+    :submit => {
+      if not @ideas.has(seat) { @predict(seat) }
+      ["OK"]
+    }
+  }
+}
+
+fn Model.change_copy(edit self, seat: Seat, drawn: Diagram) -> List<Text> {
+  @copies[Int(seat)] = drawn
+  if @ideas.swap_remove(seat) is none { return ["OK"] }
+  @tell_count()
+  ["WITHDRAWN", "OK"]
+}
+
+fn Model.predict(edit self, seat: Seat) {
+  outline = plain.outline(@copies[Int(seat)])
+  alike = @ideas.filter((other, _) => plain.outline(@copies[Int(other)]) == outline)
+  if alike.is_empty() { @last_idea += 1 }
+  @ideas[seat] = alike.values().first() else @last_idea
+  @tell_count()
+}
+
+fn Model.settle_on(edit self, board: Diagram) {
+  self = Model {
+    ..Model(board),
+    answer: none,
+    to_teachers: @to_teachers,
+    to_students: @to_students,
+  }
+}
+
+fn Model.count(self) -> Text {
+  var line = "COUNT {@ideas.size}/{Seat.all.size}"
+  for holders in reverse 1..=Seat.all.size {
+    for number in 1..=@last_idea {
+      if @drawings_of(number).size == holders { line.add(" {number}:{holders}") }
+    }
+  }
+
+  line
+}
+
+// A teacher gets only the latest of several counts in a row.
+fn Model.tell_count(edit self) {
+  count = @count()
+  for edit lines in @to_teachers {
+    if lines.last() is some(line) and line.starts_with("COUNT") { lines.pop() }
+    lines.push(count)
+  }
+}
+
+fn Model.tell_everyone(edit self, line: Str) {
+  for edit lines in @to_teachers { lines.push(line) }
+  for edit lines in @to_students { lines.push(line) }
+}
+
+fn applied(take drawn: Diagram, change: Edit) -> Diagram {
+  drawn.apply(change)
+  drawn
+}
+
+fn refusal(drawn: Diagram, change: Edit) -> Text? {
+  needed: List<Name?> = match change {
+    :new_box(_, _, _) | :remove_variable(_) => []
+    :set_value(box, _) | :move_box(box, _) | :rename_box(box, _) | :delete_box(box) => [box]
+    :link(box, _, target) => [box, target]
+    :set_variable(_, target) => [target]
+  }
+
+  if needed.any(target => target is some(box) and not drawn.boxes.has(box)) {
+    return "ERR no_such_box"
+  }
+
+  match change {
+    :new_box(name, _, _) | :rename_box(_, name) if drawn.boxes.has(name) => "ERR name_taken"
+    :remove_variable(name) if not drawn.variables.has(name) => "ERR no_such_variable"
+    else => none
+  }
+}
