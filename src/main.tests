@@ -255,6 +255,14 @@ test "a student who stops reading is dropped, and holds nobody up" {
   })
 }
 
+test "a student who floods the server and reads no replies holds nobody up" {
+  with_class(() => {
+    _ = write_bytes("ann", "SHOW\n".repeat(5000), 0s)
+    expect send("teacher", "VAR p a") == "VAR p a; OK"
+    expect receive("bo") == "VAR p a"
+  })
+}
+
 test "a student may listen in silence for a whole lesson" {
   with_class(() => {
     wait(3h)

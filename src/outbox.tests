@@ -17,3 +17,10 @@ test "a status replaces the one just before it, and keeps its place among the me
   for text in ["3", "4"] { outbox.set_status(Frozen.of(text)) }
   expect outbox.take_all().text == "2a4" and outbox.is_empty()
 }
+
+test "a client may fall 1 MiB behind, and not a byte more" {
+  extra = each(0, 1)
+  var outbox = Outbox()
+  for size in [1_048_000, 576 + extra] { outbox.add(Frozen.of("a".repeat(size))) }
+  expect outbox.take_all().is_last == (extra == 1)
+}

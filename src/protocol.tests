@@ -41,3 +41,16 @@ expect parse_student_command(concat(["VALUE a ", [0xff]])) is none
 
 expect format_refusal(:too_many_boxes) == "ERR too_many_boxes\n"
 expect format_refusal(:too_many_variables) == "ERR too_many_variables\n"
+
+test "a greeting has to be exact" {
+  expect parse_greeting(each("", "join", "JOIN ann", "TEACH", "TEACH a b")) is none
+}
+
+expect parse_teacher_command("ASK  what \t next? ") == :ask("what next?")
+
+test "any edit that the server prints reads back the same, whoever sends it" (change: Edit) {
+  line = format_edit(change)
+  expect parse_student_command(line) == :change(change)
+  expect parse_teacher_command(line) == :change_board(change)
+  expect parse_teacher_command("ANSWER {line}") == :change_answer(change)
+}
