@@ -55,6 +55,11 @@ pub fn handle_connection(edit connection: listener.Connection, teachers: config.
 
 // Returns none if the client has been turned away.
 fn sign_in(edit connection: listener.Connection, teachers: config.Tokens) -> Role? {
+  // **Signing in.** Nobody becomes a teacher without a token that was found valid.
+  claim if succeeds and result == :teacher {
+    auth_throttle.verify_token_text(tokens: teachers) returned :valid(_)
+  }
+
   connection.mark_idle()
   line = connection.read_line(max_line_size)
   reason: Str = match protocol.parse_greeting(line) {
