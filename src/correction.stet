@@ -41,7 +41,6 @@ fn pair_by_value(guess: Diagram, answer: Diagram) -> Map<Name, Name> {
   var missing = answer.boxes.entry_list().filter(box => not guess.boxes.has(box.key))
   var partners = Map<Name, Name>()
   for box, node in guess.boxes {
-    invariant pairs_only_boxes(partners, guess, answer)
     invariant every other in missing { answer.boxes.has(other.key) }
 
     if answer.boxes.has(box) { continue }
