@@ -16,6 +16,9 @@ SPEC.md is silent on these, and each is decided as follows until the owner says 
 5. Only the teacher changes the board, and between questions everyone's copy is the board.
 6. No arrow points to a box that isn't there.
 7. A slow or broken client doesn't hold up the class.
+8. If I apply the edits that I'm sent, my screen is the copy that the server counts and corrects. Each teacher's is the board.
+9. The idea that the teacher is told was right is held by exactly those who predicted the answer.
+10. No diagram grows past the limits, whether it's the board, the answer or a copy.
 
 ## Other rules
 - Students have no names or accounts. Each connection that joins is one student, and one who joins during a question starts from the board.

@@ -78,18 +78,30 @@ There's room for 500 students, 200 boxes and 100 variables in a diagram, and 1,0
 ## What's proved
 These hold for every input, for calls that return.
 - **Grouping.** Two submitted predictions are one idea exactly when they have the same variables, every path such as `head.next.prev` finds the same value in both, and two paths that meet in one also meet in the other.
-- **Counting.** The tally has the present copy of each student who has submitted and no other, and its number for an idea is how many of those hold it.
+- **Counting.** The tally has the present copy of each student who has submitted and no other, and the teachers' number for an idea is how many of those hold it. While a question is open, `SUBMIT` marks a copy as submitted, and any accepted edit or `RESET` unmarks it.
 - **Corrections.** A reveal of an open question has a correction and a true verdict for every student. Each edit in it fits, and they take the server's record of that student's copy exactly to the answer, including names and places.
+- **The right idea.** The teachers' verdict names the idea of exactly those who submitted the answer's structure, or no idea if nobody did.
+- **Screens.** A client that applies the events meant for it, in order, keeps exactly the server's record of its copy, or for a teacher, the board. That holds for every command, whoever sent it. The reply to `SHOW` gets there from any diagram.
+- **Edits.** An edit to the board between questions, or to the answer or a copy during one, is accepted exactly when it fits and stays within the limits, and is then applied. A refused command changes nothing. A student's commands, joining and leaving never change the board, the question, the answer or a classmate's copy.
 - **Secrecy.** Until the reveal, the events and refusals that the class's rules give a student are the same whatever the answer is and whatever classmates do.
 - **Mirroring.** Between questions, the server's record of every copy is the board.
+- **Limits.** The board, the answer and the record of each copy never have more than 200 boxes or 100 variables. The class takes a student exactly when it has fewer than 500.
+- **Signing in.** A greeting gives the teacher's role only if the library's check found a token valid.
 - No arrow or variable points to a missing box.
 
 ## What's only tested
-The proofs end at the class's rules. These are only tested: signing in, parsing and printing lines, delivering each to the right client in order, that a client which follows them has the same copy as the server's record, that `SUBMIT` and later edits mark a copy as submitted or not, the limits, dropping a slow client, and that a right guess stays right through its correction. That the edits in a correction fit is also checked at run time.
+Apart from the one about signing in, the proofs end at the class's rules, which deal in commands and events and not in lines. These are only tested:
+- Parsing and printing lines, including the n of `REVEALED n` and the order of a `COUNT`, and delivering each line to the right clients in order.
+- That the right token gets in, and that a student can't use a teacher's commands.
+- The timeouts, the limit on a line, and dropping a slow client.
+- Which edits fit a diagram, when `ASK` is accepted, the reason in an `ERR`, the numbering of ideas, and the `ASKED`, `ANSWER`, `IDEA` and `WITHDRAWN` lines.
+- That partway through a correction, a copy stays within the limits and a right guess stays right.
 
-The tests include random lessons against a plain model, and against a twin lesson with no secrets. test/full_class.py runs the built server at its limits. Nothing covers what a student might learn from how long a reply takes.
+Random lessons with two teachers and three students check every line that's sent against a plain model, in src/model.tests. They also check a student's bytes against a twin lesson with no secrets. test/full_class.py runs the built server at its limits.
+
+Nothing covers what a student might learn from how long a reply takes, and no test reaches `BYE full` or `BYE try_later`.
 
 ## The code
 - **diagram**, **structure**, **correction** and **tally** are about diagrams: editing, comparing, correcting and grouping them.
-- **classroom** has the rules of a lesson, in terms of **messages**, and **secrecy** states what they keep hidden.
+- **classroom** has the rules of a lesson, in terms of **messages**. For its claims, **secrecy** states what they keep hidden, and **screen** what a client shows.
 - **protocol** reads and writes lines, **state** puts them in each client's **outbox**, and **talk** runs a connection.
