@@ -1,85 +1,9 @@
 #!/usr/bin/env python3
-"""Runs the built server with the largest class and the largest diagram that it allows.
-
-The clients keep their diagrams with code of their own, from the lines that they're sent.
-"""
-import os
-import resource
-import secrets
+"""Runs the built server with the largest class and the largest diagram that it allows."""
 import socket
-import subprocess
 import time
 
-STUDENTS, BOXES, VARIABLES = 500, 200, 100
-PORT = int(os.environ["PORT"])
-TOKEN = secrets.token_hex(16)
-
-
-class Client:
-    def __init__(self, greeting):
-        self.socket = socket.create_connection(("127.0.0.1", PORT), timeout=60)
-        self.lines = self.socket.makefile(encoding="utf-8")
-        self.boxes, self.variables, self.latest = {}, {}, {}
-        self.run([greeting])
-
-    def send(self, commands):
-        self.socket.sendall("".join(f"{command}\n" for command in commands).encode())
-
-    def wait_for(self, wanted):
-        while self.read() != wanted:
-            pass
-
-    def run(self, commands):
-        self.send(commands)
-        for _ in commands:
-            self.wait_for("OK")
-
-    def read(self):
-        word, *rest = self.lines.readline().split()
-        assert word not in ("ERR", "BYE"), rest
-        self.latest[word] = rest
-        rest = [None if part == "null" else part for part in rest]
-        if word == "CLEAR":
-            self.boxes, self.variables = {}, {}
-        elif word == "NEW":
-            assert rest[0] not in self.boxes
-            self.boxes[rest[0]] = {"value": rest[1], "place": rest[2:], "next": None, "prev": None}
-        elif word == "VALUE":
-            self.boxes[rest[0]]["value"] = rest[1]
-        elif word == "MOVE":
-            self.boxes[rest[0]]["place"] = rest[1:]
-        elif word == "LINK":
-            self.boxes[rest[0]][rest[1]] = rest[2]
-        elif word == "RENAME":
-            assert rest[1] not in self.boxes
-            self.boxes[rest[1]] = self.boxes.pop(rest[0])
-            self.redirect(*rest)
-        elif word == "DELETE":
-            del self.boxes[rest[0]]
-            self.redirect(rest[0], None)
-        elif word == "VAR":
-            self.variables[rest[0]] = rest[1]
-        elif word == "UNVAR":
-            del self.variables[rest[0]]
-        return word
-
-    def redirect(self, old, new):
-        for node in self.boxes.values():
-            for arrow in ("next", "prev"):
-                if node[arrow] == old:
-                    node[arrow] = new
-        for variable, target in self.variables.items():
-            if target == old:
-                self.variables[variable] = new
-
-    def take_correction(self):
-        self.wait_for("REVEALED")
-        for _ in range(int(self.latest["REVEALED"][0])):
-            self.read()
-
-
-def box(number, prefix="b"):
-    return f"{prefix}{number:031}"
+from harness import BOXES, PORT, STUDENTS, TOKEN, Client, box, largest_diagram, running_server
 
 
 def timed(what, work):
@@ -106,10 +30,7 @@ def reveal(teacher, students):
 
 def teach():
     teacher = Client(f"TEACH {TOKEN}")
-    teacher.run([f"NEW {box(i)} {i:064} -2147483648 -2147483648" for i in range(BOXES)])
-    teacher.run([f"LINK {box(i)} next {box(i + 1)}" for i in range(BOXES - 1)])
-    teacher.run([f"LINK {box(i + 1)} prev {box(i)}" for i in range(BOXES - 1)])
-    teacher.run([f"VAR {box(i, 'v')} {box(i)}" for i in range(VARIABLES)])
+    teacher.run(largest_diagram())
     students = timed("joining", lambda: [Client("JOIN") for _ in range(STUDENTS)])
     with socket.create_connection(("127.0.0.1", PORT), timeout=60) as extra:
         extra.sendall(b"JOIN\n")
@@ -131,21 +52,5 @@ def teach():
     assert teacher.latest["COUNT"] == ["500/500", "1:500"] and teacher.latest["VERDICT"] == ["idea", "1"]
 
 
-def main():
-    _, most_files = resource.getrlimit(resource.RLIMIT_NOFILE)
-    resource.setrlimit(resource.RLIMIT_NOFILE, (min(most_files, 4096), most_files))
-    server = subprocess.Popen(
-        [os.environ["PROGRAM"], "--listen", f"127.0.0.1:{PORT}"],
-        env={**os.environ, "TEACHERS": f"teacher:{TOKEN}"},
-        stdout=subprocess.PIPE,
-    )
-    try:
-        assert server.stdout.readline().startswith(b"listening")
-        teach()
-        server.terminate()
-        assert server.wait(10) == 0
-    finally:
-        server.kill()
-
-
-main()
+with running_server():
+    teach()
