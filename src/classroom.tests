@@ -1,4 +1,5 @@
-import ./samples { edit_of }
+import sim
+import ./samples { SmallEdit, edit_of }
 
 type Surface = board | answer | guess
 
@@ -38,4 +39,47 @@ test "a class has room for 500 students" {
 
   room.leave(7)
   expect room.join(500)
+}
+
+// Student 0 has a copy of their own, and each of the others has submitted theirs.
+fn class_with(own: [SmallEdit], guesses: [List<SmallEdit>], answer: [SmallEdit]) -> Classroom {
+  var room = Classroom()
+  for line in samples.three_boxes_script.split(';') { room.draw(:board, line) }
+
+  _ = room.run_teacher(:ask("what next?"))
+  for small in answer {
+    _ = room.run_teacher(:change_answer(small.full())) catch _ {}
+  }
+
+  for id in 0..=guesses.size {
+    expect room.join(id)
+    edits = if id == 0 { own } else { guesses[id - 1][..] }
+    for small in edits {
+      _ = room.run_student(id, :change(small.full())) catch _ {}
+    }
+
+    if id != 0 { _ = room.run_student(id, :submit) }
+  }
+
+  room
+}
+
+// A test can't measure time exactly, so the memory that's allocated stands in for it.
+fn work_of(take room: Classroom, command: StudentCommand) -> Int {
+  sim.bytes_allocated(() => {
+    _ = room.run_student(0, command) catch _ {}
+  })
+}
+
+test "a student's command takes the same work, whatever the answer and classmates' guesses are" (
+  own: [SmallEdit],
+  next: SmallEdit,
+  guesses: [List<SmallEdit>; 4],
+  answer: [SmallEdit],
+) {
+  unanimous = class_with(own, List.filled(4, copy own), own)
+  divided = class_with(own, guesses, answer)
+  for command in [StudentCommand.submit, :show, :reset, :change(next.full())] {
+    expect work_of(divided, command) == work_of(unanimous, command)
+  }
 }
