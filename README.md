@@ -73,7 +73,7 @@ A name is 1 to 32 ASCII letters, digits or underscores, and can't be `null`. A v
 
 `ERR`'s reasons are `bad_command`, `name_taken`, `no_such_box`, `no_such_variable`, `no_such_idea`, `no_question`, `question_open`, `too_many_boxes` and `too_many_variables`. `BYE`'s are `bad_greeting`, `wrong_token`, `try_later`, `class_full`, `full`, `line_too_long`, `too_slow`, `idle` and `shutting_down`.
 
-There's room for 500 students, 200 boxes and 100 variables in a diagram, and 1,024 bytes in a line. With all of those at their limits, one `SUBMIT` took up to about 30 ms, and a reveal 0.6 s, during which other clients wait.
+There's room for 500 students, 200 boxes and 100 variables in a diagram, and 1,024 bytes in a line. With all of those at their limits, any command of a student's took about 1 ms at most, and a reveal 0.6 s, during which other clients wait.
 
 ## What's proved
 These hold for every input, for calls that return.
@@ -102,6 +102,6 @@ Random lessons with two teachers and three students check every line that's sent
 Nothing covers what a student might learn from how long a reply takes, and no test reaches `BYE full` or `BYE try_later`.
 
 ## The code
-- **diagram**, **structure**, **correction** and **tally** are about diagrams: editing, comparing, correcting and grouping them.
+- **diagram**, **structure**, **correction** and **tally** are about diagrams: editing, comparing, correcting and grouping them. The tally groups guesses by their **shape**, which is a structure written out without names or places.
 - **classroom** has the rules of a lesson, in terms of **messages**. For its claims, **secrecy** states what they keep hidden, and **screen** what a client shows.
 - **protocol** reads and writes lines, **state** puts them in each client's **outbox**, and **talk** runs a connection.

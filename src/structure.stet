@@ -1,7 +1,8 @@
 // Decides whether two diagrams have the same structure.
-import ./diagram { Arrow, Diagram, Name, Value }
+import sha256
+import ./diagram { Arrow, Diagram, Name, Node, Value }
 
-part proofs/structure
+part shape, proofs/structure, proofs/shape
 
 // An expression that a student could write, such as head.next.prev.
 pub spec type Path = variable(Name) | follow(Path, Arrow)

@@ -36,4 +36,12 @@ test "it agrees with a plain model" (both: [SmallEdit], left: [SmallEdit], right
   start = scribbled(three_boxes(), both)
   (a, b) = (scribbled(start, left), scribbled(start, right))
   expect have_same_structure(a, b) == (plain.outline(a) == plain.outline(b))
+  expect (shape_of(a) == shape_of(b)) == (plain.outline(a) == plain.outline(b))
+}
+
+test "a shape ignores the order in which variables and boxes were drawn" {
+  one = edited(Diagram(), "NEW a 1 0 0; NEW b 2 0 0; LINK a next b; VAR head a; VAR tail b")
+  other = edited(Diagram(), "NEW a 2 5 5; NEW b 1 0 0; LINK b next a; VAR tail a; VAR head b")
+  expect shape_of(one) == shape_of(other)
+  expect shape_of(one) != shape_of(edited(other, "NEW twin 2 0 0; VAR tail twin"))
 }

@@ -1,8 +1,8 @@
 // The predictions that have been submitted for one question, grouped into numbered ideas.
 import ./diagram { Diagram }
-import ./structure { have_same_structure, is_alike }
+import ./structure { Shape, is_alike, shape_of }
 
-pub data Prediction { guess: Frozen<Diagram>, idea: Int }
+pub data Prediction { guess: Frozen<Diagram>, shape: Shape, idea: Int }
 
 // Predictions are kept by the student's id. An idea lasts while someone holds it, and its number
 // isn't given to another.
@@ -12,6 +12,7 @@ pub type Tally { pub readonly predictions: Map<Int, Prediction> = Map(), last_id
     every _, other in @predictions { (one.idea == other.idea) == is_alike(one.guess, other.guess) }
   }
   claim every _, prediction in @predictions { prediction.idea <= @last_idea }
+  claim every _, prediction in @predictions { prediction.shape.describes(prediction.guess) }
 
 pub fn Tally.new() -> Tally { Tally {} }
 
@@ -29,19 +30,25 @@ pub spec fn Tally.is_idea_of(self, idea: Int?, drawn: Diagram) -> Bool {
 // Returns the idea that has this diagram's structure, if anyone holds it.
 pub fn Tally.idea_like(self, drawn: Diagram) -> Int? {
   claim @is_idea_of(result, drawn)
+
+  @idea_with(shape_of(drawn), proof_only(drawn))
+}
+
+// This compares shapes, and doesn't walk anyone's guess. A student can time their own SUBMIT, and
+// the length of those walks would tell them what their classmates had predicted.
+fn Tally.idea_with(self, shape: Shape, drawn: ProofOnly<Diagram>) -> Int? {
+  proved require shape.describes(drawn)
+  claim @is_idea_of(result, drawn)
   claim if result is some(idea) { idea <= @last_idea }
 
-  var ruled_out = Set<Int>()
+  prove every _, other in @predictions {
+    (other.shape == shape) == is_alike(other.guess, drawn)
+  } by {
+    structure.shapes_decide_structure(other.shape, other.guess, shape, drawn)
+  }
+
   for _, prediction in @predictions {
-    invariant every _, other in @predictions {
-      if ruled_out.has(other.idea) { not is_alike(other.guess, drawn) }
-    }
-
-    invariant every id, other in @predictions { _rest.has(id) or ruled_out.has(other.idea) }
-
-    if ruled_out.has(prediction.idea) { continue }
-    if have_same_structure(prediction.guess, drawn) { return prediction.idea }
-    ruled_out.add(prediction.idea)
+    if prediction.shape == shape { return prediction.idea }
   }
 
   none
@@ -53,9 +60,10 @@ pub fn Tally.submit(edit self, student: Int, guess: Frozen<Diagram>) {
     other == student or identical(@predictions.get(other), (old @predictions).get(other))
   }
 
-  idea = @idea_like(guess) else @last_idea + 1
+  shape = shape_of(guess)
+  idea = @idea_with(shape, proof_only(guess.value)) else @last_idea + 1
   @last_idea = max(@last_idea, idea)
-  @predictions[student] = Prediction { guess, idea }
+  @predictions[student] = Prediction { guess, shape, idea }
 }
 
 pub fn Tally.withdraw(edit self, student: Int) { @predictions.swap_remove(student) }
