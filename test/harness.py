@@ -14,6 +14,10 @@ PORT = int(os.environ["PORT"])
 TOKEN = secrets.token_hex(16)
 
 
+class Goodbye(Exception):
+    """The server sent BYE, for this reason."""
+
+
 class Client:
     def __init__(self, greeting):
         self.socket = socket.create_connection(("127.0.0.1", PORT), timeout=60)
@@ -35,7 +39,9 @@ class Client:
 
     def read(self):
         word, *rest = self.lines.readline().split()
-        assert word not in ("ERR", "BYE"), rest
+        if word == "BYE":
+            raise Goodbye(*rest)
+        assert word != "ERR", rest
         self.latest[word] = rest
         rest = [None if part == "null" else part for part in rest]
         if word == "CLEAR":
@@ -91,12 +97,22 @@ def largest_diagram():
 
 
 @contextlib.contextmanager
-def running_server():
+def running_server(files=None, memory_mb=None):
+    """Runs the server, with any limits that are given on its open files and its memory."""
     _, most_files = resource.getrlimit(resource.RLIMIT_NOFILE)
     resource.setrlimit(resource.RLIMIT_NOFILE, (min(most_files, 4096), most_files))
+    settings = {"TEACHERS": f"teacher:{TOKEN}"}
+    if memory_mb:
+        settings["STET_MEMORY"] = f"{memory_mb}M"
+
+    def limit_files():
+        if files:
+            resource.setrlimit(resource.RLIMIT_NOFILE, (files, files))
+
     server = subprocess.Popen(
         [os.environ["PROGRAM"], "--listen", f"127.0.0.1:{PORT}"],
-        env={**os.environ, "TEACHERS": f"teacher:{TOKEN}"},
+        env={**os.environ, **settings},
+        preexec_fn=limit_files,
         stdout=subprocess.PIPE,
     )
     try:
