@@ -25,6 +25,10 @@ class Client:
         self.boxes, self.variables, self.latest = {}, {}, {}
         self.run([greeting])
 
+    def close(self):
+        self.lines.close()
+        self.socket.close()
+
     def send(self, commands):
         self.socket.sendall("".join(f"{command}\n" for command in commands).encode())
 
