@@ -85,7 +85,7 @@ These hold for every input, for calls that return.
 - **Edits.** An edit to the board between questions, or to the answer or a copy during one, is accepted exactly when it fits and stays within the limits, and is then applied. A refused command changes nothing. A student's commands, joining and leaving never change the board, the question, the answer or a classmate's copy.
 - **Secrecy.** Until the reveal, the events and refusals that the class's rules give a student are the same whatever the answer is and whatever classmates do.
 - **Mirroring.** Between questions, the server's record of every copy is the board.
-- **Limits.** The board, the answer and the record of each copy never have more than 200 boxes or 100 variables. The class takes a student exactly when it has fewer than 500.
+- **Limits.** The board, the answer and the record of each copy never have more than 200 boxes or 100 variables. The class's rules take a student exactly when it has fewer than 500. The lower limit on a small machine is only tested.
 - **Signing in.** A greeting gives the teacher's role only if the library's check found a token valid.
 - No arrow or variable points to a missing box.
 
@@ -99,7 +99,7 @@ Apart from the one about signing in, the proofs end at the class's rules, which 
 
 Random lessons with two teachers and three students check every line that's sent against a plain model, in src/model.tests. They also check a student's bytes against a twin lesson with no secrets. test/full_class.py runs the built server at its limits.
 
-Nothing covers what a student might learn from how long a reply takes, and no test reaches `BYE full` or `BYE try_later`.
+Nothing covers what a student might learn from how long a reply takes, and no test reaches `BYE try_later`.
 
 ## The code
 - **diagram**, **structure**, **correction** and **tally** are about diagrams: editing, comparing, correcting and grouping them. The tally groups guesses by their **shape**, which is a structure written out without names or places.

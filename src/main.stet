@@ -18,7 +18,7 @@ data Options is cli.Cli {
 fn main() {
   address = cli.read<Options>("pointer-board").listen
   teachers = config.tokens_from_env("TEACHERS")
-  with Shared = state.new() {
+  with Shared = state.new(talk.options.effective_max_connections()) {
     has_listened = listener.serve(
       address.host,
       address.port,

@@ -9,6 +9,7 @@ import ./messages { Count, Event, Refusal, StudentCommand, TeacherCommand }
 import ./outbox { Delivery, Outbox }
 import ./protocol
 
+const kept_for_teachers = 8  // Students can't take the machine's last few connections.
 const output_added = tasks.Notify.new()
 
 pub type Role = teacher | student
@@ -22,22 +23,29 @@ pub shared port Shared = SharedState<State>
 
 // The classroom is Frozen so that a change that only empties an outbox doesn't copy it.
 pub type State {
+  max_clients: Int,  // How many connections the machine has room for.
   classroom: Frozen<Classroom> = Frozen.of(Classroom()),
   outboxes: Table<Client, Outbox> = Table(),
   last_number: Int = 0,
   last_count: Frozen<Count?> = Frozen.of(none),  // What the teachers were last told.
 }
 
-pub fn State.new() -> State { State {} }
+pub fn State.new(max_clients: Int) -> State { State { max_clients } }
 
 fn State.visit_tables(edit self, edit visitor: Visitor) {
   @outboxes.visit_with_rows(edit visitor, Outbox.visit_tables)
 }
 
-pub fn new() -> SharedState<State> { shared_state.new(State(), State.visit_tables) }
+pub fn new(max_clients: Int) -> SharedState<State> {
+  shared_state.new(State(max_clients), State.visit_tables)
+}
 
 // Returns none if the class is full. There's always room for a teacher.
 pub fn State.join(edit self, edit tx: Tx, role: Role) -> Client? {
+  if role is :student and @clients(:student).size >= @max_clients - kept_for_teachers {
+    return none
+  }
+
   @last_number += 1
   client = Client { role, number: @last_number }
   if role is :student and not @classroom.edit_value(room => room.join(client.number)) {

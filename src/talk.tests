@@ -14,7 +14,7 @@ fn sign_on(edit server: State, role: Role) -> Client {
 
 // Starts with three boxes on the board, and a question open.
 fn Lesson.new() -> Lesson {
-  var server = State()
+  var server = State(1000)
   teachers = Desk.all.map(_ => sign_on(edit server, :teacher))
   students = Seat.all.map(_ => sign_on(edit server, :student))
   var lesson = Lesson { server, teachers, students }
