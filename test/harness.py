@@ -91,12 +91,13 @@ def box(number, prefix="b"):
     return f"{prefix}{number:031}"
 
 
-def largest_diagram():
+def largest_diagram(prefix="b"):
+    """Diagrams with different prefixes have no name or value in common."""
     return (
-        [f"NEW {box(i)} {i:064} -2147483648 -2147483648" for i in range(BOXES)]
-        + [f"LINK {box(i)} next {box(i + 1)}" for i in range(BOXES - 1)]
-        + [f"LINK {box(i + 1)} prev {box(i)}" for i in range(BOXES - 1)]
-        + [f"VAR {box(i, 'v')} {box(i)}" for i in range(VARIABLES)]
+        [f"NEW {box(i, prefix)} {prefix}{i:063} -2147483648 -2147483648" for i in range(BOXES)]
+        + [f"LINK {box(i, prefix)} next {box(i + 1, prefix)}" for i in range(BOXES - 1)]
+        + [f"LINK {box(i + 1, prefix)} prev {box(i, prefix)}" for i in range(BOXES - 1)]
+        + [f"VAR {box(i, prefix)} {box(i, prefix)}" for i in range(VARIABLES)]
     )
 
 

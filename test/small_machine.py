@@ -1,6 +1,6 @@
 #!/usr/bin/env python3
 """Runs the built server with too few files or too little memory for the largest class."""
-from harness import STUDENTS, TOKEN, Client, Goodbye, running_server
+from harness import BOXES, STUDENTS, TOKEN, VARIABLES, Client, Goodbye, box, largest_diagram, running_server
 
 
 def fill_class():
@@ -37,9 +37,35 @@ def teachers_arrive_last():
     return len(students)
 
 
+def redraw(old, new):
+    """The edits that replace one of the largest diagrams with another."""
+    return (
+        [f"UNVAR {box(i, old)}" for i in range(VARIABLES)]
+        + [f"DELETE {box(i, old)}" for i in range(BOXES)]
+        + largest_diagram(new)
+    )
+
+
+def students_stop_reading():
+    teacher = Client(f"TEACH {TOKEN}")
+    teacher.run(largest_diagram() + ["ASK what next?"])
+    students, _ = fill_class()
+    for number, student in enumerate(students):
+        student.run([f"VALUE {box(0)} {number}", "SUBMIT"])
+        student.send(["SHOW"] * 1000)
+
+    # One at a time, which gives the replies to SHOW time to back up.
+    for edit in redraw("b", "c"):
+        teacher.run([f"ANSWER {edit}"])
+    teacher.run(["REVEAL"])
+
+
 for limits in [{"files": n} for n in (128, 256, 512)] + [{"memory_mb": n} for n in (64, 128, 250)]:
     with running_server(**limits):
         print(limits, "has room for", teachers_arrive_last(), "students", flush=True)
 
 with running_server(files=1024, memory_mb=2048):
     assert teachers_arrive_last() == STUDENTS
+
+with running_server(memory_mb=64):
+    students_stop_reading()

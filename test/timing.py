@@ -45,7 +45,7 @@ def submit_among_near_misses():
     teacher = Client(f"TEACH {TOKEN}")
     teacher.run(largest_diagram() + ["ASK what next?"])
     _classmates = [predict(f"VALUE {box(BOXES - 1)} {number}") for number in range(100)]
-    expect_same_time(f"VALUE {box(0)} {0:064}", f"VALUE {box(0)} {1:064}", tries=100)
+    expect_same_time(f"VALUE {box(0)} b{0:063}", f"VALUE {box(0)} c{0:063}", tries=100)
 
 
 for check in (spy_on_a_classmate, submit_among_near_misses):
