@@ -19,8 +19,13 @@ class Goodbye(Exception):
 
 
 class Client:
-    def __init__(self, greeting):
-        self.socket = socket.create_connection(("127.0.0.1", PORT), timeout=60)
+    def __init__(self, greeting, is_narrow=False):
+        self.socket = socket.socket()
+        if is_narrow:  # Like a real network. The loopback would hold megabytes that haven't been read.
+            self.socket.setsockopt(socket.IPPROTO_TCP, socket.TCP_MAXSEG, 1000)
+            self.socket.setsockopt(socket.SOL_SOCKET, socket.SO_RCVBUF, 8192)
+        self.socket.settimeout(60)
+        self.socket.connect(("127.0.0.1", PORT))
         self.lines = self.socket.makefile(encoding="utf-8")
         self.boxes, self.variables, self.latest = {}, {}, {}
         self.run([greeting])

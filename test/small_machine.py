@@ -3,12 +3,12 @@
 from harness import BOXES, STUDENTS, TOKEN, VARIABLES, Client, Goodbye, box, largest_diagram, running_server
 
 
-def fill_class():
+def fill_class(is_narrow=False):
     """Returns the students who got in, and what the next one was told."""
     students = []
     while True:
         try:
-            students.append(Client("JOIN"))
+            students.append(Client("JOIN", is_narrow))
         except Goodbye as reason:
             return students, str(reason)
 
@@ -46,18 +46,27 @@ def redraw(old, new):
     )
 
 
-def students_stop_reading():
-    teacher = Client(f"TEACH {TOKEN}")
+def students_hold_all_they_can():
+    """The lesson goes on for one student, while all the others hold as much memory as they can."""
+    teacher, attentive = Client(f"TEACH {TOKEN}"), Client("JOIN")
     teacher.run(largest_diagram() + ["ASK what next?"])
-    students, _ = fill_class()
-    for number, student in enumerate(students):
+    stalled, _ = fill_class(is_narrow=True)
+    for number, student in enumerate(stalled):
         student.run([f"VALUE {box(0)} {number}", "SUBMIT"])
-        student.send(["SHOW"] * 1000)
+        student.send(["SHOW"] * 5)
 
-    # One at a time, which gives the replies to SHOW time to back up.
-    for edit in redraw("b", "c"):
-        teacher.run([f"ANSWER {edit}"])
-    teacher.run(["REVEAL"])
+    def reveal_a_megabyte():
+        for old, new in ["bc", "cb"] * 5:
+            teacher.run([f"ANSWER {edit}" for edit in redraw(old, new)] + ["REVEAL", "ASK and then?"])
+            attentive.take_correction()
+            assert (attentive.boxes, attentive.variables) == (teacher.boxes, teacher.variables)
+
+    # Each reads just enough for the server to start on their full outbox, which then fills again.
+    reveal_a_megabyte()
+    for student in stalled:
+        student.wait_for("REVEALED")
+    reveal_a_megabyte()
+    assert teacher.latest["COUNT"] == [f"0/{len(stalled) + 1}"]
 
 
 for limits in [{"files": n} for n in (128, 256, 512)] + [{"memory_mb": n} for n in (64, 128, 250)]:
@@ -67,5 +76,6 @@ for limits in [{"files": n} for n in (128, 256, 512)] + [{"memory_mb": n} for n 
 with running_server(files=1024, memory_mb=2048):
     assert teachers_arrive_last() == STUDENTS
 
-with running_server(memory_mb=64):
-    students_stop_reading()
+for memory_mb in (64, 512):
+    with running_server(memory_mb=memory_mb):
+        students_hold_all_they_can()
