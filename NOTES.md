@@ -29,7 +29,7 @@ SPEC.md is silent on these, and each is decided as follows until the owner says 
 - Ideas are numbered from 1 in each question. One that nobody holds any more disappears, and its number isn't used again. COUNT lists the most popular first, and the older of two that tie.
 - A teacher who is behind gets only the latest of several counts in a row.
 - A correction removes before it adds, so it stays within a diagram's limits. When two boxes have to trade names, one is briefly called `spare1`, or the next such name that's free.
-- Teachers may be connected several times, and all share one board and one question. Students can't take the last eight connections that the machine has room for, and get `BYE class_full` instead.
+- Teachers may be connected several times, and all share one board and one question. Students can't take the last eight connections that the machine has room for, or the last half if that's fewer, and get `BYE class_full` instead.
 - Once a client has signed in, a line that isn't a command gets an error and doesn't close the connection, so that a typo doesn't cost a student their guess.
 - A client that has signed in may be silent for any time, but only for a minute before that or partway through a line. One that falls 1 MiB behind, or reads nothing that it's sent for a minute, is disconnected.
 - Runs of whitespace in a question become one space. Control characters are refused in questions and values.

@@ -75,6 +75,8 @@ A name is 1 to 32 ASCII letters, digits or underscores, and can't be `null`. A v
 
 There's room for 500 students, 200 boxes and 100 variables in a diagram, and 1,024 bytes in a line. With all of those at their limits, any command of a student's took about 1 ms at most, and a reveal 0.6 s, during which other clients wait.
 
+A class of 500 needs a machine or container that allows 2 GiB of memory and 1,024 open files, though it uses far less memory while its clients keep up. A smaller one takes fewer students, such as 120 with 512 MiB, and keeps room for teachers.
+
 ## What's proved
 These hold for every input, for calls that return.
 - **Grouping.** Two submitted predictions are one idea exactly when they have the same variables, every path such as `head.next.prev` finds the same value in both, and two paths that meet in one also meet in the other.

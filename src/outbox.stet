@@ -2,7 +2,7 @@
 // order, and if it's slow, nobody else waits.
 import shared_state { Queue, Visitor }
 
-const max_size = 1 << 20  // A client that falls more bytes behind than this is disconnected.
+pub const max_size = 1 << 20  // A client that falls more bytes behind than this is disconnected.
 
 // A message is Frozen so that all of its receivers share one copy.
 pub type Outbox {

@@ -9,7 +9,6 @@ import ./messages { Count, Event, Refusal, StudentCommand, TeacherCommand }
 import ./outbox { Delivery, Outbox }
 import ./protocol
 
-const kept_for_teachers = 8  // Students can't take the machine's last few connections.
 const output_added = tasks.Notify.new()
 
 pub type Role = teacher | student
@@ -40,9 +39,12 @@ pub fn new(max_clients: Int) -> SharedState<State> {
   shared_state.new(State(max_clients), State.visit_tables)
 }
 
+// Students can't take the machine's last few connections, or they could shut the teachers out.
+fn seats_for_students(max_clients: Int) -> Int { max_clients - min(8, max_clients / 2) }
+
 // Returns none if the class is full. There's always room for a teacher.
 pub fn State.join(edit self, edit tx: Tx, role: Role) -> Client? {
-  if role is :student and @clients(:student).size >= @max_clients - kept_for_teachers {
+  if role is :student and @clients(:student).size >= seats_for_students(@max_clients) {
     return none
   }
 

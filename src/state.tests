@@ -15,3 +15,5 @@ test "students leave eight of a small machine's connections for teachers, who ta
   for _ in 0..12 { expect server.join(edit tx, :student) is not none }
   expect server.join(edit tx, :student) is none
 }
+
+expect seats_for_students(8) == 4

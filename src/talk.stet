@@ -5,6 +5,7 @@ import server/auth_throttle
 import server/config
 import server/listener
 import ./messages { Refusal }
+import ./outbox
 import ./protocol
 import ./state { Client, Role, Shared, State }
 
@@ -13,7 +14,8 @@ const max_line_size = 1024
 pub const options: listener.Options = listener.Options {
   shutdown_timeout: 4s,
   files_per_connection: 0,
-  memory_per_connection: 256 << 10,
+  // A slow client's outbox can fill again while all that it held before is still being sent.
+  memory_per_connection: 2 * outbox.max_size,
 }
 
 // However the connection ends, even in a panic, its Member is dropped, and that runs the cleanup.

@@ -69,7 +69,7 @@ def students_hold_all_they_can():
     assert teacher.latest["COUNT"] == [f"0/{len(stalled) + 1}"]
 
 
-for limits in [{"files": n} for n in (128, 256, 512)] + [{"memory_mb": n} for n in (64, 128, 250)]:
+for limits in [{"files": n} for n in (128, 256, 512)] + [{"memory_mb": n} for n in (64, 128, 250, 2000)]:
     with running_server(**limits):
         print(limits, "has room for", teachers_arrive_last(), "students", flush=True)
 
