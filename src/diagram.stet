@@ -82,6 +82,10 @@ pub fn Diagram.apply(edit self, change: Edit) {
     @variables.get(name) == (old self).variable_after(change, name)
   }
 
+  // The claims above share `redirected` and `with_redirect` with the code, and these don't.
+  claim if change is :rename_box(box, name) { arrows_follow(old self, self, box, name) }
+  claim if change is :delete_box(box) { arrows_follow(old self, self, box, none) }
+
   match change {
     :new_box(box, value, place) => @boxes[box] = Node { value, place }
     :set_value(box, value) => @boxes[box].value = value
@@ -136,6 +140,23 @@ pub spec fn Diagram.variable_after(self, change: Edit, name: Name) -> (Name?)? {
     :delete_box(box) => some(redirected(try @variables.get(name), box, none))
     else => @variables.get(name)
   }
+}
+
+// Whatever pointed to `from` now points to `to`, and no other arrow, value or place has changed.
+spec fn arrows_follow(before: Diagram, after: Diagram, from: Name, to: Name?) -> Bool {
+  (every name, was in before.variables {
+    after.variables.get(name) is some(now) and follows(was, now, from, to)
+  })
+    and every box, now in after.boxes {
+      before.boxes.get(if to == box { from } else { box }) is some(was)
+        and (now.value == was.value and now.place == was.place)
+        and follows(was.next, now.next, from, to)
+        and follows(was.prev, now.prev, from, to)
+    }
+}
+
+spec fn follows(was: Name?, now: Name?, from: Name, to: Name?) -> Bool {
+  if was == from { now == to } else { now == was }
 }
 
 // Makes whatever points to `from` point to `to`.

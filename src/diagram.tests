@@ -24,6 +24,11 @@ test "renaming a box keeps its arrows, and whatever pointed to it" {
   )
 }
 
+test "two arrows from one box to another both follow a rename" {
+  node = edited(three_boxes(), "LINK a prev b; RENAME b z").boxes["a"]
+  expect node.next == "z" and node.prev == "z"
+}
+
 test "an edit that doesn't fit is told why" {
   expect three_boxes().misfit(edit_of("NEW a 1 0 0")) == :name_taken
   expect three_boxes().misfit(edit_of("RENAME a b")) == :name_taken
