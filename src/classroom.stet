@@ -123,6 +123,23 @@ pub fn Classroom.run_teacher(edit self, command: TeacherCommand) -> News fails R
       }
   }
 
+  // **Questions.** The answer starts as the board, and no work is lost while the question is open.
+  claim if command is :ask(question) {
+    succeeds == (old @round is none)
+      and if succeeds {
+        @round is some(round) and round.question == question and identical(round.answer, old @board)
+      }
+  }
+
+  claim if command is :show | :show_idea(_) { identical(self, old self) }
+  claim if command is :ask(_) | :change_answer(_) {
+    identical(@board, old @board) and identical(@students, old @students)
+  }
+
+  claim if command is :change_answer(_) { identical(@round?.tally, (old @round)?.tally) }
+  claim if command is :cancel { @round is none and identical(@board, old @board) }
+  claim if command is :change_answer(_) | :reveal_answer | :cancel and old @round is none { fails }
+
   // **Screens.** What's sent keeps each student's screen the same as the record of their copy, and
   // each teacher's the same as the board. SHOW makes a teacher's the same whatever it was.
   claim if succeeds { keeps_screens(old @students, result.to_students, @students) }
