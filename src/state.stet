@@ -72,6 +72,8 @@ pub fn State.leave(edit self, edit tx: Tx, client: Client) {
 }
 
 pub fn State.run_teacher(edit self, edit tx: Tx, teacher: Client, command: TeacherCommand) {
+  proved require teacher.role == :teacher
+
   news = @classroom.edit_value(room => room.run_teacher(command))
   match news.to_students {
     :nothing => {}

@@ -26,6 +26,10 @@ fn leave(client: Client) {
 }
 
 pub fn handle_connection(edit connection: listener.Connection, teachers: config.Tokens) {
+  // The role that a greeting gave is the one that every later line is run with.
+  claim before State.join(_, _, joined) { sign_in returned some(joined) }
+  claim before run_line(_, _, sender, _) { State.join returned some(sender) }
+
   role = sign_in(edit connection, teachers) else return
   client = shared_state.change(Shared, (state, tx) => state.join(edit tx, role))
     else return connection.send("BYE class_full\n")
