@@ -44,6 +44,8 @@ fn seats_for_students(max_clients: Int) -> Int { max_clients - min(8, max_client
 
 // Returns none if the class is full. There's always room for a teacher.
 pub fn State.join(edit self, edit tx: Tx, role: Role) -> Client? {
+  claim if result is some(client) { client.role == role }
+
   if role is :student and @clients(:student).size >= seats_for_students(@max_clients) {
     return none
   }
