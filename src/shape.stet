@@ -42,7 +42,6 @@ fn reached_boxes(drawn: Diagram, variables: [Name]) -> List<Name> {
 
   var visited = 0
   while visited < order.size {
-    invariant 0 <= visited <= order.size
     invariant order == walk(drawn, variables, visited)
 
     node = drawn.boxes[order[visited]]

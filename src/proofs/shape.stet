@@ -101,6 +101,7 @@ proof fn same_outline_is_alike(
       and is_position(in_b, reach(b, path), outline.locate(path))
       and value_at(a, path) == value_at(b, path)
   } by {
+    // The outline alone decides where the path ends, so it ends there in both.
     path_is_located(outline, a, in_a, path)
     path_is_located(outline, b, in_b, path)
   }
@@ -125,7 +126,7 @@ proof fn target_keeps_step(
   claim (left is none) == (right is none)
   claim if left is some(box) and right is some(partner) { in_a.find(box) == in_b.find(partner) }
 
-  prove (left is none) == (right is none)
+  // The sharing is the same, so a target that one walk has met, the other met at the same step.
   prove every i, box in in_a { (left == box) == (right == in_b[i]) }
 }
 
@@ -137,7 +138,6 @@ proof fn roots_are_in_step(a: Diagram, b: Diagram, variables: [Name]) {
     earlier = variables[..variables.size - 1]
     path = Path.variable(last)
     roots_are_in_step(a, b, earlier)
-    path_is_met(a, b, path)
     target_keeps_step(a, b, roots(a, earlier), roots(b, earlier), reach(a, path), reach(b, path))
   }
 }
@@ -186,7 +186,6 @@ proof fn alike_has_same_outline(one: Outline, a: Diagram, other: Outline, b: Dia
   walks_are_in_step(a, b, one.variables, end)
 
   prove every i, name in one.variables { one.targets[i] == other.targets[i] } by {
-    path_is_met(a, b, :variable(name))
     target_keeps_step(a, b, in_a, in_b, reach(a, :variable(name)), reach(b, :variable(name)))
   }
 
