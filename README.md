@@ -47,7 +47,7 @@ A client keeps one diagram, and applies each edit line that it *receives*. Its o
 | `DELETE box` | Whatever pointed to the box becomes null |
 | `VAR variable target`, `UNVAR variable` | Adds or changes a variable, or removes it |
 
-A name is 1 to 32 ASCII letters, digits or underscores, and can't be `null`. A value is one word of up to 64 bytes, and x and y are 32-bit integers.
+A name is 1 to 32 ASCII letters, digits or underscores, and can't be `null`. A value is one word of up to 64 bytes, and x and y are 32-bit integers. Only ASCII whitespace separates words, so a value may hold a no-break space.
 
 | From | Command | Meaning |
 |-|-|-|
@@ -73,7 +73,7 @@ A name is 1 to 32 ASCII letters, digits or underscores, and can't be `null`. A v
 
 `ERR`'s reasons are `bad_command`, `name_taken`, `no_such_box`, `no_such_variable`, `no_such_idea`, `no_question`, `question_open`, `too_many_boxes` and `too_many_variables`. `BYE`'s are `bad_greeting`, `wrong_token`, `try_later`, `class_full`, `full`, `line_too_long`, `too_slow`, `idle` and `shutting_down`.
 
-There's room for 500 students, 200 boxes and 100 variables in a diagram, and 1,024 bytes in a line. With all of those at their limits, any command of a student's took about 1 ms at most, and a reveal 0.6 s, during which other clients wait.
+There's room for 500 students, 200 boxes and 100 variables in a diagram, and 1,024 bytes in a client's line. The server's `ASKED` and `COUNT` lines can be longer. With all of those at their limits, any command of a student's took about 1 ms at most, and a reveal 0.6 s, during which other clients wait.
 
 A class of 500 needs a machine or container that allows 2 GiB of memory and 1,024 open files, though it uses far less memory while its clients keep up. A smaller one takes fewer students, such as 120 with 512 MiB, and keeps room for teachers.
 
@@ -85,23 +85,26 @@ These hold for every input, for calls that return.
 - **The right idea.** The teachers' verdict names the idea of exactly those who submitted the answer's structure, or no idea if nobody did.
 - **Screens.** A client that applies the events meant for it, in order, keeps exactly the server's record of its copy, or for a teacher, the board. That holds for every command, whoever sent it. The reply to `SHOW` gets there from any diagram.
 - **Edits.** An edit to the board between questions, or to the answer or a copy during one, is accepted exactly when it fits and stays within the limits, and is then applied. A refused command changes nothing. A student's commands, joining and leaving never change the board, the question, the answer or a classmate's copy.
+- **Questions.** `ASK` is accepted exactly when no question is open, and the answer starts as the board. A teacher's `SHOW` and `IDEA` change nothing, `ANSWER` changes no copy or prediction, and `CANCEL` leaves the board as it was.
 - **Secrecy.** Until the reveal, the events and refusals that the class's rules give a student are the same whatever the answer is and whatever classmates do.
 - **Mirroring.** Between questions, the server's record of every copy is the board.
 - **Limits.** The board, the answer and the record of each copy never have more than 200 boxes or 100 variables. The class's rules take a student exactly when it has fewer than 500. The lower limit on a small machine is only tested.
-- **Signing in.** A greeting gives the teacher's role only if the library's check found a token valid.
-- No arrow or variable points to a missing box.
+- **Signing in.** A greeting gives the teacher's role only if the library's check found a token valid, and a teacher's command is only run for a client with that role.
+- No arrow or variable points to a missing box. Those that pointed to a box follow its `RENAME`, or become null at its `DELETE`, and no others change.
 
 ## What's only tested
-Apart from the one about signing in, the proofs end at the class's rules, which deal in commands and events and not in lines. These are only tested:
+Apart from those about signing in, the proofs end at the class's rules, which deal in commands and events and not in lines. These are only tested:
 - Parsing and printing lines, including the n of `REVEALED n` and the order of a `COUNT`, and delivering each line to the right clients in order.
-- That the right token gets in, and that a student can't use a teacher's commands.
+- That the right token gets in.
 - The timeouts, the limit on a line, and dropping a slow client.
-- Which edits fit a diagram, when `ASK` is accepted, the reason in an `ERR`, the numbering of ideas, and the `ASKED`, `ANSWER`, `IDEA` and `WITHDRAWN` lines.
+- Which edits fit a diagram, the reason in an `ERR`, the numbering of ideas, and the `ASKED`, `ANSWER`, `IDEA` and `WITHDRAWN` lines.
+- That the class's rules allocate the same memory for a student's command whatever the answer and the classmates' guesses are, and that a `SUBMIT` takes about as long whether or not anyone agrees.
+- That a small machine keeps room for teachers, and memory for the reveal.
 - That partway through a correction, a copy stays within the limits and a right guess stays right.
 
-Random lessons with two teachers and three students check every line that's sent against a plain model, in src/model.tests. They also check a student's bytes against a twin lesson with no secrets. test/full_class.py runs the built server at its limits.
+Random lessons with two teachers and three students check every line that's sent against a plain model, in src/model.tests. They also check a student's bytes against a twin lesson with no secrets. The scripts in test/ run the built server at its limits, on small machines, and against a student who times its replies.
 
-Nothing covers what a student might learn from how long a reply takes, and no test reaches `BYE try_later`.
+Replies don't take exactly constant time, and NOTES.md says what's left to learn from that. No test reaches `BYE try_later`, which only a public address is sent.
 
 ## The code
 - **diagram**, **structure**, **correction** and **tally** are about diagrams: editing, comparing, correcting and grouping them. The tally groups guesses by their **shape**, which is a structure written out without names or places.
