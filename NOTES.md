@@ -7,7 +7,7 @@ SPEC.md is silent on these, and each is decided as follows until the owner says 
 - **When does a copy count as a prediction?** When the student submits it, so that half-made edits don't show up as ideas.
 - **Which arrows does a box have?** `next` and `prev`, which is enough for singly linked, doubly linked and circular lists.
 - **Does anything outlast a connection or a restart?** A student's copy and prediction end with their connection. The board and an open question outlast the teacher's connection, but not the server.
-- **Should a student's commands be paced?** They aren't. A SUBMIT that matches a classmate's guess was about 2% quicker over 15,000 tries, so a script with that many tries for each guess might still pick one out. Timing also shows roughly how many have submitted. A few SUBMITs a second would make that much harder, and would stop one student from flooding the teacher with counts.
+- **Should a student's commands be paced?** They aren't. Whether a classmate shares a guess still changes a SUBMIT's time by up to about 2%. A script on the server's machine, with 400 tries at each of five guesses, picked out the classmate's about one time in three, where chance is one in five, and more tries would do better. Timing also shows roughly how many have submitted. A few SUBMITs a second would make that much harder, and would stop one student from flooding the teacher with counts.
 - **Should joining take a class code?** It doesn't. Anyone who can reach the port sees the board, and one person can vote many times or take every seat. A limit for each address would shut out a class that shares a tunnel.
 
 ## Rules that must always hold

@@ -47,6 +47,7 @@ fn Tally.idea_with(self, shape: Shape, drawn: ProofOnly<Diagram>) -> Int? {
     structure.shapes_decide_structure(other.shape, other.guess, shape, drawn)
   }
 
+  // Stop at a match. Each one takes a full comparison, so going on would give away a popular idea.
   for _, prediction in @predictions {
     if prediction.shape == shape { return prediction.idea }
   }
