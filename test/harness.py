@@ -12,6 +12,9 @@ import subprocess
 STUDENTS, BOXES, VARIABLES = 500, 200, 100
 PORT = int(os.environ["PORT"])
 TOKEN = secrets.token_hex(16)
+FIVE_BOXES = (
+    [f"NEW n{i} {i} 0 0" for i in range(5)] + [f"LINK n{i} next n{i + 1}" for i in range(4)] + ["VAR head n0"]
+)
 
 
 class Goodbye(Exception):
@@ -90,6 +93,12 @@ class Client:
         self.wait_for("REVEALED")
         for _ in range(int(self.latest["REVEALED"][0])):
             self.read()
+
+
+def predict(edit):
+    student = Client("JOIN")
+    student.run([edit, "SUBMIT"])
+    return student
 
 
 def box(number, prefix="b"):

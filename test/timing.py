@@ -6,13 +6,7 @@ Each check compares two times that are measured in turns, so a slow or busy mach
 import statistics
 import time
 
-from harness import BOXES, TOKEN, Client, box, largest_diagram, running_server
-
-
-def predict(edit):
-    student = Client("JOIN")
-    student.run([edit, "SUBMIT"])
-    return student
+from harness import BOXES, FIVE_BOXES, TOKEN, Client, box, largest_diagram, predict, running_server
 
 
 def expect_same_time(one_edit, other_edit, tries):
@@ -33,8 +27,7 @@ def expect_same_time(one_edit, other_edit, tries):
 def spy_on_a_classmate():
     """A spy fills the tally with decoys, and then times a classmate's guess and one that nobody has."""
     teacher = Client(f"TEACH {TOKEN}")
-    teacher.run([f"NEW n{i} {i} 0 0" for i in range(5)] + [f"LINK n{i} next n{i + 1}" for i in range(4)])
-    teacher.run(["VAR head n0", "ASK what next?"])
+    teacher.run(FIVE_BOXES + ["ASK what next?"])
     _classmate = predict("VALUE n4 7")
     _decoys = [predict(f"VALUE n4 decoy{number}") for number in range(400)]
     expect_same_time("VALUE n4 7", "VALUE n4 8", tries=200)
