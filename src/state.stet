@@ -91,6 +91,9 @@ pub fn State.run_teacher(edit self, edit tx: Tx, teacher: Client, command: Teach
 }
 
 pub fn State.run_student(edit self, edit tx: Tx, student: Client, command: StudentCommand) {
+  // The time that counting takes depends on the classmates' guesses.
+  claim Classroom.count never called
+
   events = @classroom.edit_value(room => room.run_student(student.number, command))
   @publish_count(edit tx)
   @reply(edit tx, student, events)

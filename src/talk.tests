@@ -1,4 +1,5 @@
 // Random lessons, from the lines that clients send to the lines that they get, with no network.
+import sim
 import ./diagram { Diagram }
 import ./model { Desk, Model, Seat, Step, StudentStep, TeacherStep }
 import ./samples { SmallEdit, edit_of, three_boxes }
@@ -206,4 +207,34 @@ test "any line gets exactly one OK or ERR, which comes last" (line: [u8], is_tea
 
   lines = lesson.server.take_output(client).text.lines()
   expect lines.find_where(reply => reply == "OK" or reply.starts_with("ERR ")) == lines.size - 1
+}
+
+// Ann has a copy of her own, and Bo and Cy have submitted theirs. Nothing is waiting to be sent.
+fn lesson_with(own: [SmallEdit], guesses: [List<SmallEdit>], answer: [SmallEdit]) -> Lesson {
+  var lesson = Lesson()
+  for small in answer { lesson.play_teacher(:laptop, :answer(small)) }
+  for small in own { lesson.play_student(:ann, :scribble(small)) }
+  for at, seat in [Seat.bo, :cy] {
+    for small in guesses[at] { lesson.play_student(seat, :scribble(small)) }
+    lesson.play_student(seat, :submit)
+  }
+
+  for client in lesson.teachers + lesson.students { _ = lesson.server.take_output(client) }
+
+  lesson
+}
+
+// The memory that's allocated stands in for time, as in classroom.tests.
+test "all that the server does for a student takes the same work, whatever the secrets are" (
+  own: [SmallEdit],
+  guesses: [List<SmallEdit>; 2],
+  answer: [SmallEdit],
+  actions: [StudentStep],
+) {
+  var unanimous = lesson_with(own, List.filled(2, copy own), own)
+  var divided = lesson_with(own, guesses, answer)
+  for action in [StudentStep.submit] + actions {
+    expect sim.bytes_allocated(() => divided.play_student(:ann, action))
+      == sim.bytes_allocated(() => unanimous.play_student(:ann, action))
+  }
 }
