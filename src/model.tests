@@ -35,6 +35,7 @@ pub data Model {
   copies: List<Diagram>,
   ideas: Map<Seat, Int> = Map(),
   last_idea: Int = 0,
+  last_counts: List<Text> = ["COUNT 0/3", "COUNT 0/3"],
   to_teachers: List<List<Text>> = [[], []],
   to_students: List<List<Text>> = [[], [], []],
 }
@@ -55,6 +56,8 @@ pub fn Model.play(edit self, step: Step) {
       @to_students[Int(seat)].append(reply)
     }
   }
+
+  for desk in Desk.all { @catch_up(desk) }
 }
 
 // The copies of those who hold an idea.
@@ -104,7 +107,7 @@ fn Model.run_teacher_between_questions(edit self, action: TeacherStep) -> List<T
     :ask => {
       @answer = @board
       @tell_everyone("ASKED what next?")
-      @tell_count()
+      for edit lines in @to_teachers { lines.push("COUNT 0/3") }
     }
   }
 
@@ -119,7 +122,6 @@ fn Model.run_student(edit self, seat: Seat, action: StudentStep) -> List<Text> {
     :show => ["CLEAR", "ASKED what next?", "OK"]
     :rejoin => {
       _ = @change_copy(seat, @board)
-      @tell_count()
       @run_student(seat, :show)
     }
     :scribble(small) => {
@@ -137,7 +139,6 @@ fn Model.run_student(edit self, seat: Seat, action: StudentStep) -> List<Text> {
 fn Model.change_copy(edit self, seat: Seat, drawn: Diagram) -> List<Text> {
   @copies[Int(seat)] = drawn
   if @ideas.swap_remove(seat) is none { return ["OK"] }
-  @tell_count()
   ["WITHDRAWN", "OK"]
 }
 
@@ -146,7 +147,6 @@ fn Model.predict(edit self, seat: Seat) {
   alike = @ideas.filter((other, _) => plain.outline(@copies[Int(other)]) == outline)
   if alike.is_empty() { @last_idea += 1 }
   @ideas[seat] = alike.values().first() else @last_idea
-  @tell_count()
 }
 
 fn Model.settle_on(edit self, board: Diagram) {
@@ -169,13 +169,11 @@ fn Model.count(self) -> Text {
   line
 }
 
-// A teacher gets only the latest of several counts in a row.
-fn Model.tell_count(edit self) {
-  count = @count()
-  for edit lines in @to_teachers {
-    if lines.last() is some(line) and line.starts_with("COUNT") { lines.pop() }
-    lines.push(count)
-  }
+// Gives a teacher the latest count, unless it's the same as their last.
+fn Model.catch_up(edit self, desk: Desk) {
+  if @answer is none or @last_counts[Int(desk)] == @count() { return }
+  @last_counts[Int(desk)] = @count()
+  @to_teachers[Int(desk)].push(@count())
 }
 
 fn Model.tell_everyone(edit self, line: Str) {

@@ -8,7 +8,6 @@ pub const max_size = 1 << 20  // A client that falls more bytes behind than this
 pub type Outbox {
   messages: Queue<Frozen<Text>> = Queue(),
   size: Size = 0,
-  status: Frozen<Text>? = none,  // It comes after the messages.
   has_overflowed: Bool = false,
 }
 
@@ -16,24 +15,9 @@ pub fn Outbox.new() -> Outbox { Outbox {} }
 
 pub fn Outbox.visit_tables(edit self, edit visitor: Visitor) { @messages.visit(edit visitor) }
 
-pub fn Outbox.is_empty(self) -> Bool {
-  @messages.is_empty() and @status is none and not @has_overflowed
-}
+pub fn Outbox.is_empty(self) -> Bool { @messages.is_empty() and not @has_overflowed }
 
 pub fn Outbox.add(edit self, message: Frozen<Text>) {
-  @queue_status()
-  @queue(message)
-}
-
-// Adds a message that the next status replaces, if nothing comes between them and it hasn't been
-// sent. So students who keep changing the count can't fill a slow teacher's outbox.
-pub fn Outbox.set_status(edit self, status: Frozen<Text>) { @status = status }
-
-fn Outbox.queue_status(edit self) {
-  if @status.take() is some(status) { @queue(status) }
-}
-
-fn Outbox.queue(edit self, message: Frozen<Text>) {
   if @size + message.value.size > max_size { @has_overflowed = true }
 
   // After one is dropped, the later ones would make no sense.
@@ -46,7 +30,6 @@ fn Outbox.queue(edit self, message: Frozen<Text>) {
 pub data Delivery { text: Text, is_last: Bool }
 
 pub fn Outbox.take_all(edit self) -> Delivery {
-  @queue_status()
   var text = ""
   while @messages.pop_front() is some(message) { text.add(message.value) }
 

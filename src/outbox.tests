@@ -8,16 +8,6 @@ test "an outbox that overflows ends with the last message that fit, and never sk
   expect outbox.take_all() == Delivery { text: "b", is_last: true }
 }
 
-test "a status replaces the one just before it, and keeps its place among the messages" {
-  var outbox = Outbox()
-  for text in ["1", "2"] { outbox.set_status(Frozen.of(text)) }
-  expect not outbox.is_empty()
-
-  outbox.add(Frozen.of("a"))
-  for text in ["3", "4"] { outbox.set_status(Frozen.of(text)) }
-  expect outbox.take_all().text == "2a4" and outbox.is_empty()
-}
-
 test "a client may fall 1 MiB behind, and not a byte more" {
   extra = each(0, 1)
   var outbox = Outbox()

@@ -5,6 +5,7 @@
 import shared_state { SharedState, Table, Tx, Visitor }
 import tasks
 import ./classroom { Classroom }
+import ./count_feed { CountFeed }
 import ./messages { Count, Event, Refusal, StudentCommand, TeacherCommand }
 import ./outbox { Delivery, Outbox }
 import ./protocol
@@ -25,14 +26,15 @@ pub type State {
   max_clients: Int,  // How many connections the machine has room for.
   classroom: Frozen<Classroom> = Frozen.of(Classroom()),
   outboxes: Table<Client, Outbox> = Table(),
+  feeds: Table<Client, CountFeed> = Table(),  // One for each teacher.
   last_number: Int = 0,
-  last_count: Frozen<Count?> = Frozen.of(none),  // What the teachers were last told.
 }
 
 pub fn State.new(max_clients: Int) -> State { State { max_clients } }
 
 fn State.visit_tables(edit self, edit visitor: Visitor) {
   @outboxes.visit_with_rows(edit visitor, Outbox.visit_tables)
+  @feeds.visit(edit visitor)
 }
 
 pub fn new(max_clients: Int) -> SharedState<State> {
@@ -57,6 +59,7 @@ pub fn State.join(edit self, edit tx: Tx, role: Role) -> Client? {
   }
 
   @outboxes.put(client, Outbox())
+  if role is :teacher { @feeds.put(client, CountFeed()) }
   match role {
     :teacher => @run_teacher(edit tx, client, :show)
     :student => @run_student(edit tx, client, :show)
@@ -69,13 +72,19 @@ pub fn State.join(edit self, edit tx: Tx, role: Role) -> Client? {
 
 pub fn State.leave(edit self, edit tx: Tx, client: Client) {
   @outboxes.remove(client)
-  if client.role is :student { @classroom.edit_value(room => room.leave(client.number)) }
-  @publish_count(edit tx)
+  match client.role {
+    :teacher => @feeds.remove(client)
+    :student => {
+      @classroom.edit_value(room => room.leave(client.number))
+      @mark_counts_stale(edit tx)
+    }
+  }
 }
 
 pub fn State.run_teacher(edit self, edit tx: Tx, teacher: Client, command: TeacherCommand) {
   proved require teacher.role == :teacher
 
+  count_before = @classroom.count()
   news = @classroom.edit_value(room => room.run_teacher(command))
   match news.to_students {
     :nothing => {}
@@ -85,8 +94,15 @@ pub fn State.run_teacher(edit self, edit tx: Tx, teacher: Client, command: Teach
     }
   }
 
+  // SHOW's reply has the count in it.
+  if command is :show { _ = @feeds.at_to_edit(teacher).catch_up(count_before) }
+
+  // Every teacher gets a question's first and final counts, and the sender also gets any other.
+  count_after = @classroom.count()
+  audience: List<Client> = if count_after == count_before { [teacher] } else { @feeds.keys() }
+  @tell_count(edit tx, audience, count_before)
   @tell_all(edit tx, :teacher, news.to_teachers)
-  @publish_count(edit tx)
+  @tell_count(edit tx, audience, count_after)
   @reply(edit tx, teacher, news.reply)
 }
 
@@ -95,24 +111,27 @@ pub fn State.run_student(edit self, edit tx: Tx, student: Client, command: Stude
   claim Classroom.count never called
 
   events = @classroom.edit_value(room => room.run_student(student.number, command))
-  @publish_count(edit tx)
+  @mark_counts_stale(edit tx)
   @reply(edit tx, student, events)
 }
 
 pub fn State.refuse(edit self, edit tx: Tx, client: Client, refusal: Refusal) {
+  if client.role is :teacher { @tell_count(edit tx, [client], @classroom.count()) }
   @send(edit tx, client, Frozen.of(protocol.format_refusal(refusal)))
 }
 
-// Tells the teachers the count, if it has changed.
-fn State.publish_count(edit self, edit tx: Tx) {
-  latest = @classroom.count()
-  if latest == @last_count.value { return }
-  @last_count = Frozen.of(latest)
-  count = latest else return
-  status = Frozen.of(protocol.format_events([:count(count)]))
-  for teacher in @clients(:teacher) {
-    @outboxes.at_to_edit(teacher).set_status(status)
+fn State.mark_counts_stale(edit self, edit tx: Tx) {
+  for teacher in @feeds.keys_where((_, feed) => not feed.is_stale) {
+    @feeds.at_to_edit(teacher).mark_stale()
     tx.wake_all(teacher.output_added())
+  }
+}
+
+// Sends a count to those of these teachers who haven't had it.
+fn State.tell_count(edit self, edit tx: Tx, teachers: [Client], latest: Count?) {
+  for teacher in teachers {
+    count = @feeds.at_to_edit(teacher).catch_up(latest) else continue
+    @send(edit tx, teacher, Frozen.of(protocol.format_events([:count(count)])))
   }
 }
 
@@ -135,8 +154,20 @@ fn State.send(edit self, edit tx: Tx, client: Client, message: Frozen<Text>) {
   tx.wake_all(client.output_added())
 }
 
-pub fn State.has_output(self, client: Client) -> Bool { not @outboxes.at(client).is_empty() }
+fn State.is_count_due(self, client: Client) -> Bool {
+  @feeds.get(client) is some(feed) and feed.is_stale
+}
 
+pub fn State.has_output(self, client: Client) -> Bool {
+  not @outboxes.at(client).is_empty() or @is_count_due(client)
+}
+
+// A count that students cause is only added here, so they can't fill a slow teacher's outbox.
 pub fn State.take_output(edit self, client: Client) -> Delivery {
+  if @is_count_due(client)
+      and @feeds.at_to_edit(client).catch_up(@classroom.count()) is some(count) {
+    @outboxes.at_to_edit(client).add(Frozen.of(protocol.format_events([:count(count)])))
+  }
+
   @outboxes.at_to_edit(client).take_all()
 }

@@ -6,7 +6,7 @@ test "a client who leaves, or is turned away, has no outbox to fill up" {
 
   expect clients.size == 501 and clients.last()?.role == :teacher
   for client in clients { server.leave(edit tx, client) }
-  expect server.outboxes.is_empty()
+  expect server.outboxes.is_empty() and server.feeds.is_empty()
 }
 
 test "students leave eight of a small machine's connections for teachers, who take none of theirs" {

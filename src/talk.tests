@@ -209,6 +209,20 @@ test "any line gets exactly one OK or ERR, which comes last" (line: [u8], is_tea
   expect lines.find_where(reply => reply == "OK" or reply.starts_with("ERR ")) == lines.size - 1
 }
 
+test "a teacher who is behind gets only the latest count, and gets it before the question ends" {
+  var lesson = Lesson()
+  (laptop, projector) = (lesson.teachers[0], lesson.teachers[1])
+  _ = lesson.server.take_output(projector)
+  for seat in Seat.all { lesson.play_student(seat, :submit) }
+  expect lesson.server.has_output(projector)
+
+  for line in ["CANCEL", "ASK again"] { lesson.say(laptop, line) }
+  for seat in [Seat.ann, :bo] { lesson.play_student(seat, :submit) }
+  expect lesson.server.take_output(projector).text.lines().join("; ")
+    == "COUNT 3/3 1:3; CANCELED 0; ASKED again; COUNT 0/3; COUNT 2/3 1:2"
+  expect not lesson.server.has_output(projector)
+}
+
 // Ann has a copy of her own, and Bo and Cy have submitted theirs. Nothing is waiting to be sent.
 fn lesson_with(own: [SmallEdit], guesses: [List<SmallEdit>], answer: [SmallEdit]) -> Lesson {
   var lesson = Lesson()
@@ -224,17 +238,27 @@ fn lesson_with(own: [SmallEdit], guesses: [List<SmallEdit>], answer: [SmallEdit]
   lesson
 }
 
-// The memory that's allocated stands in for time, as in classroom.tests.
+// The memory that's allocated stands in for time, as in classroom.tests. This doesn't use `say`,
+// which copies every client's outbox.
+fn Lesson.work_of(edit self, line: Str) -> Int {
+  var tx = Tx.for_test()
+  sim.bytes_allocated(() => {
+    run_line(edit @server, edit tx, @students[0], line) catch _ {}
+  })
+}
+
 test "all that the server does for a student takes the same work, whatever the secrets are" (
   own: [SmallEdit],
   guesses: [List<SmallEdit>; 2],
   answer: [SmallEdit],
-  actions: [StudentStep],
+  next: SmallEdit,
 ) {
   var unanimous = lesson_with(own, List.filled(2, copy own), own)
   var divided = lesson_with(own, guesses, answer)
-  for action in [StudentStep.submit] + actions {
-    expect sim.bytes_allocated(() => divided.play_student(:ann, action))
-      == sim.bytes_allocated(() => unanimous.play_student(:ann, action))
+  for line in ["SUBMIT", "SHOW", line_of(next), "SUBMIT", "SUBMIT", "RESET", "SUBMIT"] {
+    expect divided.work_of(line) == unanimous.work_of(line)
   }
+
+  expect sim.bytes_allocated(() => divided.play_student(:ann, :rejoin))
+    == sim.bytes_allocated(() => unanimous.play_student(:ann, :rejoin))
 }
