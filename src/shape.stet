@@ -15,6 +15,13 @@ pub type Shape { digest: [u8; 32], outline: Frozen<Outline> }
 
 fn digest_of(outline: Outline) -> [u8; 32] { sha256.sha256("{outline}") }
 
+pub fn Shape.has_digest_of(self, other: Shape) -> Bool {
+  sha256.constant_time_eq(@digest, other.digest)
+}
+
+// An equal shape in memory of its own, which takes as long to compare with this one as any other.
+pub fn Shape.unshared(self) -> Shape { Shape { ..self, outline: Frozen.of(@outline.value) } }
+
 pub fn shape_of(drawn: Diagram) -> Shape {
   claim result.describes(drawn)
 

@@ -31,23 +31,13 @@ pub spec fn Tally.is_idea_of(self, idea: Int?, drawn: Diagram) -> Bool {
 pub fn Tally.idea_like(self, drawn: Diagram) -> Int? {
   claim @is_idea_of(result, drawn)
 
-  @idea_with(shape_of(drawn), proof_only(drawn))
-}
-
-// This compares shapes, and doesn't walk anyone's guess. A student can time their own SUBMIT, and
-// the length of those walks would tell them what their classmates had predicted.
-fn Tally.idea_with(self, shape: Shape, drawn: ProofOnly<Diagram>) -> Int? {
-  proved require shape.describes(drawn)
-  claim @is_idea_of(result, drawn)
-  claim if result is some(idea) { idea <= @last_idea }
-
+  shape = shape_of(drawn)
   prove every _, other in @predictions {
     (other.shape == shape) == is_alike(other.guess, drawn)
   } by {
     structure.shapes_decide_structure(other.shape, other.guess, shape, drawn)
   }
 
-  // Stop at a match. Each one takes a full comparison, so going on would give away a popular idea.
   for _, prediction in @predictions {
     if prediction.shape == shape { return prediction.idea }
   }
@@ -55,6 +45,8 @@ fn Tally.idea_with(self, shape: Shape, drawn: ProofOnly<Diagram>) -> Int? {
   none
 }
 
+// A student can time this, so it takes the same steps whether or not a classmate agrees. It looks
+// at every digest, and then compares one whole shape, which is a stand-in's if the idea is new.
 pub fn Tally.submit(edit self, student: Int, guess: Frozen<Diagram>) {
   claim @predictions.get(student) is some(prediction) and identical(prediction.guess, guess)
   claim every other: Int {
@@ -62,9 +54,33 @@ pub fn Tally.submit(edit self, student: Int, guess: Frozen<Diagram>) {
   }
 
   shape = shape_of(guess)
-  idea = @idea_with(shape, proof_only(guess.value)) else @last_idea + 1
+  prove every _, other in @predictions {
+    (other.shape == shape) == is_alike(other.guess, guess)
+  } by {
+    structure.shapes_decide_structure(other.shape, other.guess, shape, guess)
+  }
+
+  stand_in = Prediction { guess, shape: shape.unshared(), idea: @last_idea + 1 }
+  candidates = [stand_in] + @predictions.values()
+  found = candidates[last_with_digest(candidates, shape)]
+
+  // The shapes only differ if their digests collide.
+  idea = if found.shape == shape { found.idea } else { @idea_like(guess) else stand_in.idea }
   @last_idea = max(@last_idea, idea)
   @predictions[student] = Prediction { guess, shape, idea }
+}
+
+// Returns the position of the last candidate that has this shape's digest, or else 0. It uses
+// arithmetic, because even a branch takes a different time when there's a match.
+fn last_with_digest(candidates: [Prediction], shape: Shape) -> Int {
+  claim every at in result + 1..candidates.size { candidates[at].shape != shape }
+
+  var found = 0
+  for at, candidate in candidates {
+    found = max(found, at * Int(candidate.shape.has_digest_of(shape)))
+  }
+
+  found
 }
 
 pub fn Tally.withdraw(edit self, student: Int) { @predictions.swap_remove(student) }
