@@ -44,9 +44,17 @@ def time_commands(connection, commands):
     return time.perf_counter_ns() - start
 
 
-def join():
-    connection = Client("JOIN").socket
+def connect():
+    connection = socket.create_connection(("127.0.0.1", PORT))
     connection.setsockopt(socket.IPPROTO_TCP, socket.TCP_NODELAY, 1)
+    # Closing with a reset frees the port at once.
+    connection.setsockopt(socket.SOL_SOCKET, socket.SO_LINGER, struct.pack("ii", 1, 0))
+    return connection
+
+
+def join():
+    connection = connect()
+    time_commands(connection, b"JOIN\n")
     return connection
 
 
@@ -66,9 +74,7 @@ def fresh_connections(values):
 
     def make_tries():
         for value in remaining:
-            with socket.create_connection(("127.0.0.1", PORT)) as spy:
-                # Closing with a reset frees the port at once.
-                spy.setsockopt(socket.SOL_SOCKET, socket.SO_LINGER, struct.pack("ii", 1, 0))
+            with connect() as spy:
                 for command in (b"JOIN\n", b"VALUE n4 %d\n" % value, b"SUBMIT\n"):
                     start = time.perf_counter_ns()
                     spy.sendall(command)
@@ -92,13 +98,23 @@ def fresh_connections(values):
 
 
 def second_connection(values):
-    """Submits on one connection, and times a command on another that has to wait for the server."""
+    """Submits on one connection, and meanwhile times a command on another."""
     submitter, watcher = join(), join()
     for value in turns(values):
-        time_commands(submitter, b"VALUE n4 %d\n" % value)
-        submitter.sendall(b"SUBMIT\n")
+        submitter.sendall(b"VALUE n4 %d\nSUBMIT\n" % value)
         yield value, time_commands(watcher, b"RESET\n")
-        await_replies(submitter)
+        await_replies(submitter, 2)
+
+
+def second_greeting(values):
+    """The same, but it times a JOIN, whose reply isn't held."""
+    submitter = join()
+    for value in turns(values):
+        with connect() as watcher:
+            time_commands(submitter, b"VALUE n4 %d\n" % value)
+            submitter.sendall(b"SUBMIT\n")
+            yield value, time_commands(watcher, b"JOIN\n")
+            await_replies(submitter)
 
 
 def long_bursts(values):
@@ -143,6 +159,7 @@ def is_no_better_than_chance(spy):
     return most <= MOST_BY_CHANCE
 
 
-SPIES = {spy.__name__: spy for spy in (one_connection, fresh_connections, long_bursts, second_connection)}
-successful = [name for name in sys.argv[1:] or SPIES if not is_no_better_than_chance(SPIES[name])]
+SPIES = [one_connection, fresh_connections, long_bursts, second_connection, second_greeting]
+chosen = [globals()[name] for name in sys.argv[1:]] or SPIES
+successful = [spy.__name__ for spy in chosen if not is_no_better_than_chance(spy)]
 assert not successful, f"better than chance: {successful}"

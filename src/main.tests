@@ -147,6 +147,37 @@ test "students who submit at once are each counted once" {
   })
 }
 
+test "a reply that's being held comes before a goodbye" {
+  with_class(() => {
+    ask()
+    expect send("ann", "RESET; SUBMIT; {"x".repeat(1025)}") == "OK; OK; BYE line_too_long"
+
+    (heard, _) = tasks.all(
+      () => send("bo", "SUBMIT"),
+      () => {
+        _ = tasks.sleep(2ms)
+        send_sigterm()
+      },
+    )
+    expect heard == "OK; BYE shutting_down"
+  })
+}
+
+test "a prediction whose OK is still being held at the reveal is counted" {
+  with_class(() => {
+    ask()
+    (student, teacher) = tasks.all(
+      () => send("ann", "VAR head b; SUBMIT"),
+      () => {
+        _ = tasks.sleep(2ms)
+        send("teacher", "REVEAL")
+      },
+    )
+    expect student == "VAR head b; OK; OK; VERDICT right; REVEALED 0"
+    expect teacher == "COUNT 1/2 1:1; VERDICT idea 1; REVEALED 1; VAR head b; OK"
+  })
+}
+
 test "RESET and CANCEL take a copy back to the board, and the answer is never shown" {
   with_class(() => {
     ask()
@@ -350,5 +381,71 @@ test "a shutdown doesn't wait for idle clients" {
     elapsed_ms = checkpoint().at - since.at
     expect elapsed_ms < 1000
     expect last_words("ann") == "BYE shutting_down"
+  })
+}
+
+// ## Timing
+
+// A client that reads a line as it arrives, where `send` waits 100 ms for more. The simulated
+// network takes up to 2 ms for each piece that it carries.
+type Wire { socket: net.Conn, unread: List<u8> = [] }
+
+fn Wire.new(greeting: Str) -> Wire {
+  var wire = Wire { socket: net.connect("127.0.0.1", 8090) }
+  _ = wire.run(greeting)
+  wire
+}
+
+// Returns none if no line arrives by the deadline.
+fn Wire.next_line(edit self, deadline: MonotonicTime) -> Text? {
+  loop {
+    if @unread.find('\n') is some(end) {
+      line = @unread[..end].utf8_lossy()
+      @unread.remove_range(0, end + 1)
+      return line
+    }
+
+    time_left = deadline - Clock.monotonic()
+    :ok(_) =
+      tasks.limit_waits(time_left, () => Net.read(@socket, edit @unread, 4096)) else return none
+  }
+}
+
+// Sends some commands together, and returns the lines up to the end of the last one's reply.
+fn Wire.run(edit self, script: Str) -> Text {
+  expect Net.write(@socket, "{script.replace("; ", "\n")}\n") is :sent
+  var lines = List<Text>(), awaited = script.count("; ") + 1
+  while awaited > 0 {
+    line = @next_line(Clock.monotonic() + 1s) else panic("no reply to {script}")
+    if line == "OK" or line.starts_with("ERR ") { awaited -= 1 }
+    lines.push(line)
+  }
+
+  lines.join("; ")
+}
+
+// Draws a list of five boxes and opens a question. Returns the teacher who did.
+fn open_question() -> Wire {
+  var teacher = Wire("TEACH {token}")
+  for i in 0..5 { _ = teacher.run("NEW n{i} {i} 0 0") }
+  for i in 0..4 { _ = teacher.run("LINK n{i} next n{i + 1}") }
+  expect teacher.run("VAR head n0; ASK next?") == "VAR head n0; OK; ASKED next?; COUNT 0/0; OK"
+  teacher
+}
+
+test "a student's replies are held for 5 ms, and the delays of commands or classmates don't add up" {
+  with_server(() => {
+    command = each("SUBMIT", "SHOW", "VALUE n4 7; SUBMIT", "x".repeat(1024))
+    script = List.filled(each(1, 12), command).join("; ")
+    var clients: List<Wire> = [open_question()]
+    for _ in 0..12 { clients.push(Wire("JOIN")) }
+
+    start = Clock.monotonic()
+    tasks.each(edit clients, (at, client) => {
+      is_teacher = at == 0
+      _ = client.run(if is_teacher { "SHOW" } else { script })
+      elapsed = Clock.monotonic() - start
+      expect if is_teacher { elapsed < 5ms } else { 5ms <= elapsed <= 50ms }
+    })
   })
 }

@@ -17,6 +17,8 @@ pub fn Outbox.visit_tables(edit self, edit visitor: Visitor) { @messages.visit(e
 
 pub fn Outbox.is_empty(self) -> Bool { @messages.is_empty() and not @has_overflowed }
 
+pub fn Outbox.is_half_full(self) -> Bool { @size >= max_size / 2 }
+
 pub fn Outbox.add(edit self, message: Frozen<Text>) {
   if @size + message.value.size > max_size { @has_overflowed = true }
 

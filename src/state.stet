@@ -154,6 +154,10 @@ fn State.send(edit self, edit tx: Tx, client: Client, message: Frozen<Text>) {
   tx.wake_all(client.output_added())
 }
 
+pub fn State.is_outbox_half_full(self, client: Client) -> Bool {
+  @outboxes.at(client).is_half_full()
+}
+
 fn State.is_count_due(self, client: Client) -> Bool {
   @feeds.get(client) is some(feed) and feed.is_stale
 }

@@ -1,6 +1,7 @@
 // Handles one connection: it signs the client in, and then runs its commands and sends its outbox.
 import net
 import shared_state { Tx }
+import tasks
 import server/auth_throttle
 import server/config
 import server/listener
@@ -10,6 +11,11 @@ import ./protocol
 import ./state { Client, Role, Shared, State }
 
 const max_line_size = 1024
+
+// How long a student's reply is held. It's several times what their slowest command takes.
+const reply_delay = 5ms
+
+const no_event = tasks.Notify.new()
 
 pub const options: listener.Options = listener.Options {
   shutdown_timeout: 4s,
@@ -50,12 +56,45 @@ pub fn handle_connection(edit connection: listener.Connection, teachers: config.
       () => shared_state.read(Shared, state => state.has_output(client)),
     ) else continue
 
-    shared_state.change(
-      Shared,
-      (state, tx) => run_line(edit state, edit tx, client, line),
-    ) catch refusal {
-      shared_state.change(Shared, (state, tx) => state.refuse(edit tx, client, refusal))
+    match client.role {
+      :teacher => handle_line(client, line)
+      :student => handle_student_lines(edit connection, client, line)
     }
+  }
+}
+
+// Runs a student's line at once, and returns after a fixed time, so that the reply doesn't show how
+// long the work took. Lines that have arrived with it share the delay, or a burst's would add up.
+// It returns early if their replies would otherwise overflow the outbox.
+fn handle_student_lines(edit connection: listener.Connection, student: Client, first: [u8]) {
+  connection.flush()  // An earlier reply mustn't go out just as this work ends.
+  deadline = Clock.monotonic() + reply_delay
+  handle_line(student, first)
+
+  // The empty sleep gives other clients a turn between lines.
+  while has_whole_line(edit connection) and tasks.sleep(0s) is :woke {
+    is_half_full = shared_state.read(Shared, state => state.is_outbox_half_full(student))
+    if is_half_full or Clock.monotonic() >= deadline { return }
+    handle_line(student, connection.read_line(max_line_size))
+  }
+
+  _ = tasks.sleep(deadline - Clock.monotonic())
+}
+
+// Whether a line can be read at once, and isn't so long that reading it would end the connection.
+fn has_whole_line(edit connection: listener.Connection) -> Bool {
+  // A wait of no time just takes in what has arrived.
+  if not connection.buffered().has('\n') { _ = connection.wait_for(no_event, 0s, () => false) }
+  (line, rest) = connection.buffered().cut('\n')
+  rest is not none and (line.strip_suffix("\r") else line).size <= max_line_size
+}
+
+fn handle_line(client: Client, line: [u8]) {
+  shared_state.change(
+    Shared,
+    (state, tx) => run_line(edit state, edit tx, client, line),
+  ) catch refusal {
+    shared_state.change(Shared, (state, tx) => state.refuse(edit tx, client, refusal))
   }
 }
 

@@ -36,6 +36,9 @@ def teach():
         extra.sendall(b"JOIN\n")
         assert extra.makefile().readline() == "BYE class_full\n"
 
+    # A student who keeps up may ask for several outboxes' worth at once.
+    timed("100 SHOWs", lambda: students[0].run(["SHOW"] * 100))
+
     # The slowest to group: every guess is different, but only in the last box to be compared.
     teacher.run(["ASK " + "?" * 1020, f"ANSWER VALUE {box(BOXES - 1)} 7"])
     timed("500 ideas", lambda: submit_all(students, lambda n: [f"VALUE {box(BOXES - 1)} {n}"]))
