@@ -449,3 +449,89 @@ test "a student's replies are held for 5 ms, and the delays of commands or class
     })
   })
 }
+
+// Returns all the lines that arrive in this time.
+fn Wire.listen(edit self, time: Duration) -> List<Text> {
+  deadline = Clock.monotonic() + time
+  var lines = List<Text>()
+  while @next_line(deadline) is some(line) { lines.push(line) }
+
+  lines
+}
+
+fn repeat_for_three_seconds(nuisance: fn()) {
+  end = Clock.monotonic() + 3s
+  while tasks.sleep(20ms) is :woke and Clock.monotonic() < end { nuisance() }
+}
+
+test "a student who keeps submitting causes only a few counts, and the last is right" {
+  with_server(() => {
+    var teacher = open_question(), student = Wire("JOIN")
+    repeat_for_three_seconds(() => {
+      expect student.run("MOVE n0 1 1; SUBMIT").ends_with("; OK; OK")
+    })
+
+    counts = teacher.listen(1s)
+    expect counts.size <= 9
+
+    last = counts.last() else ""
+    expect last.starts_with("COUNT 1/1 ") and teacher.run("SHOW").ends_with("next?; {last}; OK")
+  })
+}
+
+test "students who keep joining and leaving cause only a few counts, and the last is right" {
+  with_server(() => {
+    var teacher = open_question(), visitors = List<Wire>()
+    _ = send("ann", "JOIN; SUBMIT")
+    expect teacher.listen(1s).last() == "COUNT 1/1 1:1"
+
+    repeat_for_three_seconds(() => {
+      if visitors.size < 6 { visitors.push(Wire("JOIN")) } else { visitors.clear() }
+    })
+
+    visitors.clear()
+
+    counts = teacher.listen(1s)
+    expect counts.size <= 9
+    expect counts.last() == "COUNT 1/1 1:1"
+  })
+}
+
+// Two teachers are connected, and three students have just submitted in quick turns.
+fn with_fresh_predictions(scenario: fn(edit Wire, edit Wire)) {
+  with_server(() => {
+    var teacher = open_question()
+    _ = teacher.run("ANSWER VALUE n4 7")
+    var students = List.filled_by(3, _ => Wire("JOIN")), silent = Wire("TEACH {token}")
+    _ = teacher.run("SHOW")
+    for at, value in [7, 7, 8] { _ = students[at].run("VALUE n4 {value}; SUBMIT") }
+
+    scenario(edit teacher, edit silent)
+    students.clear()
+  })
+}
+
+const final_count = "COUNT 3/3 1:2 2:1"
+
+test "every teacher gets the final count before a question ends, and none of its counts after" {
+  with_fresh_predictions((teacher, silent) => {
+    (script, ending) = each(
+      ("REVEAL", "VERDICT idea 1; REVEALED 1; VALUE n4 7; OK"),
+      ("CANCEL; ASK again", "CANCELED 0; OK; ASKED again; COUNT 0/3; OK"),
+    )
+    expect teacher.run(script) == "{final_count}; {ending}"
+    expect silent.listen(1s).join("; ") == "{final_count}; {ending.replace("; OK", "")}"
+    expect teacher.listen(1s).is_empty()
+  })
+}
+
+test "a teacher gets the latest count before an ERR, and a silent one gets it within a second" {
+  with_fresh_predictions((teacher, silent) => {
+    // Half a line doesn't keep the count from its sender.
+    expect Net.write(silent.socket, each("", "REVE")) is :sent
+    (line, reason) = each(("IDEA 9", "no_such_idea"), ("oops", "bad_command"))
+    expect teacher.run(line) == "{final_count}; ERR {reason}"
+    expect silent.listen(950ms) == [final_count]
+    expect teacher.listen(1s).is_empty()
+  })
+}

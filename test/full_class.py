@@ -3,7 +3,7 @@
 import socket
 import time
 
-from harness import BOXES, PORT, STUDENTS, TOKEN, Client, box, largest_diagram, running_server
+from harness import BOXES, FIVE_BOXES, PORT, STUDENTS, TOKEN, Client, box, largest_diagram, running_server
 
 
 def timed(what, work):
@@ -55,5 +55,18 @@ def teach():
     assert teacher.latest["COUNT"] == ["500/500", "1:500"] and teacher.latest["VERDICT"] == ["idea", "1"]
 
 
-with running_server():
-    teach()
+def submit_at_once():
+    teacher = Client(f"TEACH {TOKEN}")
+    teacher.run(FIVE_BOXES + ["ASK what next?"])
+    students = [Client("JOIN") for _ in range(STUDENTS)]
+    start = time.monotonic()
+    submit_all(students, lambda _: [])
+    submitted = time.monotonic()
+    while teacher.latest["COUNT"] != ["500/500", "1:500"]:
+        teacher.read()
+    assert submitted - start < 2 and time.monotonic() - submitted < 1
+
+
+for lesson in (teach, submit_at_once):
+    with running_server():
+        lesson()
