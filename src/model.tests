@@ -158,7 +158,7 @@ fn Model.settle_on(edit self, board: Diagram) {
   }
 }
 
-fn Model.count(self) -> Text {
+pub fn Model.count(self) -> Text {
   var line = "COUNT {@ideas.size}/{Seat.all.size}"
   for holders in reverse 1..=Seat.all.size {
     for number in 1..=@last_idea {

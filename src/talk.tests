@@ -1,7 +1,7 @@
 // Random lessons, from the lines that clients send to the lines that they get, with no network.
 import sim
 import ./diagram { Diagram }
-import ./model { Desk, Model, Seat, Step, StudentStep, TeacherStep }
+import ./model { Desk, Model, Seat, SmallNumber, Step, StudentStep, TeacherStep }
 import ./samples { SmallEdit, edit_of, three_boxes }
 
 fn line_of(small: SmallEdit) -> Text { protocol.format_events([:change(small.full())]).trim() }
@@ -207,6 +207,67 @@ test "any line gets exactly one OK or ERR, which comes last" (line: [u8], is_tea
 
   lines = lesson.server.take_output(client).text.lines()
   expect lines.find_where(reply => reply == "OK" or reply.starts_with("ERR ")) == lines.size - 1
+}
+
+// Holds one teacher's counts to README.md's rules. A count is none between questions.
+type CountWatcher {
+  last: Text? = "COUNT 0/3",
+  last_at: MonotonicTime,
+  behind_since: MonotonicTime? = none,
+}
+
+// `before` and `after` are the true counts on each side of the step that sent this output.
+fn CountWatcher.check(edit self, output: Str, step: Step?, before: Text?, after: Text?) {
+  now = Clock.monotonic()
+  for line in output.lines() {
+    match line.cut(' ').0 {
+      "COUNT" => {
+        expect line == (after else before)
+        if step is not :teacher(_, _) { expect now - @last_at >= 500ms }
+        self = CountWatcher { last: line, last_at: now }
+      }
+      "VERDICT" | "CANCELED" => expect @last.take() == before
+      "OK" | "ERR" => expect @last == after
+      else => {}
+    }
+  }
+
+  // A question's first count comes at once, and none comes after its end.
+  if before is none or after is none { expect @last == after }
+  @behind_since = if @last == after { none } else { @behind_since else now }
+  expect now - (@behind_since else now) < 1s
+}
+
+fn true_count(expected: Model) -> Text? { expected.answer.map(_ => expected.count()) }
+
+test "counts are half a second apart, under a second late, and exact whenever it matters" (
+  steps: [(Step, SmallNumber)],
+) {
+  var both = Comparison()
+  var watchers = List.filled(2, CountWatcher { last_at: Clock.monotonic() })
+
+  // Each none is a tenth of a second in which nothing happens.
+  var timeline = List<Step?>()
+  for (step, pause) in steps {
+    timeline.push(step)
+    timeline.grow_by(pause, none)
+  }
+
+  timeline.grow_by(10, none)
+  for step in timeline {
+    before = true_count(both.expected)
+    if step is some(action) {
+      both.lesson.play(action)
+      both.expected.play(action)
+    } else {
+      _ = tasks.sleep(100ms)
+    }
+
+    for at, edit watcher in watchers {
+      output = both.lesson.server.take_output(both.lesson.teachers[at]).text
+      watcher.check(output, step, before, true_count(both.expected))
+    }
+  }
 }
 
 test "a teacher who is behind gets only the latest count, and gets it before the question ends" {
