@@ -1,19 +1,27 @@
-// Decides which counts one teacher is sent. Students only mark a feed as stale, and the counting is
-// left to the teacher's own task.
+// Decides which counts one teacher is sent, and when. Students only make a count due, and the
+// counting is left to the teacher's own task.
 import ./messages { Count }
 
+// Counts have to arrive half a second apart, and within a second. This leaves a margin for both.
+const delay = 600ms
+
 pub type CountFeed {
-  pub readonly last_told: Frozen<Count?> = Frozen.of(none),  // It's none between questions.
-  pub readonly is_stale: Bool = false,
+  last_told: Frozen<Count?> = Frozen.of(none),  // It's none between questions.
+  pub readonly due_at: MonotonicTime? = none,   // It's none if no student has done anything since.
 }
 
 pub fn CountFeed.new() -> CountFeed { CountFeed {} }
 
-pub fn CountFeed.mark_stale(edit self) { @is_stale = true }
+// Makes a count due. Any changes that come before then are sent with it.
+pub fn CountFeed.schedule(edit self, now: MonotonicTime) {
+  require @due_at is none  // Otherwise students could keep putting it off.
+
+  @due_at = now + delay
+}
 
 // Returns the count to send, unless the teacher already has it.
 pub fn CountFeed.catch_up(edit self, latest: Count?) -> Count? {
-  @is_stale = false
+  @due_at = none
   if latest == @last_told.value { return none }
   @last_told = Frozen.of(latest)
   latest

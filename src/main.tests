@@ -535,3 +535,35 @@ test "a teacher gets the latest count before an ERR, and a silent one gets it wi
     expect teacher.listen(1s).is_empty()
   })
 }
+
+test "a count that's on its way holds back no other line, not even a goodbye" {
+  with_fresh_predictions((teacher, silent) => {
+    expect teacher.run("ANSWER VALUE n4 8") == "{final_count}; ANSWER VALUE n4 8; OK"
+    expect silent.listen(10ms) == ["ANSWER VALUE n4 8"]
+
+    if each(true, false) {
+      expect Net.write(silent.socket, "x".repeat(1026)) is :sent
+      expect silent.listen(10ms) == ["BYE line_too_long"]
+    } else {
+      send_sigterm()
+      expect silent.listen(10ms) == ["BYE shutting_down"]
+    }
+  })
+}
+
+test "counts buy no time for a teacher who stops partway through a line" {
+  with_server(() => {
+    var teacher = open_question(), student = Wire("JOIN")
+    if each(true, false) { expect teacher.listen(1s) == ["COUNT 0/1"] }
+    expect Net.write(teacher.socket, "REVE") is :sent
+    for second in 1..=62 {
+      _ = student.run("RESET; SUBMIT")
+      if teacher.listen(1s).has("BYE idle") {
+        expect second >= 59
+        return
+      }
+    }
+
+    panic("the teacher is still connected")
+  })
+}

@@ -76,7 +76,7 @@ pub fn State.leave(edit self, edit tx: Tx, client: Client) {
     :teacher => @feeds.remove(client)
     :student => {
       @classroom.edit_value(room => room.leave(client.number))
-      @mark_counts_stale(edit tx)
+      @schedule_counts(edit tx)
     }
   }
 }
@@ -111,7 +111,7 @@ pub fn State.run_student(edit self, edit tx: Tx, student: Client, command: Stude
   claim Classroom.count never called
 
   events = @classroom.edit_value(room => room.run_student(student.number, command))
-  @mark_counts_stale(edit tx)
+  @schedule_counts(edit tx)
   @reply(edit tx, student, events)
 }
 
@@ -120,9 +120,9 @@ pub fn State.refuse(edit self, edit tx: Tx, client: Client, refusal: Refusal) {
   @send(edit tx, client, Frozen.of(protocol.format_refusal(refusal)))
 }
 
-fn State.mark_counts_stale(edit self, edit tx: Tx) {
-  for teacher in @feeds.keys_where((_, feed) => not feed.is_stale) {
-    @feeds.at_to_edit(teacher).mark_stale()
+fn State.schedule_counts(edit self, edit tx: Tx) {
+  for teacher in @feeds.keys_where((_, feed) => feed.due_at is none) {
+    @feeds.at_to_edit(teacher).schedule(Clock.monotonic())
     tx.wake_all(teacher.output_added())
   }
 }
@@ -158,17 +158,14 @@ pub fn State.is_outbox_half_full(self, client: Client) -> Bool {
   @outboxes.at(client).is_half_full()
 }
 
-fn State.is_count_due(self, client: Client) -> Bool {
-  @feeds.get(client) is some(feed) and feed.is_stale
-}
+pub fn State.has_output(self, client: Client) -> Bool { not @outboxes.at(client).is_empty() }
 
-pub fn State.has_output(self, client: Client) -> Bool {
-  not @outboxes.at(client).is_empty() or @is_count_due(client)
-}
+pub fn State.count_due_at(self, client: Client) -> MonotonicTime? { @feeds.get(client)?.due_at }
 
 // A count that students cause is only added here, so they can't fill a slow teacher's outbox.
 pub fn State.take_output(edit self, client: Client) -> Delivery {
-  if @is_count_due(client)
+  if @count_due_at(client) is some(due_at)
+      and due_at <= Clock.monotonic()
       and @feeds.at_to_edit(client).catch_up(@classroom.count()) is some(count) {
     @outboxes.at_to_edit(client).add(Frozen.of(protocol.format_events([:count(count)])))
   }

@@ -50,17 +50,39 @@ pub fn handle_connection(edit connection: listener.Connection, teachers: config.
     if delivery.is_last { return connection.send("BYE too_slow\n") }
 
     connection.mark_idle()
-    line = connection.read_line_or(
-      max_line_size,
-      client.output_added(),
-      () => shared_state.read(Shared, state => state.has_output(client)),
-    ) else continue
-
+    line = next_line(edit connection, client) else continue
     match client.role {
       :teacher => handle_line(client, line)
       :student => handle_student_lines(edit connection, client, line)
     }
   }
+}
+
+// Returns none if there may be something to send first.
+fn next_line(edit connection: listener.Connection, client: Client) -> List<u8>? {
+  due_at = count_due_at(client) else return connection.read_line_or(
+    max_line_size,
+    client.output_added(),
+    () => has_output(client) or count_due_at(client) is not none,
+  )
+
+  // `read_line_or` has no time limit, so while a count is on its way, only read what won't wait.
+  input = connection.buffered()
+  if input.has('\n') or input.size > max_line_size + "\r".size {
+    return connection.read_line(max_line_size)
+  }
+
+  time_left = due_at - Clock.monotonic()
+  _ = connection.wait_for_more_input_or(client.output_added(), time_left, () => has_output(client))
+  none
+}
+
+fn has_output(client: Client) -> Bool {
+  shared_state.read(Shared, state => state.has_output(client))
+}
+
+fn count_due_at(client: Client) -> MonotonicTime? {
+  shared_state.read(Shared, state => state.count_due_at(client))
 }
 
 // Runs a student's line at once, and returns after a fixed time, so that the reply doesn't show how

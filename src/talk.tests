@@ -136,6 +136,7 @@ fn Comparison.receive(edit self, client: Client) -> List<Text> {
 fn Comparison.play(edit self, step: Step) {
   @lesson.play(step)
   @expected.play(step)
+  _ = tasks.sleep(1s)  // Any count is due by then.
   for at, student in copy @lesson.students {
     expect @receive(student) == replace(edit @expected.to_students[at], [])
     expect @screens[student].drawn == @expected.copies[at]
@@ -275,13 +276,14 @@ test "a teacher who is behind gets only the latest count, and gets it before the
   (laptop, projector) = (lesson.teachers[0], lesson.teachers[1])
   _ = lesson.server.take_output(projector)
   for seat in Seat.all { lesson.play_student(seat, :submit) }
-  expect lesson.server.has_output(projector)
+  _ = tasks.sleep(1s)
 
   for line in ["CANCEL", "ASK again"] { lesson.say(laptop, line) }
   for seat in [Seat.ann, :bo] { lesson.play_student(seat, :submit) }
+  _ = tasks.sleep(1s)
   expect lesson.server.take_output(projector).text.lines().join("; ")
     == "COUNT 3/3 1:3; CANCELED 0; ASKED again; COUNT 0/3; COUNT 2/3 1:2"
-  expect not lesson.server.has_output(projector)
+  expect not lesson.server.has_output(projector) and lesson.server.count_due_at(projector) is none
 }
 
 // Ann has a copy of her own, and Bo and Cy have submitted theirs. Nothing is waiting to be sent.
