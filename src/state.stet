@@ -47,6 +47,7 @@ fn seats_for_students(max_clients: Int) -> Int { max_clients - min(8, max_client
 // Returns none if the class is full. There's always room for a teacher.
 pub fn State.join(edit self, edit tx: Tx, role: Role) -> Client? {
   claim if result is some(client) { client.role == role }
+  claim if role is :student { Classroom.count never called }
 
   if role is :student and @clients(:student).size >= seats_for_students(@max_clients) {
     return none
@@ -71,6 +72,8 @@ pub fn State.join(edit self, edit tx: Tx, role: Role) -> Client? {
 }
 
 pub fn State.leave(edit self, edit tx: Tx, client: Client) {
+  claim Classroom.count never called
+
   @outboxes.remove(client)
   match client.role {
     :teacher => @feeds.remove(client)
