@@ -73,9 +73,32 @@ A name is 1 to 32 ASCII letters, digits or underscores, and can't be `null`. A v
 
 `ERR`'s reasons are `bad_command`, `name_taken`, `no_such_box`, `no_such_variable`, `no_such_idea`, `no_question`, `question_open`, `too_many_boxes` and `too_many_variables`. `BYE`'s are `bad_greeting`, `wrong_token`, `try_later`, `class_full`, `full`, `line_too_long`, `too_slow`, `idle` and `shutting_down`.
 
-There's room for 500 students, 200 boxes and 100 variables in a diagram, and 1,024 bytes in a client's line. The server's `ASKED` and `COUNT` lines can be longer. With all of those at their limits, any command of a student's took about 1 ms at most, and a reveal 0.6 s, during which other clients wait.
+Counts that students cause reach each teacher at least half a second apart, and the latest arrives within a second. Those in between are skipped, and so is one that's the same as the last. `ASK` and `SHOW` give their count at once. A teacher who hasn't had the latest count also gets it before any `OK` or `ERR`, and before the `VERDICT` or `CANCELED` that ends the question.
+
+The reply to a student's command is held for 5 ms. Commands that are sent together share that delay, and nobody else waits for it.
+
+There's room for 500 students, 200 boxes and 100 variables in a diagram, and 1,024 bytes in a client's line. The server's `ASKED` and `COUNT` lines can be longer. With all of those at their limits, any command of a student's took about 1 ms of work at most, and a reveal 0.6 s, during which other clients wait.
 
 A class of 500 needs a machine or container that allows 2 GiB of memory and 1,024 open files, though it uses far less memory while its clients keep up. A smaller one takes fewer students, such as 120 with 512 MiB, and keeps room for teachers.
+
+That room may not help a teacher who shares a public address with the class. Once three quarters of the machine's connections are taken, a public address that holds half of them gets `BYE full`, whoever is connecting. With 2 GiB, that's from 384 connections on, so allow 3 GiB for a class of 500 at one such address. Local and private addresses have no such limit.
+
+## What timing gives away
+A `SUBMIT` takes the same steps whether or not a classmate agrees, and its reply is held for a fixed time. But the work doesn't take exactly constant time, and a student can still see it through a second connection that has to wait for the server, or through a burst of commands that outlasts the delay.
+
+slow/spy.py plays a student on the server's machine who has three seconds to pick a classmate's value out of five. Chance is 1 in 5. Each row is 90 lessons: 30 with 25 other predictions, 30 more with no teacher, and 30 with 400 others.
+
+| The student times | The classmate's was the slowest | The quickest |
+|-|-|-|
+| `SUBMIT` on one connection | 23% | 14% |
+| `SUBMIT` on fresh connections, 50 at once | 12% | 32% |
+| Bursts of 500 `SUBMIT`s | 13% | 26% |
+| A command on a second connection, while the first submits | 18% | 22% |
+| `JOIN`, which isn't held, on a second connection | 23% | 17% |
+
+The second row's 32% didn't repeat: 320 more lessons gave 20% and 18%.
+
+**The limit** shows with more patience. Given 18 seconds, the bursts and the second connection's `JOIN` each found the classmate's value the slowest in 7 of 15 lessons, and longer would do better. A shared guess adds about 20 ns to each `SUBMIT` in a burst, and about 2 us to the `JOIN`'s 110 us. Both ways also show roughly how many have submitted.
 
 ## What's proved
 These hold for every input, for calls that return.
@@ -90,23 +113,25 @@ These hold for every input, for calls that return.
 - **Mirroring.** Between questions, the server's record of every copy is the board.
 - **Limits.** The board, the answer and the record of each copy never have more than 200 boxes or 100 variables. The class's rules take a student exactly when it has fewer than 500. The lower limit on a small machine is only tested.
 - **Signing in.** A greeting gives the teacher's role only if the library's check found a token valid, and a teacher's command is only run for a client with that role.
+- The code that handles a student's command, joining or leaving never counts the ideas.
 - No arrow or variable points to a missing box. Those that pointed to a box follow its `RENAME`, or become null at its `DELETE`, and no others change.
 
 ## What's only tested
-Apart from those about signing in, the proofs end at the class's rules, which deal in commands and events and not in lines. These are only tested:
+Apart from those about signing in and who counts the ideas, the proofs end at the class's rules, which deal in commands and events and not in lines. These are only tested:
 - Parsing and printing lines, including the n of `REVEALED n` and the order of a `COUNT`, and delivering each line to the right clients in order.
+- When counts are sent, including that each teacher's last is the true final one, and how long a student's reply is held.
 - That the right token gets in.
 - The timeouts, the limit on a line, and dropping a slow client.
 - Which edits fit a diagram, the reason in an `ERR`, the numbering of ideas, and the `ASKED`, `ANSWER`, `IDEA` and `WITHDRAWN` lines.
-- That the class's rules allocate the same memory for a student's command whatever the answer and the classmates' guesses are, and that a `SUBMIT` takes about as long whether or not anyone agrees.
+- That the server allocates the same memory for a student's command whatever the answer and the classmates' guesses are, and that a `SUBMIT` takes about as long whether or not anyone agrees.
 - That a small machine keeps room for teachers, and memory for the reveal.
 - That partway through a correction, a copy stays within the limits and a right guess stays right.
 
-Random lessons with two teachers and three students check every line that's sent against a plain model, in src/model.tests. They also check a student's bytes against a twin lesson with no secrets. The scripts in test/ run the built server at its limits, on small machines, and against a student who times its replies.
+Random lessons with two teachers and three students check every line that's sent against a plain model, in src/model.tests. They also check a student's bytes against a twin lesson with no secrets, and the teachers' counts against a clock. The scripts in test/ run the built server at its limits, on small machines, and against a student who times its replies.
 
-Replies don't take exactly constant time, and NOTES.md says what's left to learn from that. No test reaches `BYE try_later`, which only a public address is sent.
+No test reaches `BYE try_later` or the limit for one address, since both need a public address.
 
 ## The code
 - **diagram**, **structure**, **correction** and **tally** are about diagrams: editing, comparing, correcting and grouping them. The tally groups guesses by their **shape**, which is a structure written out without names or places.
 - **classroom** has the rules of a lesson, in terms of **messages**. For its claims, **secrecy** states what they keep hidden, and **screen** what a client shows.
-- **protocol** reads and writes lines, **state** puts them in each client's **outbox**, and **talk** runs a connection.
+- **protocol** reads and writes lines, **state** puts them in each client's **outbox**, and **talk** runs a connection. Each teacher's **count_feed** decides which counts they get, and when.

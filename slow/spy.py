@@ -3,7 +3,8 @@
 
     PROGRAM=tmp/main PORT=7000 slow/spy.py [SPY ...]
 
-Each spy takes five minutes, and with no arguments they all run. Use an idle machine.
+Each spy takes five minutes, and with no arguments they all run. Use an idle machine. A whole run
+makes 30 comparisons, so about one in forty fails by chance: confirm a failure with more lessons.
 """
 import collections
 import pathlib
