@@ -4,7 +4,7 @@
 1. My prediction is counted with yours exactly when the same variables reach the same values with the same sharing, whatever we called our boxes and wherever we put them.
 2. The edits that I get at the reveal bring my copy exactly to the teacher's diagram.
 3. Before the reveal, nothing that I'm sent depends on the answer or on a classmate's guess.
-4. The teacher's count has each submitted prediction once, as it stands now.
+4. The teacher's count has each submitted prediction once, as it stands now, however often its student reconnects.
 5. Only the teacher changes the board, and between questions everyone's copy is the board.
 6. No arrow points to a box that isn't there.
 7. A slow, broken or flooding client doesn't hold up the class.
@@ -13,6 +13,7 @@
 10. No diagram grows past the limits, whether it's the board, the answer or a copy.
 11. However many students have joined, a teacher can still connect. The exception is a teacher at a public address that already holds half of the machine's connections, once three quarters of them are taken.
 12. The last count that a teacher gets before a question ends is the true final one.
+13. Losing my connection never changes my seat's copy, prediction or score, and only my key gets them back. Nobody else is ever sent that key.
 
 ## Other rules
 The owner has decided these:
@@ -20,12 +21,17 @@ The owner has decided these:
 - A variable that's null differs from one that isn't there.
 - A copy counts as a prediction only once the student submits it.
 - A box's arrows are `next` and `prev`.
-- A student's copy and prediction end with their connection. The board and an open question outlast the teacher's connection, but not the server.
+- A guest's copy and prediction end with their connection. Seats, the board and an open question outlast any connection, but not the server.
 - No command is refused for coming too fast. Instead, students' replies are held and teachers' counts are spaced out, as README.md says.
 - Joining takes no class code, since everyone in the class would know it and could still vote twice.
 
 And SPEC.md is silent on these:
-- Students have no names or accounts. Each connection that joins is one student, and one who joins during a question starts from the board.
+- A guest or a new seat that joins during a question starts from the board.
+- One person can take several seats, or join as several guests, until the teacher locks the class.
+- A key is in lower case, and has to be given exactly. `JOIN` with a name that breaks the rules for names is `BYE bad_greeting`, with or without a key.
+- A seat is connected until the server notices that its connection has ended, so one whose network has silently gone can still take part in a question.
+- A connection that's replaced or dropped gets the lines that were already on their way to it, and then its `BYE`.
+- A `DROP` or `PRUNE` that changes the count sends every teacher the new count, and skips any older one that they hadn't had.
 - Values are compared as text, so 7 and 07 differ. Boxes and variables have separate names, and case matters.
 - A student who never submits still gets a verdict and a correction, for their copy as it stands.
 - Any accepted edit or RESET withdraws a prediction, even one that changes nothing.
@@ -33,7 +39,7 @@ And SPEC.md is silent on these:
 - Ideas are numbered from 1 in each question. One that nobody holds any more disappears, and its number isn't used again. COUNT lists the most popular first, and the older of two that tie.
 - A count that students cause is sent 600 ms after the first thing that any of them did since that teacher was last up to date. Other lines can overtake it.
 - A correction removes before it adds, so it stays within a diagram's limits. When two boxes have to trade names, one is briefly called `spare1`, or the next such name that's free.
-- Teachers may be connected several times, and all share one board and one question. Students can't take the last eight connections that the machine has room for, or the last half if that's fewer, and get `BYE class_full` instead.
+- Teachers may be connected several times, and all share one board and one question. Students can't take the last eight connections that the machine has room for, or the last half if that's fewer, and get `BYE class_full` instead. Away seats count toward that lower limit too.
 - Once a client has signed in, a line that isn't a command gets an error and doesn't close the connection, so that a typo doesn't cost a student their guess.
 - A client that has signed in may be silent for any time, but only for a minute before that or partway through a line. Each piece of a line starts that minute again. One that falls 1 MiB behind, or reads nothing for a minute once the network's buffers are full, is disconnected.
 - Runs of ASCII whitespace in a question become one space. Control characters are refused in questions and values.
