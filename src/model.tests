@@ -4,7 +4,7 @@ import ./diagram { Diagram, Edit, Name }
 import ./plain
 import ./samples { SmallEdit }
 
-pub type Seat = ann | bo | cy
+pub type Pupil = ann | bo | cy
 pub type Desk = laptop | projector  // The teacher's two connections.
 pub type SmallNumber = Int where 0 <= it <= 4
 
@@ -25,7 +25,7 @@ pub type StudentStep =
   | show
   | rejoin
 
-pub type Step = teacher(Desk, TeacherStep) | student(Seat, StudentStep)
+pub type Step = teacher(Desk, TeacherStep) | student(Pupil, StudentStep)
 
 // `answer` is none between questions. `to_teachers` and `to_students` are the lines that each
 // client has yet to read, apart from those that hold edits, which are judged by where they lead.
@@ -33,7 +33,7 @@ pub data Model {
   board: Diagram,
   answer: Diagram?,
   copies: List<Diagram>,
-  ideas: Map<Seat, Int> = Map(),
+  ideas: Map<Pupil, Int> = Map(),
   last_idea: Int = 0,
   last_counts: List<Text> = ["COUNT 0/3", "COUNT 0/3"],
   to_teachers: List<List<Text>> = [[], []],
@@ -42,7 +42,7 @@ pub data Model {
 
 // Starts with a question open.
 pub fn Model.new(board: Diagram) -> Model {
-  Model { board, answer: board, copies: List.filled(Seat.all.size, board) }
+  Model { board, answer: board, copies: List.filled(Pupil.all.size, board) }
 }
 
 pub fn Model.play(edit self, step: Step) {
@@ -51,9 +51,9 @@ pub fn Model.play(edit self, step: Step) {
       reply = @run_teacher(action)
       @to_teachers[Int(desk)].append(reply)
     }
-    :student(seat, action) => {
-      reply = @run_student(seat, action)
-      @to_students[Int(seat)].append(reply)
+    :student(pupil, action) => {
+      reply = @run_student(pupil, action)
+      @to_students[Int(pupil)].append(reply)
     }
   }
 
@@ -62,7 +62,7 @@ pub fn Model.play(edit self, step: Step) {
 
 // The copies of those who hold an idea.
 pub fn Model.drawings_of(self, number: Int) -> List<Diagram> {
-  Seat.all.filter(seat => @ideas.get(seat) == number).map(seat => copy @copies[Int(seat)])
+  Pupil.all.filter(pupil => @ideas.get(pupil) == number).map(pupil => copy @copies[Int(pupil)])
 }
 
 fn Model.run_teacher(edit self, action: TeacherStep) -> List<Text> {
@@ -77,10 +77,10 @@ fn Model.run_teacher(edit self, action: TeacherStep) -> List<Text> {
     :show_idea(number) => if @drawings_of(number).is_empty() { return ["ERR no_such_idea"] }
     :end_question(true) => {
       var verdict: Text = "VERDICT no_idea"
-      for seat in Seat.all {
-        is_right = plain.outline(@copies[Int(seat)]) == plain.outline(answer)
-        @to_students[Int(seat)].push(if is_right { "VERDICT right" } else { "VERDICT wrong" })
-        if is_right and @ideas.get(seat) is some(number) { verdict = "VERDICT idea {number}" }
+      for pupil in Pupil.all {
+        is_right = plain.outline(@copies[Int(pupil)]) == plain.outline(answer)
+        @to_students[Int(pupil)].push(if is_right { "VERDICT right" } else { "VERDICT wrong" })
+        if is_right and @ideas.get(pupil) is some(number) { verdict = "VERDICT idea {number}" }
       }
 
       for edit lines in @to_teachers { lines.push(verdict) }
@@ -114,39 +114,39 @@ fn Model.run_teacher_between_questions(edit self, action: TeacherStep) -> List<T
   ["OK"]
 }
 
-fn Model.run_student(edit self, seat: Seat, action: StudentStep) -> List<Text> {
+fn Model.run_student(edit self, pupil: Pupil, action: StudentStep) -> List<Text> {
   match action {
-    :guess(small) => @run_student(seat, :scribble(small)) + @run_student(seat, :submit)
+    :guess(small) => @run_student(pupil, :scribble(small)) + @run_student(pupil, :submit)
     :show | :rejoin if @answer is none => ["CLEAR", "OK"]
     _ if @answer is none => ["ERR no_question"]
     :show => ["CLEAR", "ASKED what next?", "OK"]
     :rejoin => {
-      _ = @change_copy(seat, @board)
-      @run_student(seat, :show)
+      _ = @change_copy(pupil, @board)
+      @run_student(pupil, :show)
     }
     :scribble(small) => {
-      if refusal(@copies[Int(seat)], small.full()) is some(line) { return [line] }
-      @change_copy(seat, applied(@copies[Int(seat)], small.full()))
+      if refusal(@copies[Int(pupil)], small.full()) is some(line) { return [line] }
+      @change_copy(pupil, applied(@copies[Int(pupil)], small.full()))
     }
-    :reset => @change_copy(seat, @board)
+    :reset => @change_copy(pupil, @board)
     :submit => {
-      if not @ideas.has(seat) { @predict(seat) }
+      if not @ideas.has(pupil) { @predict(pupil) }
       ["OK"]
     }
   }
 }
 
-fn Model.change_copy(edit self, seat: Seat, drawn: Diagram) -> List<Text> {
-  @copies[Int(seat)] = drawn
-  if @ideas.swap_remove(seat) is none { return ["OK"] }
+fn Model.change_copy(edit self, pupil: Pupil, drawn: Diagram) -> List<Text> {
+  @copies[Int(pupil)] = drawn
+  if @ideas.swap_remove(pupil) is none { return ["OK"] }
   ["WITHDRAWN", "OK"]
 }
 
-fn Model.predict(edit self, seat: Seat) {
-  outline = plain.outline(@copies[Int(seat)])
+fn Model.predict(edit self, pupil: Pupil) {
+  outline = plain.outline(@copies[Int(pupil)])
   alike = @ideas.filter((other, _) => plain.outline(@copies[Int(other)]) == outline)
   if alike.is_empty() { @last_idea += 1 }
-  @ideas[seat] = alike.values().first() else @last_idea
+  @ideas[pupil] = alike.values().first() else @last_idea
 }
 
 fn Model.settle_on(edit self, board: Diagram) {
@@ -159,8 +159,8 @@ fn Model.settle_on(edit self, board: Diagram) {
 }
 
 pub fn Model.count(self) -> Text {
-  var line = "COUNT {@ideas.size}/{Seat.all.size}"
-  for holders in reverse 1..=Seat.all.size {
+  var line = "COUNT {@ideas.size}/{Pupil.all.size}"
+  for holders in reverse 1..=Pupil.all.size {
     for number in 1..=@last_idea {
       if @drawings_of(number).size == holders { line.add(" {number}:{holders}") }
     }

@@ -42,16 +42,14 @@ pub fn new(max_clients: Int) -> SharedState<State> {
 }
 
 // Students can't take the machine's last few connections, or they could shut the teachers out.
-fn seats_for_students(max_clients: Int) -> Int { max_clients - min(8, max_clients / 2) }
+fn room_for_students(max_clients: Int) -> Int { max_clients - min(8, max_clients / 2) }
 
 // Returns none if the class is full. There's always room for a teacher.
 pub fn State.join(edit self, edit tx: Tx, role: Role) -> Client? {
   claim if result is some(client) { client.role == role }
   claim if role is :student { Classroom.count never called }
 
-  if role is :student and @clients(:student).size >= seats_for_students(@max_clients) {
-    return none
-  }
+  if role is :student and @clients(:student).size >= room_for_students(@max_clients) { return none }
 
   @last_number += 1
   client = Client { role, number: @last_number }

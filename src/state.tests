@@ -16,4 +16,4 @@ test "students leave eight of a small machine's connections for teachers, who ta
   expect server.join(edit tx, :student) is none
 }
 
-expect seats_for_students(8) == 4
+expect room_for_students(8) == 4

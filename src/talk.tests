@@ -1,7 +1,7 @@
 // Random lessons, from the lines that clients send to the lines that they get, with no network.
 import sim
 import ./diagram { Diagram }
-import ./model { Desk, Model, Seat, SmallNumber, Step, StudentStep, TeacherStep }
+import ./model { Desk, Model, Pupil, SmallNumber, Step, StudentStep, TeacherStep }
 import ./samples { SmallEdit, edit_of, three_boxes }
 
 fn line_of(small: SmallEdit) -> Text { protocol.format_events([:change(small.full())]).trim() }
@@ -17,7 +17,7 @@ fn sign_on(edit server: State, role: Role) -> Client {
 fn Lesson.new() -> Lesson {
   var server = State(1000)
   teachers = Desk.all.map(_ => sign_on(edit server, :teacher))
-  students = Seat.all.map(_ => sign_on(edit server, :student))
+  students = Pupil.all.map(_ => sign_on(edit server, :student))
   var lesson = Lesson { server, teachers, students }
   for line in samples.three_boxes_script.split(';') { lesson.say(teachers[0], line) }
 
@@ -43,7 +43,7 @@ fn Lesson.rejoin(edit self, client: Client) -> Client {
 fn Lesson.play(edit self, step: Step) {
   match step {
     :teacher(desk, action) => @play_teacher(desk, action)
-    :student(seat, action) => @play_student(seat, action)
+    :student(pupil, action) => @play_student(pupil, action)
   }
 }
 
@@ -60,15 +60,15 @@ fn Lesson.play_teacher(edit self, desk: Desk, action: TeacherStep) {
   }
 }
 
-fn Lesson.play_student(edit self, seat: Seat, action: StudentStep) {
-  student = @students[Int(seat)]
+fn Lesson.play_student(edit self, pupil: Pupil, action: StudentStep) {
+  student = @students[Int(pupil)]
   match action {
     :scribble(small) => @say(student, line_of(small))
     :guess(small) => for line in [line_of(small), "SUBMIT"] { @say(student, line) }
     :submit => @say(student, "SUBMIT")
     :reset => @say(student, "RESET")
     :show => @say(student, "SHOW")
-    :rejoin => @students[Int(seat)] = @rejoin(student)
+    :rejoin => @students[Int(pupil)] = @rejoin(student)
   }
 }
 
@@ -166,18 +166,18 @@ test "every screen, and every line that anyone is sent, agrees with a plain mode
 // Random steps seldom get as far as a reveal with several ideas, one of which is right.
 test "a question that the whole class answers agrees with the model too" (
   guesses: [[SmallEdit; 2]; 3],
-  right: Seat?,
-  second_thoughts: [(Seat, StudentStep)],
+  right: Pupil?,
+  second_thoughts: [(Pupil, StudentStep)],
 ) {
   var both = Comparison()
-  for seat in Seat.all {
-    for small in guesses[Int(seat)] {
-      both.play(:student(seat, :guess(small)))
-      if right == seat { both.play(:teacher(:laptop, :answer(small))) }
+  for pupil in Pupil.all {
+    for small in guesses[Int(pupil)] {
+      both.play(:student(pupil, :guess(small)))
+      if right == pupil { both.play(:teacher(:laptop, :answer(small))) }
     }
   }
 
-  for (seat, action) in second_thoughts { both.play(:student(seat, action)) }
+  for (pupil, action) in second_thoughts { both.play(:student(pupil, action)) }
   for number in 1..=4 { both.play(:teacher(:projector, :show_idea(number))) }
 
   both.play(:teacher(:laptop, :end_question(true)))
@@ -191,7 +191,7 @@ test "until the reveal, Ann gets the same bytes as if there were no answer and n
     if step is :teacher(_, :end_question(true)) { continue }
     is_secret = match step {
       :teacher(_, action) => action is :answer(_) | :show_idea(_)
-      :student(seat, _) => seat != :ann
+      :student(pupil, _) => pupil != :ann
     }
 
     busy.play(step)
@@ -275,11 +275,11 @@ test "a teacher who is behind gets only the latest count, and gets it before the
   var lesson = Lesson()
   (laptop, projector) = (lesson.teachers[0], lesson.teachers[1])
   _ = lesson.server.take_output(projector)
-  for seat in Seat.all { lesson.play_student(seat, :submit) }
+  for pupil in Pupil.all { lesson.play_student(pupil, :submit) }
   _ = tasks.sleep(1s)
 
   for line in ["CANCEL", "ASK again"] { lesson.say(laptop, line) }
-  for seat in [Seat.ann, :bo] { lesson.play_student(seat, :submit) }
+  for pupil in [Pupil.ann, :bo] { lesson.play_student(pupil, :submit) }
   _ = tasks.sleep(1s)
   expect lesson.server.take_output(projector).text.lines().join("; ")
     == "COUNT 3/3 1:3; CANCELED 0; ASKED again; COUNT 0/3; COUNT 2/3 1:2"
@@ -291,9 +291,9 @@ fn lesson_with(own: [SmallEdit], guesses: [List<SmallEdit>], answer: [SmallEdit]
   var lesson = Lesson()
   for small in answer { lesson.play_teacher(:laptop, :answer(small)) }
   for small in own { lesson.play_student(:ann, :scribble(small)) }
-  for at, seat in [Seat.bo, :cy] {
-    for small in guesses[at] { lesson.play_student(seat, :scribble(small)) }
-    lesson.play_student(seat, :submit)
+  for at, pupil in [Pupil.bo, :cy] {
+    for small in guesses[at] { lesson.play_student(pupil, :scribble(small)) }
+    lesson.play_student(pupil, :submit)
   }
 
   for client in lesson.teachers + lesson.students { _ = lesson.server.take_output(client) }
