@@ -1,19 +1,23 @@
 // The rules of the class: what each command changes, and who is told what. Nothing here waits.
+import sha256
 import ./correction { correct, edits_between, leads_to }
-import ./diagram { Diagram, Edit }
-import ./messages { Count, Event, Question, Refusal, StudentCommand, TeacherCommand }
+import ./diagram { Diagram, Edit, Name }
+import ./messages {
+  Arrival, Count, Event, Farewell, Question, Refusal, StudentCommand, TeacherCommand,
+}
 import ./screen { brings }
 import ./structure { have_same_structure, is_alike }
 import ./tally { Tally }
 
-part secrecy
+part seats, secrecy
 
 const max_students = 500
 const max_boxes = 200
 const max_variables = 100
 
-// The student's copy is the diagram that their client shows.
-data Student { diagram: Frozen<Diagram>, has_submitted: Bool = false }
+// The student's copy is the diagram that their client shows. A guest has no seat. A seat is Frozen
+// because every command copies the table of students.
+data Student { diagram: Frozen<Diagram>, has_submitted: Bool = false, seat: Frozen<Seat>? }
 
 // An open question, and what the students mustn't see yet.
 data Round { question: Question, answer: Frozen<Diagram>, tally: Tally = Tally() }
@@ -53,39 +57,23 @@ spec fn submitted(students: Map<Int, Student>, id: Int) -> Frozen<Diagram>? {
 
 pub fn Classroom.new() -> Classroom { Classroom { board: Frozen.of(Diagram()) } }
 
-// Returns false if the class is full.
-pub fn Classroom.join(edit self, id: Int) -> Bool {
-  require not @students.has(id)
-  claim result == ((old @students).size < 500)
-  claim if result {
-    identical(@students.get(id), Student { diagram: @board, has_submitted: false })
-  }
-
-  claim changes_only(id, old self, self)
-
-  if @students.size >= max_students { return false }
-  @students[id] = Student { diagram: @board }
-  true
-}
-
-pub fn Classroom.leave(edit self, id: Int) {
-  claim not @students.has(id), changes_only(id, old self, self)
-
-  @students.swap_remove(id)
-  if edit @round is some(round) { round.tally.withdraw(id) }
-}
-
 // The teachers' live count, or none between questions.
 pub fn Classroom.count(self) -> Count? {
   claim (result is none) == (@round is none)
   claim if result is some(count) and @round is some(round) {
-    count.students == @students.size and every idea: Int {
-      (count.ideas.get(idea) else 0)
-        == round.tally.predictions.values().count(prediction => prediction.idea == idea)
-    }
+    count.students
+        == @students.values().count(student => student.is_here() or student.has_submitted)
+      and every idea: Int {
+        (count.ideas.get(idea) else 0)
+          == round.tally.predictions.values().count(prediction => prediction.idea == idea)
+      }
   }
 
-  Count { students: @students.size, ideas: (try @round).tally.counts() }
+  ideas = (try @round).tally.counts()
+  Count {
+    students: @students.values().count(student => student.is_here() or student.has_submitted),
+    ideas,
+  }
 }
 
 // ## Teachers
@@ -303,7 +291,7 @@ fn Classroom.settle_on(edit self, board: Frozen<Diagram>) {
 
   @board = board
   @round = none
-  for _, edit student in @students { student = Student { diagram: board } }
+  for _, edit student in @students { student = Student { diagram: board, seat: student.seat } }
 }
 
 // ## Students
@@ -383,11 +371,7 @@ fn Student.run(
   }
 
   match command {
-    :show => {
-      var events = redraw(@diagram)
-      if question is some(text) { events.push(:asked(text)) }
-      events
-    }
+    :show => student_view(@diagram, question)
     _ if question is none => fail Refusal.no_question
     :change(change) => @change_to(edited(@diagram, change), [change])
     :reset => @change_to(board, edits_between(@diagram, board))
@@ -398,6 +382,14 @@ fn Student.run(
   }
 }
 
+fn student_view(drawn: Diagram, question: Question?) -> List<Event> {
+  claim every shown: Diagram { brings(shown, result, drawn) }
+
+  var events = redraw(drawn)
+  if question is some(text) { events.push(:asked(text)) }
+  events
+}
+
 // Changing a copy withdraws its prediction, so the teacher never counts a half-made one.
 fn Student.change_to(edit self, changed: Frozen<Diagram>, edits: [Edit]) -> List<Event> {
   proved require leads_to(@diagram, edits, changed)
@@ -406,7 +398,7 @@ fn Student.change_to(edit self, changed: Frozen<Diagram>, edits: [Edit]) -> List
   proof screen.follows_edits(@diagram, [], @diagram, edits)
   var events = edits.map(change => Event.change(change))
   if @has_submitted { events.push(:withdrawn) }
-  self = Student { diagram: changed }
+  self = Student { diagram: changed, seat: @seat }
   events
 }
 

@@ -17,7 +17,7 @@ fn Classroom.draw(edit self, surface: Surface, line: Str) {
 test "the board, the answer and a student's copy each have room for 200 boxes and 100 variables" {
   surface = each(Surface.all)
   var room = Classroom()
-  expect room.join(1)
+  expect room.join(1, :guest, 1000) == 1
   if surface is not :board { _ = room.run_teacher(:ask("what next?")) }
 
   for i in 0..200 { room.draw(surface, "NEW b{i} 1 0 0") }
@@ -34,11 +34,11 @@ test "the board, the answer and a student's copy each have room for 200 boxes an
 
 test "a class has room for 500 students" {
   var room = Classroom()
-  for id in 0..500 { expect room.join(id) }
-  expect not room.join(500)
+  for id in 0..500 { expect room.join(id, :guest, 1000) == id }
+  expect room.join(500, :guest, 1000) fails :class_full
 
   room.leave(7)
-  expect room.join(500)
+  expect room.join(500, :guest, 1000) == 500
 }
 
 // Student 0 has a copy of their own, and each of the others has submitted theirs.
@@ -52,7 +52,7 @@ fn class_with(own: [SmallEdit], guesses: [List<SmallEdit>], answer: [SmallEdit])
   }
 
   for id in 0..=guesses.size {
-    expect room.join(id)
+    expect room.join(id, :guest, 1000) == id
     edits = if id == 0 { own } else { guesses[id - 1][..] }
     for small in edits {
       _ = room.run_student(id, :change(small.full())) catch _ {}

@@ -384,6 +384,130 @@ test "a shutdown doesn't wait for idle clients" {
   })
 }
 
+// ## Seats
+
+// Starts the server with a teacher, and head -> a:1 on the board.
+fn with_one_box(scenario: fn()) {
+  with_server(() => {
+    _ = send("teacher", "TEACH {token}; NEW a 1 0 0; VAR head a")
+    scenario()
+  })
+}
+
+fn one_box(value: Int) -> Text { "CLEAR; NEW a {value} 0 0; VAR head a" }
+
+// Joins on a connection that has the seat's name, and returns the key.
+fn take_seat(name: Str) -> Text { key_in(send(name, "JOIN {name}"), name) }
+
+fn key_in(reply: Str, name: Str) -> Text {
+  key = reply.cut(';').0.strip_prefix("SEAT {name} ") else panic("no seat in {reply}")
+  expect key.size == 32 and key.bytes.all(byte => byte is '0'..='9' | 'a'..='f')
+  key
+}
+
+// Returns all that a new connection is sent before the server closes it.
+fn turned_away(greeting: Str) -> Text {
+  reply = write_bytes("stranger", "{greeting}\nSHOW\n", 1s)
+  expect reply.is_closed()
+  close("stranger")
+  lines_in(reply)
+}
+
+test "a name has one seat, which only its own key opens" {
+  with_one_box(() => {
+    reply = send("ann", "JOIN ann")
+    (key, other_key) = (key_in(reply, "ann"), take_seat("Ann"))
+    expect reply == "SEAT ann {key}; {one_box(1)}; OK" and other_key != key
+    expect turned_away("JOIN ann") == "BYE name_taken"
+    for wrong in ["ann {other_key}", "ann x", "ann {key[..31]}", "ann {key}0", "zed {key}"] {
+      expect turned_away("JOIN {wrong}") == "BYE wrong_key"
+    }
+
+    for name in ["a-b", "null"] { expect turned_away("JOIN {name}") == "BYE bad_greeting" }
+    for name in ["ann", "Ann", "teacher"] { expect receive(name) == "" }
+  })
+}
+
+// Ann and a guest submit 7, Bob only draws 8, and they all disconnect. Returns Ann's and Bob's
+// keys.
+fn guess_and_disconnect() -> (Text, Text) {
+  keys = (take_seat("ann"), take_seat("bob"))
+  _ = send("guest", "JOIN")
+  _ = send("teacher", "ASK q")
+  for name in ["ann", "guest"] { _ = send(name, "VALUE a 7; SUBMIT") }
+  _ = send("bob", "VALUE a 8")
+  expect receive("teacher") == "COUNT 2/3 1:2"
+
+  for name in ["ann", "bob", "guest"] { close(name) }
+  expect receive("teacher") == "COUNT 1/1 1:1"
+  keys
+}
+
+test "a seat keeps its copy and its prediction while it's away" {
+  with_one_box(() => {
+    (ann, bob) = guess_and_disconnect()
+    expect send("bob", "JOIN bob {bob}") == "SEAT bob {bob}; {one_box(8)}; ASKED q; OK"
+    expect send("ann", "JOIN ann {ann}") == "SEAT ann {ann}; {one_box(7)}; ASKED q; SUBMITTED; OK"
+    expect receive("teacher") == "COUNT 1/2 1:1"
+  })
+}
+
+test "however a seat's connection ends, half a line changes nothing" {
+  with_one_box(() => {
+    key = take_seat("ann")
+    _ = send("teacher", "ASK q")
+    _ = write_bytes("ann", "VALUE a 7\nSUBMIT\nVALUE a 8{" ".repeat(each(0, 1025))}", 1s)
+    wait(each(0s, 3h))
+    close("ann")
+    wait(1s)
+    expect send("ann", "JOIN ann {key}") == "SEAT ann {key}; {one_box(7)}; ASKED q; SUBMITTED; OK"
+  })
+}
+
+test "a second connection takes a seat over, with its prediction" {
+  with_one_box(() => {
+    key = take_seat("ann")
+    _ = send("teacher", "ASK q")
+    _ = send("ann", "VALUE a 7; SUBMIT")
+    expect send("phone", "JOIN ann {key}") == "SEAT ann {key}; {one_box(7)}; ASKED q; SUBMITTED; OK"
+    expect last_words("ann") == "BYE replaced"
+
+    wait(1s)
+    expect receive("teacher") == "COUNT 1/1 1:1"
+    expect send("phone", "MOVE a 1 1") == "MOVE a 1 1; WITHDRAWN; OK"
+    expect receive("teacher") == "COUNT 0/1"
+  })
+}
+
+test "when several connections return to a seat at once, one keeps it and it's counted once" {
+  with_one_box(() => {
+    key = take_seat("ann")
+    _ = send("teacher", "ASK q")
+    heard = simulate(only: [], () => {
+      tasks.map(["phone", "tablet", "laptop"], name => send(name, "JOIN ann {key}; SUBMIT"))
+    })
+
+    expect heard.count(lines => lines.ends_with("; BYE replaced")) == 2
+    expect last_words("ann") == "ASKED q; BYE replaced"
+    expect receive("teacher") == "COUNT 1/1 1:1"
+  })
+}
+
+test "an edit that races a takeover is either in the new connection's copy or never run" {
+  with_one_box(() => {
+    _ = send("teacher", "ASK q")
+    key = take_seat("ann")
+    (first, second) = simulate(
+      only: [],
+      () => tasks.all(() => send("ann", "VALUE a 7"), () => send("phone", "JOIN ann {key}")),
+    )
+    expect first == "BYE replaced" or first == "VALUE a 7; OK; BYE replaced"
+
+    view = "{one_box(if first == "BYE replaced" { 1 } else { 7 })}; ASKED q; OK"
+    expect second == "SEAT ann {key}; {view}" and send("phone", "SHOW") == view
+  })
+}
+
 // ## Timing
 
 // A client that reads a line as it arrives, where `send` waits 100 ms for more. The simulated
@@ -494,6 +618,24 @@ test "students who keep joining and leaving cause only a few counts, and the las
     counts = teacher.listen(1s)
     expect counts.size <= 9
     expect counts.last() == "COUNT 1/1 1:1"
+  })
+}
+
+test "a seat that keeps going away and returning causes only a few counts, and the last is right" {
+  with_server(() => {
+    var teacher = open_question(), devices = List<Wire>()
+    key = take_seat("ann")
+    expect teacher.listen(1s) == ["COUNT 0/1"]
+
+    repeat_for_three_seconds(() => {
+      if devices.size < 2 { devices.push(Wire("JOIN ann {key}")) } else { devices.clear() }
+    })
+
+    devices.clear()
+
+    counts = teacher.listen(1s)
+    expect counts.size <= 9
+    expect counts.last() == "COUNT 0/0"
   })
 }
 

@@ -1,11 +1,14 @@
 // What clients ask for and are told, apart from how it's spelled, which is in protocol.stet.
-import ./diagram { Edit, Misfit }
+import ./diagram { Edit, Misfit, Name }
 
 pub type Question = Text where is_question(it)
 
 fn is_question(text: Str) -> Bool {
   not text.is_empty() and text.chars.all(char => not char.is_unsafe_to_print())
 }
+
+// How a student asks to come in. A new seat's key is the server's choice.
+pub type Arrival = guest | new_seat(name: Name, key: Text) | returning(name: Name, key: Text)
 
 // An edit to the answer is a different command from one to the board, so that a teacher who
 // mistakenly thinks that a question is open can't show the answer to the class.
@@ -20,7 +23,7 @@ pub type TeacherCommand =
 
 pub type StudentCommand = show | change(Edit) | reset | submit
 
-// How many students are in the class, and how many of them hold each idea.
+// How many students are connected or have a prediction, and how many of them hold each idea.
 pub data Count { students: Int, ideas: Map<Int, Int> }
 
 pub type Event =
@@ -35,6 +38,8 @@ pub type Event =
   | right_idea(Int?)
   | revealed(correction: List<Edit>)
   | canceled(correction: List<Edit>)
+  | seat(name: Name, key: Text)
+  | submitted
 
 pub type Refusal =
   | bad_command
@@ -44,3 +49,6 @@ pub type Refusal =
   | no_question
   | question_open
   | no_such_idea
+
+// Why a student isn't let in, or a client that was is put out.
+pub type Farewell = name_taken | class_full | wrong_key | replaced | too_slow

@@ -1,13 +1,19 @@
 // The lines that clients send and receive. README.md describes them.
 import ./diagram { Arrow, Edit, Name, Place, Value }
-import ./messages { Count, Event, Question, Refusal, StudentCommand, TeacherCommand }
+import ./messages { Count, Event, Farewell, Question, Refusal, StudentCommand, TeacherCommand }
 
 // A connection's first line.
-pub type Greeting = join | teach(token: Text)
+pub type Greeting =
+  | join
+  | take_seat(Name)
+  | return_to_seat(name: Name, key: Text)
+  | teach(token: Text)
 
 pub fn parse_greeting(line: [u8]) -> Greeting? {
   match (try line.utf8()).words().list() {
     ["JOIN"] => :join
+    ["JOIN", name] => :take_seat(try Name.of(name))
+    ["JOIN", name, key] => :return_to_seat(try Name.of(name), key)
     ["TEACH", token] => :teach(token)
     else => none
   }
@@ -76,6 +82,8 @@ pub fn format_refusal(refusal: Refusal) -> Text {
   "ERR {reason}\n"
 }
 
+pub fn format_farewell(farewell: Farewell) -> Text { "BYE {farewell.name}\n" }
+
 pub fn format_events(events: [Event]) -> Text {
   var text = ""
   for event in events { text.add("{format_event(event)}\n") }
@@ -97,6 +105,8 @@ fn format_event(event: Event) -> Text {
     :right_idea(none) => "VERDICT no_idea"
     :revealed(correction) => format_correction("REVEALED", correction)
     :canceled(correction) => format_correction("CANCELED", correction)
+    :seat(name, key) => "SEAT {name} {key}"
+    :submitted => "SUBMITTED"
   }
 }
 

@@ -43,7 +43,8 @@ expect format_refusal(:too_many_boxes) == "ERR too_many_boxes\n"
 expect format_refusal(:too_many_variables) == "ERR too_many_variables\n"
 
 test "a greeting has to be exact" {
-  expect parse_greeting(each("", "join", "JOIN ann", "TEACH", "TEACH a b")) is none
+  line = each("", "join", "JOIN a-b", "JOIN null k", "JOIN ann k k", "TEACH", "TEACH a b")
+  expect parse_greeting(line) is none
 }
 
 expect parse_teacher_command("ASK  what \t next? ") == :ask("what next?")

@@ -79,7 +79,7 @@ pub fn classmate_leaves_no_trace(
   claim result
 
   match action {
-    :join => _ = room.join(classmate)
+    :join => _ = room.join(classmate, :guest, 500) catch _ {}
     :leave => room.leave(classmate)
     :run(command) => _ = room.reply_to(classmate, command)
   }

@@ -6,13 +6,16 @@ import shared_state { SharedState, Table, Tx, Visitor }
 import tasks
 import ./classroom { Classroom }
 import ./count_feed { CountFeed }
-import ./messages { Count, Event, Refusal, StudentCommand, TeacherCommand }
+import ./messages { Arrival, Count, Event, Farewell, Refusal, StudentCommand, TeacherCommand }
 import ./outbox { Delivery, Outbox }
 import ./protocol
 
 const output_added = tasks.Notify.new()
 
 pub type Role = teacher | student
+
+// Who a greeting showed a client to be.
+pub type Entrant = teacher | student(Arrival)
 
 // One connection that has signed in. A number is never used twice.
 pub data Client { role: Role, number: Int }
@@ -28,6 +31,9 @@ pub type State {
   outboxes: Table<Client, Outbox> = Table(),
   feeds: Table<Client, CountFeed> = Table(),  // One for each teacher.
   last_number: Int = 0,
+
+  // The student that each connection speaks for. One that has been dismissed speaks for nobody.
+  student_ids: Table<Client, Int> = Table(),
 }
 
 pub fn State.new(max_clients: Int) -> State { State { max_clients } }
@@ -35,6 +41,7 @@ pub fn State.new(max_clients: Int) -> State { State { max_clients } }
 fn State.visit_tables(edit self, edit visitor: Visitor) {
   @outboxes.visit_with_rows(edit visitor, Outbox.visit_tables)
   @feeds.visit(edit visitor)
+  @student_ids.visit(edit visitor)
 }
 
 pub fn new(max_clients: Int) -> SharedState<State> {
@@ -44,29 +51,45 @@ pub fn new(max_clients: Int) -> SharedState<State> {
 // Students can't take the machine's last few connections, or they could shut the teachers out.
 fn room_for_students(max_clients: Int) -> Int { max_clients - min(8, max_clients / 2) }
 
-// Returns none if the class is full. There's always room for a teacher.
-pub fn State.join(edit self, edit tx: Tx, role: Role) -> Client? {
-  claim if result is some(client) { client.role == role }
-  claim if role is :student { Classroom.count never called }
-
-  if role is :student and @clients(:student).size >= room_for_students(@max_clients) { return none }
+// A teacher is never turned away.
+pub fn State.join(edit self, edit tx: Tx, entrant: Entrant) -> Client fails Farewell {
+  claim if succeeds { (result.role is :teacher) == (entrant is :teacher) }
+  claim if entrant is :student(_) { Classroom.count never called }
 
   @last_number += 1
-  client = Client { role, number: @last_number }
-  if role is :student and not @classroom.edit_value(room => room.join(client.number)) {
-    return none
+  match entrant {
+    :teacher => @admit_teacher(edit tx)
+    :student(arrival) => @admit_student(edit tx, arrival)
   }
+}
 
-  @outboxes.put(client, Outbox())
-  if role is :teacher { @feeds.put(client, CountFeed()) }
-  match role {
-    :teacher => @run_teacher(edit tx, client, :show)
-    :student => @run_student(edit tx, client, :show)
-  } catch _ {
-    panic("SHOW is never refused")
+fn State.admit_teacher(edit self, edit tx: Tx) -> Client {
+  teacher = Client { role: :teacher, number: @last_number }
+  @outboxes.put(teacher, Outbox())
+  @feeds.put(teacher, CountFeed())
+  @run_teacher(edit tx, teacher, :show) catch _ { panic("SHOW is never refused") }
+  teacher
+}
+
+fn State.admit_student(edit self, edit tx: Tx, arrival: Arrival) -> Client fails Farewell {
+  student = Client { role: :student, number: @last_number }
+  capacity = room_for_students(@max_clients)
+  id = @classroom.edit_value(room => room.join(student.number, arrival, capacity))
+  @dismiss(edit tx, id, :replaced)
+  @outboxes.put(student, Outbox())
+  @student_ids.put(student, id)
+  @schedule_counts(edit tx)
+  @reply(edit tx, student, @classroom.welcome(id))
+  student
+}
+
+// Ends any connection that speaks for this student. Nothing more from it is run.
+fn State.dismiss(edit self, edit tx: Tx, id: Int, farewell: Farewell) {
+  for client in @student_ids.keys_where((_, other) => other == id) {
+    @student_ids.remove(client)
+    @outboxes.at_to_edit(client).close(farewell)
+    tx.wake_all(client.output_added())
   }
-
-  client
 }
 
 pub fn State.leave(edit self, edit tx: Tx, client: Client) {
@@ -76,7 +99,9 @@ pub fn State.leave(edit self, edit tx: Tx, client: Client) {
   match client.role {
     :teacher => @feeds.remove(client)
     :student => {
-      @classroom.edit_value(room => room.leave(client.number))
+      id = copy @student_ids.get(client) else return
+      @student_ids.remove(client)
+      @classroom.edit_value(room => room.leave(id))
       @schedule_counts(edit tx)
     }
   }
@@ -90,8 +115,8 @@ pub fn State.run_teacher(edit self, edit tx: Tx, teacher: Client, command: Teach
   match news.to_students {
     :nothing => {}
     :same(events) => @tell_all(edit tx, :student, events)
-    :separate(letters) => for number, events in letters {
-      @send(edit tx, Client { role: :student, number }, Frozen.of(protocol.format_events(events)))
+    :separate(letters) => for student in @student_ids.keys() {
+      @send(edit tx, student, Frozen.of(protocol.format_events(letters[@student_ids.at(student)])))
     }
   }
 
@@ -111,7 +136,8 @@ pub fn State.run_student(edit self, edit tx: Tx, student: Client, command: Stude
   // The time that counting takes depends on the classmates' guesses.
   claim Classroom.count never called
 
-  events = @classroom.edit_value(room => room.run_student(student.number, command))
+  id = copy @student_ids.get(student) else return
+  events = @classroom.edit_value(room => room.run_student(id, command))
   @schedule_counts(edit tx)
   @reply(edit tx, student, events)
 }

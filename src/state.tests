@@ -1,19 +1,31 @@
 test "a client who leaves, or is turned away, has no outbox to fill up" {
   var server = State(1000), tx = Tx.for_test(), clients = List<Client>()
-  for role in List.filled(501, Role.student) + [Role.teacher] {
-    if server.join(edit tx, role) is some(client) { clients.push(client) }
+  for entrant in List.filled(501, Entrant.student(:guest)) + [Entrant.teacher] {
+    clients.push(server.join(edit tx, entrant) catch :class_full { continue })
   }
 
   expect clients.size == 501 and clients.last()?.role == :teacher
   for client in clients { server.leave(edit tx, client) }
-  expect server.outboxes.is_empty() and server.feeds.is_empty()
+  expect server.outboxes.is_empty() and server.feeds.is_empty() and server.student_ids.is_empty()
 }
 
 test "students leave eight of a small machine's connections for teachers, who take none of theirs" {
   var server = State(20), tx = Tx.for_test()
-  for _ in 0..each(0, 1, 8) { expect server.join(edit tx, :teacher) is not none }
-  for _ in 0..12 { expect server.join(edit tx, :student) is not none }
-  expect server.join(edit tx, :student) is none
+  for _ in 0..each(0, 1, 8) { expect server.join(edit tx, :teacher) succeeds }
+  for _ in 0..12 { expect server.join(edit tx, :student(:guest)) succeeds }
+  expect server.join(edit tx, :student(:guest)) fails :class_full
+}
+
+test "an away seat keeps its place on a small machine" {
+  var server = State(20), tx = Tx.for_test()
+  ann = server.join(edit tx, :student(:new_seat("ann", "key")))
+  server.leave(edit tx, ann)
+  for _ in 0..11 { expect server.join(edit tx, :student(:guest)) succeeds }
+  expect server.join(edit tx, :student(each(:guest, :new_seat("bob", "other")))) fails :class_full
+  expect server.join(edit tx, :student(:new_seat("ann", "other"))) fails :name_taken
+  for _ in 0..2 {
+    expect server.join(edit tx, :student(:returning("ann", "key"))) succeeds
+  }
 }
 
 expect room_for_students(8) == 4

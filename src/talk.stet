@@ -1,4 +1,5 @@
 // Handles one connection: it signs the client in, and then runs its commands and sends its outbox.
+import codec
 import net
 import shared_state { Tx }
 import tasks
@@ -8,7 +9,7 @@ import server/listener
 import ./messages { Refusal }
 import ./outbox
 import ./protocol
-import ./state { Client, Role, Shared, State }
+import ./state { Client, Entrant, Shared, State }
 
 const max_line_size = 1024
 
@@ -34,11 +35,13 @@ fn leave(client: Client) {
 pub fn handle_connection(edit connection: listener.Connection, teachers: config.Tokens) {
   // The role that a greeting gave is the one that every later line is run with.
   claim before State.join(_, _, joined) { sign_in returned some(joined) }
-  claim before run_line(_, _, sender, _) { State.join returned some(sender) }
+  claim before run_line(_, _, sender, _) { State.join returned sender }
 
-  role = sign_in(edit connection, teachers) else return
-  client = shared_state.change(Shared, (state, tx) => state.join(edit tx, role))
-    else return connection.send("BYE class_full\n")
+  entrant = sign_in(edit connection, teachers) else return
+  client = shared_state.change(Shared, (state, tx) => state.join(edit tx, entrant)) catch farewell {
+    return connection.send(protocol.format_farewell(farewell))
+  }
+
   member = Member { client }
 
   // A student may only listen for a whole lesson. TCP keepalive drops a dead one.
@@ -47,7 +50,9 @@ pub fn handle_connection(edit connection: listener.Connection, teachers: config.
   loop {
     delivery = shared_state.change(Shared, (state, _) => state.take_output(member.client))
     connection.send(delivery.text)
-    if delivery.is_last { return connection.send("BYE too_slow\n") }
+    if delivery.farewell is some(farewell) {
+      return connection.send(protocol.format_farewell(farewell))
+    }
 
     connection.mark_idle()
     line = next_line(edit connection, client) else continue
@@ -121,7 +126,7 @@ fn handle_line(client: Client, line: [u8]) {
 }
 
 // Returns none if the client has been turned away.
-fn sign_in(edit connection: listener.Connection, teachers: config.Tokens) -> Role? {
+fn sign_in(edit connection: listener.Connection, teachers: config.Tokens) -> Entrant? {
   // **Signing in.** Nobody becomes a teacher without a token that was found valid.
   claim if succeeds and result == :teacher {
     auth_throttle.verify_token_text(tokens: teachers) returned :valid(_)
@@ -130,7 +135,9 @@ fn sign_in(edit connection: listener.Connection, teachers: config.Tokens) -> Rol
   connection.mark_idle()
   line = connection.read_line(max_line_size)
   reason: Str = match protocol.parse_greeting(line) {
-    some(:join) => return :student
+    some(:join) => return :student(:guest)
+    some(:take_seat(name)) => return :student(:new_seat(name, codec.hex(Random.bytes(16))))
+    some(:return_to_seat(name, key)) => return :student(:returning(name, key))
     some(:teach(token)) => match auth_throttle.verify_token_text(
       connection.socket, token, teachers,
     ) {

@@ -3,6 +3,7 @@ import sim
 import ./diagram { Diagram }
 import ./model { Desk, Model, Pupil, SmallNumber, Step, StudentStep, TeacherStep }
 import ./samples { SmallEdit, edit_of, three_boxes }
+import ./state { Role }
 
 fn line_of(small: SmallEdit) -> Text { protocol.format_events([:change(small.full())]).trim() }
 
@@ -10,7 +11,7 @@ type Lesson { server: State, teachers: List<Client>, students: List<Client> }
 
 fn sign_on(edit server: State, role: Role) -> Client {
   var tx = Tx.for_test()
-  server.join(edit tx, role) else panic("the class is full")
+  server.join(edit tx, if role is :teacher { :teacher } else { :student(:guest) })
 }
 
 // Starts with three boxes on the board, and a question open.
