@@ -23,16 +23,22 @@ pub type StudentStep =
   | submit
   | reset
   | show
+  | leave
+  | join  // A seat's old connection stays open, and a guest closes theirs first.
   | rejoin
 
 pub type Step = teacher(Desk, TeacherStep) | student(Pupil, StudentStep)
 
+// Pupils who are `named` ask for a seat, and the others are guests.
 // `answer` is none between questions. `to_teachers` and `to_students` are the lines that each
 // client has yet to read, apart from those that hold edits, which are judged by where they lead.
 pub data Model {
   board: Diagram,
   answer: Diagram?,
   copies: List<Diagram>,
+  named: Set<Pupil>,
+  seated: Set<Pupil>,
+  connected: Set<Pupil> = Set.of(Pupil.all),
   ideas: Map<Pupil, Int> = Map(),
   last_idea: Int = 0,
   last_counts: List<Text> = ["COUNT 0/3", "COUNT 0/3"],
@@ -41,8 +47,8 @@ pub data Model {
 }
 
 // Starts with a question open.
-pub fn Model.new(board: Diagram) -> Model {
-  Model { board, answer: board, copies: List.filled(Pupil.all.size, board) }
+pub fn Model.new(board: Diagram, named: Set<Pupil>) -> Model {
+  Model { board, answer: board, copies: List.filled(Pupil.all.size, board), named, seated: named }
 }
 
 pub fn Model.play(edit self, step: Step) {
@@ -79,7 +85,7 @@ fn Model.run_teacher(edit self, action: TeacherStep) -> List<Text> {
       var verdict: Text = "VERDICT no_idea"
       for pupil in Pupil.all {
         is_right = plain.outline(@copies[Int(pupil)]) == plain.outline(answer)
-        @to_students[Int(pupil)].push(if is_right { "VERDICT right" } else { "VERDICT wrong" })
+        @tell(pupil, if is_right { "VERDICT right" } else { "VERDICT wrong" })
         if is_right and @ideas.get(pupil) is some(number) { verdict = "VERDICT idea {number}" }
       }
 
@@ -107,7 +113,7 @@ fn Model.run_teacher_between_questions(edit self, action: TeacherStep) -> List<T
     :ask => {
       @answer = @board
       @tell_everyone("ASKED what next?")
-      for edit lines in @to_teachers { lines.push("COUNT 0/3") }
+      for desk in Desk.all { @catch_up(desk) }
     }
   }
 
@@ -116,14 +122,18 @@ fn Model.run_teacher_between_questions(edit self, action: TeacherStep) -> List<T
 
 fn Model.run_student(edit self, pupil: Pupil, action: StudentStep) -> List<Text> {
   match action {
+    :leave => {
+      @connected.swap_remove(pupil)
+      if not @seated.has(pupil) { @forget(pupil) }
+      []
+    }
+    :join => @join(pupil)
+    :rejoin => @run_student(pupil, :leave) + @run_student(pupil, :join)
+    _ if not @connected.has(pupil) => []
     :guess(small) => @run_student(pupil, :scribble(small)) + @run_student(pupil, :submit)
-    :show | :rejoin if @answer is none => ["CLEAR", "OK"]
+    :show if @answer is none => ["CLEAR", "OK"]
     _ if @answer is none => ["ERR no_question"]
     :show => ["CLEAR", "ASKED what next?", "OK"]
-    :rejoin => {
-      _ = @change_copy(pupil, @board)
-      @run_student(pupil, :show)
-    }
     :scribble(small) => {
       if refusal(@copies[Int(pupil)], small.full()) is some(line) { return [line] }
       @change_copy(pupil, applied(@copies[Int(pupil)], small.full()))
@@ -134,6 +144,28 @@ fn Model.run_student(edit self, pupil: Pupil, action: StudentStep) -> List<Text>
       ["OK"]
     }
   }
+}
+
+fn Model.join(edit self, pupil: Pupil) -> List<Text> {
+  var lines = List<Text>()
+  if @named.has(pupil) {
+    if @connected.has(pupil) { lines.push("BYE replaced") }
+    @seated.add(pupil)
+    lines.push("SEAT {pupil.name} key_of_{pupil.name}")
+  } else {
+    @forget(pupil)
+  }
+
+  @connected.add(pupil)
+  lines.push("CLEAR")
+  if @answer is not none { lines.push("ASKED what next?") }
+  if @ideas.has(pupil) { lines.push("SUBMITTED") }
+  lines + ["OK"]
+}
+
+fn Model.forget(edit self, pupil: Pupil) {
+  @connected.swap_remove(pupil)
+  _ = @change_copy(pupil, @board)
 }
 
 fn Model.change_copy(edit self, pupil: Pupil, drawn: Diagram) -> List<Text> {
@@ -150,16 +182,17 @@ fn Model.predict(edit self, pupil: Pupil) {
 }
 
 fn Model.settle_on(edit self, board: Diagram) {
-  self = Model {
-    ..Model(board),
-    answer: none,
-    to_teachers: @to_teachers,
-    to_students: @to_students,
-  }
+  @board = board
+  @answer = none
+  @copies = List.filled(Pupil.all.size, board)
+  @ideas.clear()
+  @last_idea = 0
+  @last_counts = ["", ""]
 }
 
 pub fn Model.count(self) -> Text {
-  var line = "COUNT {@ideas.size}/{Pupil.all.size}"
+  away_but_counted = @seated.count(pupil => not @connected.has(pupil) and @ideas.has(pupil))
+  var line = "COUNT {@ideas.size}/{@connected.size + away_but_counted}"
   for holders in reverse 1..=Pupil.all.size {
     for number in 1..=@last_idea {
       if @drawings_of(number).size == holders { line.add(" {number}:{holders}") }
@@ -178,7 +211,11 @@ fn Model.catch_up(edit self, desk: Desk) {
 
 fn Model.tell_everyone(edit self, line: Str) {
   for edit lines in @to_teachers { lines.push(line) }
-  for edit lines in @to_students { lines.push(line) }
+  for pupil in Pupil.all { @tell(pupil, line) }
+}
+
+fn Model.tell(edit self, pupil: Pupil, line: Str) {
+  if @connected.has(pupil) { @to_students[Int(pupil)].push(line) }
 }
 
 fn applied(take drawn: Diagram, change: Edit) -> Diagram {

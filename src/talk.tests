@@ -1,25 +1,25 @@
 // Random lessons, from the lines that clients send to the lines that they get, with no network.
 import sim
-import ./diagram { Diagram }
+import ./diagram { Diagram, Name }
+import ./messages { Arrival }
 import ./model { Desk, Model, Pupil, SmallNumber, Step, StudentStep, TeacherStep }
 import ./samples { SmallEdit, edit_of, three_boxes }
 import ./state { Role }
 
 fn line_of(small: SmallEdit) -> Text { protocol.format_events([:change(small.full())]).trim() }
 
-type Lesson { server: State, teachers: List<Client>, students: List<Client> }
+// A pupil who is `named` asks for a seat, and keeps its key. `unread` is what their connections
+// have been sent.
+type Device { client: Client? = none, has_key: Bool = false, unread: Text = "" }
 
-fn sign_on(edit server: State, role: Role) -> Client {
-  var tx = Tx.for_test()
-  server.join(edit tx, if role is :teacher { :teacher } else { :student(:guest) })
-}
+type Lesson { server: State, teachers: List<Client>, named: Set<Pupil>, devices: List<Device> }
 
 // Starts with three boxes on the board, and a question open.
-fn Lesson.new() -> Lesson {
-  var server = State(1000)
-  teachers = Desk.all.map(_ => sign_on(edit server, :teacher))
-  students = Pupil.all.map(_ => sign_on(edit server, :student))
-  var lesson = Lesson { server, teachers, students }
+fn Lesson.new(named: Set<Pupil> = Set()) -> Lesson {
+  var server = State(1000), tx = Tx.for_test()
+  teachers = Desk.all.map(_ => server.join(edit tx, :teacher))
+  var lesson = Lesson { server, teachers, named, devices: Pupil.all.map(_ => Device {}) }
+  for pupil in Pupil.all { lesson.join(pupil) }
   for line in samples.three_boxes_script.split(';') { lesson.say(teachers[0], line) }
 
   lesson.say(teachers[0], "ASK what next?")
@@ -35,11 +35,54 @@ fn Lesson.say(edit self, client: Client, line: [u8]) {
   @server = draft
 }
 
-fn Lesson.rejoin(edit self, client: Client) -> Client {
+fn Lesson.rejoin(edit self, teacher: Client) -> Client {
   var tx = Tx.for_test()
-  @server.leave(edit tx, client)
-  sign_on(edit @server, client.role)
+  @server.leave(edit tx, teacher)
+  @server.join(edit tx, :teacher)
 }
+
+fn Lesson.join(edit self, pupil: Pupil) {
+  (name, key) = (Name.of(pupil.name) else panic("not a name"), "key_of_{pupil.name}")
+  arrival: Arrival = if not @named.has(pupil) {
+    @leave(pupil)
+    :guest
+  } else if @devices[Int(pupil)].has_key {
+    :returning(name, key)
+  } else {
+    :new_seat(name, key)
+  }
+
+  var tx = Tx.for_test()
+  client = @server.join(edit tx, :student(arrival))
+  @collect(pupil)
+  @devices[Int(pupil)].client = client
+  @devices[Int(pupil)].has_key = true
+}
+
+fn Lesson.leave(edit self, pupil: Pupil) {
+  var tx = Tx.for_test()
+  if @devices[Int(pupil)].client.take() is some(client) { @server.leave(edit tx, client) }
+}
+
+// A connection that's told goodbye tries some more commands before it ends.
+fn Lesson.collect(edit self, pupil: Pupil) {
+  client = @devices[Int(pupil)].client else return
+  delivery = @server.take_output(client)
+  @devices[Int(pupil)].unread.add(delivery.text)
+  farewell = delivery.farewell else return
+  @devices[Int(pupil)].unread.add(protocol.format_farewell(farewell))
+
+  for line in ["VAR ghost null", "SUBMIT", "oops"] { @say(client, line) }
+  expect @server.take_output(client).text == ""
+  @leave(pupil)
+}
+
+fn Lesson.output_for(edit self, pupil: Pupil) -> Text {
+  @collect(pupil)
+  replace(edit @devices[Int(pupil)].unread, "")
+}
+
+fn Lesson.ann(self) -> Client { @devices[0].client else panic("Ann isn't connected") }
 
 fn Lesson.play(edit self, step: Step) {
   match step {
@@ -62,15 +105,22 @@ fn Lesson.play_teacher(edit self, desk: Desk, action: TeacherStep) {
 }
 
 fn Lesson.play_student(edit self, pupil: Pupil, action: StudentStep) {
-  student = @students[Int(pupil)]
-  match action {
-    :scribble(small) => @say(student, line_of(small))
-    :guess(small) => for line in [line_of(small), "SUBMIT"] { @say(student, line) }
-    :submit => @say(student, "SUBMIT")
-    :reset => @say(student, "RESET")
-    :show => @say(student, "SHOW")
-    :rejoin => @students[Int(pupil)] = @rejoin(student)
+  lines: List<Text> = match action {
+    :scribble(small) => [line_of(small)]
+    :guess(small) => [line_of(small), "SUBMIT"]
+    :submit => ["SUBMIT"]
+    :reset => ["RESET"]
+    :show => ["SHOW"]
+    :leave => return @leave(pupil)
+    :join => return @join(pupil)
+    :rejoin => {
+      @leave(pupil)
+      return @join(pupil)
+    }
   }
+
+  client = @devices[Int(pupil)].client else return
+  for line in lines { @say(client, line) }
 }
 
 // What a client shows if it follows README.md. `answer` is none between questions, and `ideas` has
@@ -119,33 +169,42 @@ fn Screen.follow(edit self, role: Role, output: Str) -> List<Text> {
 }
 
 // A lesson and its model, side by side.
-type Comparison { lesson: Lesson, expected: Model, screens: Map<Client, Screen> = Map() }
+type Comparison {
+  lesson: Lesson,
+  expected: Model,
+  desks: List<Screen> = Desk.all.map(_ => Screen {}),
+  pupils: List<Screen> = Pupil.all.map(_ => Screen {}),
+}
 
-fn Comparison.new() -> Comparison {
-  var both = Comparison { lesson: Lesson(), expected: Model(three_boxes()) }
-  for client in both.lesson.teachers + both.lesson.students { _ = both.receive(client) }
+fn Comparison.new(named: Set<Pupil>) -> Comparison {
+  var both = Comparison { lesson: Lesson(named), expected: Model(three_boxes(), named) }
+  for desk in Desk.all { _ = both.teacher_receives(Int(desk)) }
+  for pupil in Pupil.all { _ = both.pupil_receives(pupil) }
 
   both
 }
 
-fn Comparison.receive(edit self, client: Client) -> List<Text> {
-  edit screen = @screens.get_or_insert(client, Screen {})
-  screen.ideas.clear()
-  screen.follow(client.role, @lesson.server.take_output(client).text)
+fn Comparison.teacher_receives(edit self, at: Int) -> List<Text> {
+  @desks[at].ideas.clear()
+  @desks[at].follow(:teacher, @lesson.server.take_output(@lesson.teachers[at]).text)
+}
+
+fn Comparison.pupil_receives(edit self, pupil: Pupil) -> List<Text> {
+  @pupils[Int(pupil)].follow(:student, @lesson.output_for(pupil))
 }
 
 fn Comparison.play(edit self, step: Step) {
   @lesson.play(step)
   @expected.play(step)
   _ = tasks.sleep(1s)  // Any count is due by then.
-  for at, student in copy @lesson.students {
-    expect @receive(student) == replace(edit @expected.to_students[at], [])
-    expect @screens[student].drawn == @expected.copies[at]
+  for at, pupil in Pupil.all {
+    expect @pupil_receives(pupil) == replace(edit @expected.to_students[at], [])
+    if @expected.connected.has(pupil) { expect @pupils[at].drawn == @expected.copies[at] }
   }
 
-  for at, teacher in copy @lesson.teachers {
-    expect @receive(teacher) == replace(edit @expected.to_teachers[at], [])
-    screen = @screens[teacher]
+  for at in 0..Desk.all.size {
+    expect @teacher_receives(at) == replace(edit @expected.to_teachers[at], [])
+    screen = @desks[at]
     expect screen.drawn == @expected.board and screen.answer == @expected.answer
 
     if step is :teacher(desk, :show_idea(number))
@@ -159,8 +218,11 @@ fn Comparison.play(edit self, step: Step) {
   }
 }
 
-test "every screen, and every line that anyone is sent, agrees with a plain model" (steps: [Step]) {
-  var both = Comparison()
+test "every screen, and every line that anyone is sent, agrees with a plain model" (
+  named: Set<Pupil>,
+  steps: [Step],
+) {
+  var both = Comparison(named)
   for step in steps { both.play(step) }
 }
 
@@ -169,8 +231,9 @@ test "a question that the whole class answers agrees with the model too" (
   guesses: [[SmallEdit; 2]; 3],
   right: Pupil?,
   second_thoughts: [(Pupil, StudentStep)],
+  named: Set<Pupil>,
 ) {
-  var both = Comparison()
+  var both = Comparison(named)
   for pupil in Pupil.all {
     for small in guesses[Int(pupil)] {
       both.play(:student(pupil, :guess(small)))
@@ -186,8 +249,9 @@ test "a question that the whole class answers agrees with the model too" (
 
 test "until the reveal, Ann gets the same bytes as if there were no answer and no other guesses" (
   steps: [Step],
+  named: Set<Pupil>,
 ) {
-  var busy = Lesson(), quiet = Lesson()
+  var busy = Lesson(named), quiet = Lesson(named)
   for step in steps {
     if step is :teacher(_, :end_question(true)) { continue }
     is_secret = match step {
@@ -197,13 +261,13 @@ test "until the reveal, Ann gets the same bytes as if there were no answer and n
 
     busy.play(step)
     if not is_secret { quiet.play(step) }
-    expect busy.server.take_output(busy.students[0]) == quiet.server.take_output(quiet.students[0])
+    expect busy.output_for(:ann) == quiet.output_for(:ann)
   }
 }
 
 test "any line gets exactly one OK or ERR, which comes last" (line: [u8], is_teacher: Bool) {
   var lesson = Lesson()
-  client = if is_teacher { lesson.teachers[0] } else { lesson.students[0] }
+  client = if is_teacher { lesson.teachers[0] } else { lesson.ann() }
   _ = lesson.server.take_output(client)
   lesson.say(client, line)
 
@@ -244,8 +308,9 @@ fn true_count(expected: Model) -> Text? { expected.answer.map(_ => expected.coun
 
 test "counts are half a second apart, under a second late, and exact whenever it matters" (
   steps: [(Step, SmallNumber)],
+  named: Set<Pupil>,
 ) {
-  var both = Comparison()
+  var both = Comparison(named)
   var watchers = List.filled(2, CountWatcher { last_at: Clock.monotonic() })
 
   // Each none is a tenth of a second in which nothing happens.
@@ -288,8 +353,13 @@ test "a teacher who is behind gets only the latest count, and gets it before the
 }
 
 // Ann has a copy of her own, and Bo and Cy have submitted theirs. Nothing is waiting to be sent.
-fn lesson_with(own: [SmallEdit], guesses: [List<SmallEdit>], answer: [SmallEdit]) -> Lesson {
-  var lesson = Lesson()
+fn lesson_with(
+  own: [SmallEdit],
+  guesses: [List<SmallEdit>],
+  answer: [SmallEdit],
+  named: Set<Pupil>,
+) -> Lesson {
+  var lesson = Lesson(named)
   for small in answer { lesson.play_teacher(:laptop, :answer(small)) }
   for small in own { lesson.play_student(:ann, :scribble(small)) }
   for at, pupil in [Pupil.bo, :cy] {
@@ -297,7 +367,8 @@ fn lesson_with(own: [SmallEdit], guesses: [List<SmallEdit>], answer: [SmallEdit]
     lesson.play_student(pupil, :submit)
   }
 
-  for client in lesson.teachers + lesson.students { _ = lesson.server.take_output(client) }
+  for client in lesson.teachers { _ = lesson.server.take_output(client) }
+  for pupil in Pupil.all { _ = lesson.output_for(pupil) }
 
   lesson
 }
@@ -307,7 +378,7 @@ fn lesson_with(own: [SmallEdit], guesses: [List<SmallEdit>], answer: [SmallEdit]
 fn Lesson.work_of(edit self, line: Str) -> Int {
   var tx = Tx.for_test()
   sim.bytes_allocated(() => {
-    run_line(edit @server, edit tx, @students[0], line) catch _ {}
+    run_line(edit @server, edit tx, @ann(), line) catch _ {}
   })
 }
 
@@ -316,9 +387,10 @@ test "all that the server does for a student takes the same work, whatever the s
   guesses: [List<SmallEdit>; 2],
   answer: [SmallEdit],
   next: SmallEdit,
+  named: Set<Pupil>,
 ) {
-  var unanimous = lesson_with(own, List.filled(2, copy own), own)
-  var divided = lesson_with(own, guesses, answer)
+  var unanimous = lesson_with(own, List.filled(2, copy own), own, named)
+  var divided = lesson_with(own, guesses, answer, named)
   for line in ["SUBMIT", "SHOW", line_of(next), "SUBMIT", "SUBMIT", "RESET", "SUBMIT"] {
     expect divided.work_of(line) == unanimous.work_of(line)
   }
