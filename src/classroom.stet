@@ -3,7 +3,8 @@ import sha256
 import ./correction { correct, edits_between, leads_to }
 import ./diagram { Diagram, Edit, Name }
 import ./messages {
-  Arrival, Count, Event, Farewell, Question, Refusal, StudentCommand, TeacherCommand,
+  Arrival, Count, Event, Farewell, Question, Refusal, Roll, Score, Standing, StudentCommand,
+  TeacherCommand,
 }
 import ./screen { brings }
 import ./structure { have_same_structure, is_alike }
@@ -119,7 +120,7 @@ pub fn Classroom.run_teacher(edit self, command: TeacherCommand) -> News fails R
       }
   }
 
-  claim if command is :show | :show_idea(_) { identical(self, old self) }
+  claim if command is :show | :show_idea(_) | :who { identical(self, old self) }
   claim if command is :ask(_) | :change_answer(_) {
     identical(@board, old @board) and identical(@students, old @students)
   }
@@ -165,6 +166,7 @@ pub fn Classroom.run_teacher(edit self, command: TeacherCommand) -> News fails R
     }
     :reveal_answer => @reveal_answer()
     :cancel => @cancel()
+    :who => News { reply: [:roll(@roll())] }
   }
 }
 
@@ -244,10 +246,12 @@ fn Classroom.reveal_answer(edit self) -> News fails Refusal {
   var corrections = Map<Int, List<Event>>()
   for id, student in @students { corrections[id] = correction_for(student.diagram, answer) }
 
-  to_teachers: List<Event> = [
-    :right_idea(tally.idea_like(answer)),
-    :revealed(edits_between(@board, answer)),
-  ]
+  right_idea = tally.idea_like(answer)
+  for id, edit student in @students {
+    student.mark(tally.predictions.get(id) is some(prediction) and prediction.idea == right_idea)
+  }
+
+  to_teachers: List<Event> = [:right_idea(right_idea), :revealed(edits_between(@board, answer))]
   @settle_on(answer)
   News { to_students: :separate(corrections), to_teachers }
 }
@@ -291,7 +295,10 @@ fn Classroom.settle_on(edit self, board: Frozen<Diagram>) {
 
   @board = board
   @round = none
-  for _, edit student in @students { student = Student { diagram: board, seat: student.seat } }
+  for _, edit student in @students {
+    student = Student { diagram: board, seat: student.seat }
+    if student.seat?.presence == :left_during_question { student.set_presence(:away) }
+  }
 }
 
 // ## Students

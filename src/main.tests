@@ -425,6 +425,7 @@ test "a name has one seat, which only its own key opens" {
 
     for name in ["a-b", "null"] { expect turned_away("JOIN {name}") == "BYE bad_greeting" }
     for name in ["ann", "Ann", "teacher"] { expect receive(name) == "" }
+    expect send("teacher", "WHO") == "STUDENT Ann here - 0/0; STUDENT ann here - 0/0; GUESTS 0; OK"
   })
 }
 
@@ -440,6 +441,7 @@ fn guess_and_disconnect() -> (Text, Text) {
 
   for name in ["ann", "bob", "guest"] { close(name) }
   expect receive("teacher") == "COUNT 1/1 1:1"
+  expect send("teacher", "WHO") == "STUDENT ann away 1 0/0; STUDENT bob away - 0/0; GUESTS 0; OK"
   keys
 }
 
@@ -474,6 +476,7 @@ test "a second connection takes a seat over, with its prediction" {
 
     wait(1s)
     expect receive("teacher") == "COUNT 1/1 1:1"
+    expect send("teacher", "WHO") == "STUDENT ann here 1 0/0; GUESTS 0; OK"
     expect send("phone", "MOVE a 1 1") == "MOVE a 1 1; WITHDRAWN; OK"
     expect receive("teacher") == "COUNT 0/1"
   })
@@ -505,6 +508,36 @@ test "an edit that races a takeover is either in the new connection's copy or ne
 
     view = "{one_box(if first == "BYE replaced" { 1 } else { 7 })}; ASKED q; OK"
     expect second == "SEAT ann {key}; {view}" and send("phone", "SHOW") == view
+  })
+}
+
+test "a seat is scored for a question that it left, and not for one that it missed" {
+  with_one_box(() => {
+    (_, bob) = guess_and_disconnect()
+    expect send("teacher", "ANSWER VALUE a 7; REVEAL").contains("; VERDICT idea 1;")
+    expect send("teacher", "ASK r; ANSWER VALUE a 9; REVEAL").starts_with("ASKED r; COUNT 0/0; OK")
+    expect send("teacher", "WHO") == "STUDENT ann away - 1/1; STUDENT bob away - 0/1; GUESTS 0; OK"
+    expect send("bob", "JOIN bob {bob}") == "SEAT bob {bob}; {one_box(9)}; OK"
+  })
+}
+
+test "a copy that wasn't submitted earns nothing, and a canceled question doesn't count" {
+  with_one_box(() => {
+    for name in ["ann", "bob"] { _ = take_seat(name) }
+    _ = send("teacher", "ASK q")
+    _ = send("ann", "SUBMIT")
+    _ = send("teacher", "REVEAL; ASK r")
+    for name in ["ann", "bob"] {
+      expect send(name, "SUBMIT").ends_with("VERDICT right; REVEALED 0; ASKED r; OK")
+    }
+
+    _ = send("teacher", "CANCEL")
+    _ = take_seat("cy")
+    _ = send("guest", "JOIN")
+    _ = send("teacher", "ASK s")
+    _ = send("ann", "VALUE a 7; SUBMIT")
+    seats = "STUDENT ann here 1 1/1; STUDENT bob here - 0/1; STUDENT cy here - 0/0"
+    expect send("teacher", "WHO") == "COUNT 1/4 1:1; {seats}; GUESTS 1; OK"
   })
 }
 

@@ -20,11 +20,19 @@ pub type TeacherCommand =
   | show_idea(Int)
   | reveal_answer
   | cancel
+  | who
 
 pub type StudentCommand = show | change(Edit) | reset | submit
 
 // How many students are connected or have a prediction, and how many of them hold each idea.
 pub data Count { students: Int, ideas: Map<Int, Int> }
+
+pub data Score { right: Int = 0, asked: Int = 0 }
+
+// What a teacher may know about a seat, which leaves out its key.
+pub data Standing { name: Name, is_here: Bool, idea: Int?, score: Score }
+
+pub data Roll { seats: List<Standing>, guests: Int }
 
 pub type Event =
   | clear  // The client's diagram starts again from an empty one.
@@ -40,6 +48,7 @@ pub type Event =
   | canceled(correction: List<Edit>)
   | seat(name: Name, key: Text)
   | submitted
+  | roll(Roll)
 
 pub type Refusal =
   | bad_command

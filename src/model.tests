@@ -16,6 +16,7 @@ pub type TeacherStep =
   | end_question(is_revealed: Bool)
   | show
   | rejoin
+  | who
 
 pub type StudentStep =
   | scribble(SmallEdit)
@@ -39,6 +40,8 @@ pub data Model {
   named: Set<Pupil>,
   seated: Set<Pupil>,
   connected: Set<Pupil> = Set.of(Pupil.all),
+  took_part: Set<Pupil> = Set.of(Pupil.all),
+  results: List<List<Bool>> = [[], [], []],
   ideas: Map<Pupil, Int> = Map(),
   last_idea: Int = 0,
   last_counts: List<Text> = ["COUNT 0/3", "COUNT 0/3"],
@@ -75,6 +78,7 @@ fn Model.run_teacher(edit self, action: TeacherStep) -> List<Text> {
   answer = copy @answer else return @run_teacher_between_questions(action)
   match action {
     :show | :rejoin => return ["CLEAR", "ASKED what next?", @count(), "OK"]
+    :who => return @who()
     :draw(_) | :ask => return ["ERR question_open"]
     :answer(small) => {
       if refusal(answer, small.full()) is some(line) { return [line] }
@@ -87,6 +91,9 @@ fn Model.run_teacher(edit self, action: TeacherStep) -> List<Text> {
         is_right = plain.outline(@copies[Int(pupil)]) == plain.outline(answer)
         @tell(pupil, if is_right { "VERDICT right" } else { "VERDICT wrong" })
         if is_right and @ideas.get(pupil) is some(number) { verdict = "VERDICT idea {number}" }
+        if @seated.has(pupil) and @took_part.has(pupil) {
+          @results[Int(pupil)].push(is_right and @ideas.has(pupil))
+        }
       }
 
       for edit lines in @to_teachers { lines.push(verdict) }
@@ -106,18 +113,33 @@ fn Model.run_teacher_between_questions(edit self, action: TeacherStep) -> List<T
   match action {
     :show | :rejoin => return ["CLEAR", "OK"]
     :answer(_) | :show_idea(_) | :end_question(_) => return ["ERR no_question"]
+    :who => return @who()
     :draw(small) => {
       if refusal(@board, small.full()) is some(line) { return [line] }
       @settle_on(applied(@board, small.full()))
     }
     :ask => {
       @answer = @board
+      @took_part = @connected
       @tell_everyone("ASKED what next?")
       for desk in Desk.all { @catch_up(desk) }
     }
   }
 
   ["OK"]
+}
+
+fn Model.who(self) -> List<Text> {
+  var lines = List<Text>()
+  for pupil in Pupil.all.filter(pupil => @seated.has(pupil)) {
+    presence = if @connected.has(pupil) { "here" } else { "away" }
+    idea = if @ideas.has(pupil) { "{@ideas[pupil]}" } else { "-" }
+    results = @results[Int(pupil)]
+    score = "{results.count(is_right => is_right)}/{results.size}"
+    lines.push("STUDENT {pupil.name} {presence} {idea} {score}")
+  }
+
+  lines + ["GUESTS {@connected.difference(@seated).size}", "OK"]
 }
 
 fn Model.run_student(edit self, pupil: Pupil, action: StudentStep) -> List<Text> {
@@ -157,6 +179,7 @@ fn Model.join(edit self, pupil: Pupil) -> List<Text> {
   }
 
   @connected.add(pupil)
+  @took_part.add(pupil)
   lines.push("CLEAR")
   if @answer is not none { lines.push("ASKED what next?") }
   if @ideas.has(pupil) { lines.push("SUBMITTED") }

@@ -1,6 +1,8 @@
 // The lines that clients send and receive. README.md describes them.
 import ./diagram { Arrow, Edit, Name, Place, Value }
-import ./messages { Count, Event, Farewell, Question, Refusal, StudentCommand, TeacherCommand }
+import ./messages {
+  Count, Event, Farewell, Question, Refusal, Roll, StudentCommand, TeacherCommand,
+}
 
 // A connection's first line.
 pub type Greeting =
@@ -28,6 +30,7 @@ pub fn parse_teacher_command(line: [u8]) -> TeacherCommand? {
     ["IDEA", number] => :show_idea(try number.to_int())
     ["REVEAL"] => :reveal_answer
     ["CANCEL"] => :cancel
+    ["WHO"] => :who
     else => :change_board(try parse_edit(words))
   }
 }
@@ -107,6 +110,7 @@ fn format_event(event: Event) -> Text {
     :canceled(correction) => format_correction("CANCELED", correction)
     :seat(name, key) => "SEAT {name} {key}"
     :submitted => "SUBMITTED"
+    :roll(roll) => format_roll(roll)
   }
 }
 
@@ -118,6 +122,17 @@ fn format_count(count: Count) -> Text {
   }
 
   text
+}
+
+fn format_roll(roll: Roll) -> Text {
+  var text = ""
+  for seat in roll.seats.sorted_by(seat => seat.name[..]) {
+    presence = if seat.is_here { "here" } else { "away" }
+    idea = seat.idea.map(number => "{number}") else "-"
+    text.add("STUDENT {seat.name} {presence} {idea} {seat.score.right}/{seat.score.asked}\n")
+  }
+
+  "{text}GUESTS {roll.guests}"
 }
 
 // The first line says how many edits follow.

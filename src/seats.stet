@@ -1,9 +1,10 @@
 // Who is in the class. A guest lasts as long as their connection, and a seat outlasts it.
 part of classroom
 
-type Presence = here | away
+// A seat that left during the open question is away too, but it has taken part.
+type Presence = here | left_during_question | away
 
-data Seat { name: Name, key: Text, presence: Presence = :here }
+data Seat { name: Name, key: Text, presence: Presence = :here, score: Score = Score {} }
 
 fn Student.is_here(self) -> Bool { (@seat?.presence else :here) == :here }
 
@@ -12,6 +13,14 @@ fn Student.is_named(self, name: Name) -> Bool { @seat is some(seat) and seat.nam
 fn Student.set_presence(edit self, presence: Presence) {
   seat = @seat else panic("only a seat can be away")
   @seat = Frozen.of(Seat { ..seat.value, presence })
+}
+
+// Adds the question that's being revealed to the score of a seat that took part.
+fn Student.mark(edit self, is_right: Bool) {
+  seat = @seat else return
+  if seat.presence is :away { return }
+  score = Score { right: seat.score.right + Int(is_right), asked: seat.score.asked + 1 }
+  @seat = Frozen.of(Seat { ..seat.value, score })
 }
 
 // Returns the id of the student whose seat has this name.
@@ -76,7 +85,7 @@ pub fn Classroom.leave(edit self, id: Int) {
   claim changes_only(id, old self, self)
 
   if @students[id].seat is none { return @remove(id) }
-  @students[id].set_presence(:away)
+  @students[id].set_presence(if @round is none { :away } else { :left_during_question })
 }
 
 fn Classroom.remove(edit self, id: Int) {
@@ -84,4 +93,15 @@ fn Classroom.remove(edit self, id: Int) {
 
   @students.swap_remove(id)
   if edit @round is some(round) { round.tally.withdraw(id) }
+}
+
+fn Classroom.roll(self) -> Roll {
+  var seats = List<Standing>()
+  for id, student in @students {
+    seat = student.seat else continue
+    idea = @round?.tally.predictions.get(id)?.idea
+    seats.push(Standing { name: seat.name, is_here: student.is_here(), idea, score: seat.score })
+  }
+
+  Roll { guests: @students.size - seats.size, seats }
 }

@@ -100,6 +100,7 @@ fn Lesson.play_teacher(edit self, desk: Desk, action: TeacherStep) {
     :show_idea(number) => @say(teacher, "IDEA {number}")
     :end_question(is_revealed) => @say(teacher, if is_revealed { "REVEAL" } else { "CANCEL" })
     :show => @say(teacher, "SHOW")
+    :who => @say(teacher, "WHO")
     :rejoin => @teachers[Int(desk)] = @rejoin(teacher)
   }
 }
@@ -224,6 +225,7 @@ test "every screen, and every line that anyone is sent, agrees with a plain mode
 ) {
   var both = Comparison(named)
   for step in steps { both.play(step) }
+  both.play(:teacher(:laptop, :who))
 }
 
 // Random steps seldom get as far as a reveal with several ideas, one of which is right.
@@ -244,7 +246,9 @@ test "a question that the whole class answers agrees with the model too" (
   for (pupil, action) in second_thoughts { both.play(:student(pupil, action)) }
   for number in 1..=4 { both.play(:teacher(:projector, :show_idea(number))) }
 
-  both.play(:teacher(:laptop, :end_question(true)))
+  for action in [TeacherStep.who, :end_question(true), :who] {
+    both.play(:teacher(:laptop, action))
+  }
 }
 
 test "until the reveal, Ann gets the same bytes as if there were no answer and no other guesses" (
