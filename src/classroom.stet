@@ -242,13 +242,14 @@ fn Classroom.reveal_answer(edit self) -> News fails Refusal {
 
   claim if fails { identical(self, old self) }
 
-  Round { answer, tally, .. } = copy @round else fail Refusal.no_question
+  Round { question, answer, tally } = copy @round else fail Refusal.no_question
   var corrections = Map<Int, List<Event>>()
   for id, student in @students { corrections[id] = correction_for(student.diagram, answer) }
 
   right_idea = tally.idea_like(answer)
   for id, edit student in @students {
-    student.mark(tally.predictions.get(id) is some(prediction) and prediction.idea == right_idea)
+    is_right = tally.predictions.get(id) is some(prediction) and prediction.idea == right_idea
+    student.mark(question, answer, is_right)
   }
 
   to_teachers: List<Event> = [:right_idea(right_idea), :revealed(edits_between(@board, answer))]
@@ -322,7 +323,7 @@ pub fn Classroom.run_student(edit self, id: Int, command: StudentCommand) -> Lis
   spec before = (old @students)[id]
   spec is_open = old @round is not none
   claim match command {
-    :show => identical(@students[id], before)
+    :show | :recap => identical(@students[id], before)
     :submit => succeeds == is_open
       and if succeeds {
         @students[id].has_submitted and identical(@students[id].diagram, before.diagram)
@@ -379,6 +380,14 @@ fn Student.run(
 
   match command {
     :show => student_view(@diagram, question)
+    :recap => {
+      recap = @seat?.recap else fail Refusal.no_recap
+      [
+        :recap(
+          student_view(recap.guess, recap.question) + correction_for(recap.guess, recap.answer)
+        ),
+      ]
+    }
     _ if question is none => fail Refusal.no_question
     :change(change) => @change_to(edited(@diagram, change), [change])
     :reset => @change_to(board, edits_between(@diagram, board))

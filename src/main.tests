@@ -511,13 +511,32 @@ test "an edit that races a takeover is either in the new connection's copy or ne
   })
 }
 
-test "a seat is scored for a question that it left, and not for one that it missed" {
+fn recap_of(lines: Str) -> Text { "RECAP {lines.replace("; ", "; RECAP ")}; OK" }
+
+test "a recap has the same lines as SHOW and the reveal did" {
+  with_one_box(() => {
+    _ = take_seat("ann")
+    _ = send("teacher", "ASK q; ANSWER NEW b 2 0 0; ANSWER LINK a next b")
+    expect send("ann", "RECAP") == "ASKED q; ERR no_recap"
+    _ = send("ann", "NEW mine 2 5 5; LINK a next mine; SUBMIT")
+    shown = send("ann", "SHOW")
+    _ = send("teacher", "REVEAL; DELETE a")
+    revealed = "VERDICT right; REVEALED 2; RENAME mine b; MOVE b 0 0"
+    expect receive("ann") == "{revealed}; DELETE a"
+    expect send("ann", "RECAP") == recap_of(shown.replace("OK", revealed))
+  })
+}
+
+test "a seat gets a score and a recap for a question that it left, and not for one that it missed" {
   with_one_box(() => {
     (_, bob) = guess_and_disconnect()
     expect send("teacher", "ANSWER VALUE a 7; REVEAL").contains("; VERDICT idea 1;")
     expect send("teacher", "ASK r; ANSWER VALUE a 9; REVEAL").starts_with("ASKED r; COUNT 0/0; OK")
     expect send("teacher", "WHO") == "STUDENT ann away - 1/1; STUDENT bob away - 0/1; GUESTS 0; OK"
     expect send("bob", "JOIN bob {bob}") == "SEAT bob {bob}; {one_box(9)}; OK"
+
+    recap = recap_of("{one_box(8)}; ASKED q; VERDICT wrong; REVEALED 1; VALUE a 7")
+    expect send("bob", "RECAP; RECAP; SHOW") == "{recap}; {recap}; {one_box(9)}; OK"
   })
 }
 
@@ -536,6 +555,9 @@ test "a copy that wasn't submitted earns nothing, and a canceled question doesn'
     _ = send("guest", "JOIN")
     _ = send("teacher", "ASK s")
     _ = send("ann", "VALUE a 7; SUBMIT")
+    expect send("ann", "RECAP") == recap_of("{one_box(1)}; ASKED q; VERDICT right; REVEALED 0")
+    for name in ["cy", "guest"] { expect send(name, "RECAP") == "ASKED s; ERR no_recap" }
+
     seats = "STUDENT ann here 1 1/1; STUDENT bob here - 0/1; STUDENT cy here - 0/0"
     expect send("teacher", "WHO") == "COUNT 1/4 1:1; {seats}; GUESTS 1; OK"
   })

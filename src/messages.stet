@@ -22,7 +22,7 @@ pub type TeacherCommand =
   | cancel
   | who
 
-pub type StudentCommand = show | change(Edit) | reset | submit
+pub type StudentCommand = show | change(Edit) | reset | submit | recap
 
 // How many students are connected or have a prediction, and how many of them hold each idea.
 pub data Count { students: Int, ideas: Map<Int, Int> }
@@ -49,6 +49,7 @@ pub type Event =
   | seat(name: Name, key: Text)
   | submitted
   | roll(Roll)
+  | recap(List<Event>)  // These aren't for the client's diagram.
 
 pub type Refusal =
   | bad_command
@@ -58,6 +59,7 @@ pub type Refusal =
   | no_question
   | question_open
   | no_such_idea
+  | no_recap
 
 // Why a student isn't let in, or a client that was is put out.
 pub type Farewell = name_taken | class_full | wrong_key | replaced | too_slow

@@ -24,6 +24,7 @@ pub type StudentStep =
   | submit
   | reset
   | show
+  | recap
   | leave
   | join  // A seat's old connection stays open, and a guest closes theirs first.
   | rejoin
@@ -42,6 +43,7 @@ pub data Model {
   connected: Set<Pupil> = Set.of(Pupil.all),
   took_part: Set<Pupil> = Set.of(Pupil.all),
   results: List<List<Bool>> = [[], [], []],
+  recaps: Map<Pupil, (Diagram, Diagram)> = Map(),  // The copy, and the answer.
   ideas: Map<Pupil, Int> = Map(),
   last_idea: Int = 0,
   last_counts: List<Text> = ["COUNT 0/3", "COUNT 0/3"],
@@ -93,6 +95,7 @@ fn Model.run_teacher(edit self, action: TeacherStep) -> List<Text> {
         if is_right and @ideas.get(pupil) is some(number) { verdict = "VERDICT idea {number}" }
         if @seated.has(pupil) and @took_part.has(pupil) {
           @results[Int(pupil)].push(is_right and @ideas.has(pupil))
+          @recaps[pupil] = (@copies[Int(pupil)], answer)
         }
       }
 
@@ -153,6 +156,11 @@ fn Model.run_student(edit self, pupil: Pupil, action: StudentStep) -> List<Text>
     :rejoin => @run_student(pupil, :leave) + @run_student(pupil, :join)
     _ if not @connected.has(pupil) => []
     :guess(small) => @run_student(pupil, :scribble(small)) + @run_student(pupil, :submit)
+    :recap => {
+      (guess, answer) = @recaps.get(pupil) else return ["ERR no_recap"]
+      verdict = if plain.outline(guess) == plain.outline(answer) { "right" } else { "wrong" }
+      ["RECAP CLEAR", "RECAP ASKED what next?", "RECAP VERDICT {verdict}", "RECAP REVEALED", "OK"]
+    }
     :show if @answer is none => ["CLEAR", "OK"]
     _ if @answer is none => ["ERR no_question"]
     :show => ["CLEAR", "ASKED what next?", "OK"]

@@ -41,6 +41,7 @@ pub fn parse_student_command(line: [u8]) -> StudentCommand? {
     ["SHOW"] => :show
     ["SUBMIT"] => :submit
     ["RESET"] => :reset
+    ["RECAP"] => :recap
     else => :change(try parse_edit(words))
   }
 }
@@ -80,6 +81,7 @@ pub fn format_refusal(refusal: Refusal) -> Text {
     :no_question => "no_question"
     :question_open => "question_open"
     :no_such_idea => "no_such_idea"
+    :no_recap => "no_recap"
   }
 
   "ERR {reason}\n"
@@ -111,6 +113,7 @@ fn format_event(event: Event) -> Text {
     :seat(name, key) => "SEAT {name} {key}"
     :submitted => "SUBMITTED"
     :roll(roll) => format_roll(roll)
+    :recap(events) => format_events(events).lines().map(line => "RECAP {line}").join("\n")
   }
 }
 

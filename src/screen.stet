@@ -14,7 +14,7 @@ pub spec fn followed(start: Diagram, events: [Event]) -> Diagram? {
     :revealed(edits) | :canceled(edits) => replayed(before, edits)
     :asked(_) | :answer(_) | :count(_) | :idea(_, _) | :withdrawn | :verdict(_) | :right_idea(_) =>
       before
-    :seat(_, _) | :submitted | :roll(_) => before
+    :seat(_, _) | :submitted | :roll(_) | :recap(_) => before
   }
 }
 

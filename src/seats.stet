@@ -4,7 +4,16 @@ part of classroom
 // A seat that left during the open question is away too, but it has taken part.
 type Presence = here | left_during_question | away
 
-data Seat { name: Name, key: Text, presence: Presence = :here, score: Score = Score {} }
+// The latest revealed question that a seat took part in, and its copy just before the reveal.
+data Recap { question: Question, guess: Frozen<Diagram>, answer: Frozen<Diagram> }
+
+data Seat {
+  name: Name,
+  key: Text,
+  presence: Presence = :here,
+  score: Score = Score {},
+  recap: Recap? = none,
+}
 
 fn Student.is_here(self) -> Bool { (@seat?.presence else :here) == :here }
 
@@ -15,12 +24,13 @@ fn Student.set_presence(edit self, presence: Presence) {
   @seat = Frozen.of(Seat { ..seat.value, presence })
 }
 
-// Adds the question that's being revealed to the score of a seat that took part.
-fn Student.mark(edit self, is_right: Bool) {
+// Records the question that's being revealed, for a seat that took part.
+fn Student.mark(edit self, question: Question, answer: Frozen<Diagram>, is_right: Bool) {
   seat = @seat else return
   if seat.presence is :away { return }
   score = Score { right: seat.score.right + Int(is_right), asked: seat.score.asked + 1 }
-  @seat = Frozen.of(Seat { ..seat.value, score })
+  recap = Recap { question, guess: @diagram, answer }
+  @seat = Frozen.of(Seat { ..seat.value, score, recap })
 }
 
 // Returns the id of the student whose seat has this name.

@@ -112,6 +112,7 @@ fn Lesson.play_student(edit self, pupil: Pupil, action: StudentStep) {
     :submit => ["SUBMIT"]
     :reset => ["RESET"]
     :show => ["SHOW"]
+    :recap => ["RECAP"]
     :leave => return @leave(pupil)
     :join => return @join(pupil)
     :rejoin => {
@@ -125,11 +126,13 @@ fn Lesson.play_student(edit self, pupil: Pupil, action: StudentStep) {
 }
 
 // What a client shows if it follows README.md. `answer` is none between questions, and `ideas` has
-// the drawings that came in the latest output.
+// the drawings that came in the latest output. `recap` is where the last one's edits led, before
+// and after its verdict.
 type Screen {
   drawn: Diagram = Diagram(),
   answer: Diagram? = none,
   ideas: Map<Text, Diagram> = Map(),
+  recap: (Diagram, Diagram)? = none,
 }
 
 fn is_edit(line: Str) -> Bool { protocol.parse_edit(line.words().list()) is not none }
@@ -156,6 +159,7 @@ fn Screen.follow(edit self, role: Role, output: Str) -> List<Text> {
         (number, change) = rest.cut(' ')
         @ideas.get_or_insert(number, @drawn).apply(edit_of(change else ""))
       }
+      ("RECAP", rest) => if rest == "CLEAR" { others.append(@follow_recap(lines)) }
       (heading, size) if heading == "REVEALED" or heading == "CANCELED" => {
         later = lines[at + 1..]
         expect size?.to_int() == (later.find_where(next => not is_edit(next)) else later.size)
@@ -167,6 +171,17 @@ fn Screen.follow(edit self, role: Role, output: Str) -> List<Text> {
   }
 
   others
+}
+
+fn Screen.follow_recap(edit self, output: [Str]) -> List<Text> {
+  lines = output.filter_map(line => line.strip_prefix("RECAP "))
+  verdict = lines.find_where(line => line.starts_with("VERDICT ")) else panic("no verdict")
+  var past = Screen {}
+  before = past.follow(:student, lines[..verdict].join("\n"))
+  guess = copy past.drawn
+  after = past.follow(:student, lines[verdict..].join("\n"))
+  @recap = (guess, past.drawn)
+  (before + after).map(line => "RECAP {line}")
 }
 
 // A lesson and its model, side by side.
@@ -191,6 +206,7 @@ fn Comparison.teacher_receives(edit self, at: Int) -> List<Text> {
 }
 
 fn Comparison.pupil_receives(edit self, pupil: Pupil) -> List<Text> {
+  @pupils[Int(pupil)].recap = none
   @pupils[Int(pupil)].follow(:student, @lesson.output_for(pupil))
 }
 
@@ -201,6 +217,7 @@ fn Comparison.play(edit self, step: Step) {
   for at, pupil in Pupil.all {
     expect @pupil_receives(pupil) == replace(edit @expected.to_students[at], [])
     if @expected.connected.has(pupil) { expect @pupils[at].drawn == @expected.copies[at] }
+    if @pupils[at].recap is some(recap) { expect recap == @expected.recaps[pupil] }
   }
 
   for at in 0..Desk.all.size {
@@ -219,13 +236,21 @@ fn Comparison.play(edit self, step: Step) {
   }
 }
 
+// Compares every score and every recap, including those of seats that are away.
+fn Comparison.look_back(edit self) {
+  @play(:teacher(:laptop, :who))
+  for pupil in Pupil.all {
+    for action in [StudentStep.join, :recap] { @play(:student(pupil, action)) }
+  }
+}
+
 test "every screen, and every line that anyone is sent, agrees with a plain model" (
   named: Set<Pupil>,
   steps: [Step],
 ) {
   var both = Comparison(named)
   for step in steps { both.play(step) }
-  both.play(:teacher(:laptop, :who))
+  both.look_back()
 }
 
 // Random steps seldom get as far as a reveal with several ideas, one of which is right.
@@ -246,16 +271,22 @@ test "a question that the whole class answers agrees with the model too" (
   for (pupil, action) in second_thoughts { both.play(:student(pupil, action)) }
   for number in 1..=4 { both.play(:teacher(:projector, :show_idea(number))) }
 
-  for action in [TeacherStep.who, :end_question(true), :who] {
-    both.play(:teacher(:laptop, action))
-  }
+  both.play(:teacher(:laptop, :who))
+  both.play(:teacher(:laptop, :end_question(true)))
+  both.look_back()
 }
 
 test "until the reveal, Ann gets the same bytes as if there were no answer and no other guesses" (
+  earlier: [Step],
   steps: [Step],
   named: Set<Pupil>,
 ) {
-  var busy = Lesson(named), quiet = Lesson(named)
+  var busy = Lesson(named)
+  for step in earlier { busy.play(step) }
+
+  // The twins part when there are no secrets yet, though there may be scores and recaps.
+  for action in [TeacherStep.end_question(true), :ask] { busy.play_teacher(:laptop, action) }
+  var quiet = copy busy
   for step in steps {
     if step is :teacher(_, :end_question(true)) { continue }
     is_secret = match step {
