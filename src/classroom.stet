@@ -79,7 +79,11 @@ pub fn Classroom.count(self) -> Count? {
 
 // ## Teachers
 
-pub type StudentNews = nothing | same(List<Event>) | separate(Map<Int, List<Event>>)
+pub type StudentNews =
+  | nothing
+  | same(List<Event>)
+  | separate(Map<Int, List<Event>>)
+  | dropped(id: Int)
 
 // What comes of a teacher's command. `reply` is for the teacher who sent it.
 pub data News {
@@ -167,6 +171,15 @@ pub fn Classroom.run_teacher(edit self, command: TeacherCommand) -> News fails R
     :reveal_answer => @reveal_answer()
     :cancel => @cancel()
     :who => News { reply: [:roll(@roll())] }
+    :drop(name) => {
+      id = @find_seat(name) else fail Refusal.no_such_student
+      @remove(id)
+      News { to_students: :dropped(id) }
+    }
+    :prune => {
+      @prune()
+      News {}
+    }
   }
 }
 
@@ -182,7 +195,7 @@ spec fn keeps_screens(
 
 spec fn StudentNews.sent_to(self, id: Int) -> [Event] {
   match self {
-    :nothing => []
+    :nothing | :dropped(_) => []
     :same(events) => events
     :separate(letters) => letters.get(id) else []
   }

@@ -563,6 +563,27 @@ test "a copy that wasn't submitted earns nothing, and a canceled question doesn'
   })
 }
 
+test "DROP ends a seat, with its prediction, its score and its key, and frees the name" {
+  with_one_box(() => {
+    key = take_seat("ann")
+    _ = send("teacher", "ASK q")
+    _ = send("ann", "SUBMIT")
+    _ = send("teacher", "REVEAL; ASK r")
+    _ = send("ann", "VALUE a 7; SUBMIT")
+    expect send("teacher", "WHO") == "COUNT 1/1 1:1; STUDENT ann here 1 1/1; GUESTS 0; OK"
+
+    expect send("teacher", "DROP ann; DROP ann") == "COUNT 0/0; OK; ERR no_such_student"
+    expect last_words("ann") == "BYE dropped"
+    expect turned_away("JOIN ann {key}") == "BYE wrong_key"
+
+    reply = send("phone", "JOIN ann; RECAP")
+    new_key = key_in(reply, "ann")
+    expect reply == "SEAT ann {new_key}; {one_box(1)}; ASKED r; OK; ERR no_recap"
+    expect new_key != key and turned_away("JOIN ann {key}") == "BYE wrong_key"
+    expect send("teacher", "WHO") == "COUNT 0/1; STUDENT ann here - 0/0; GUESTS 0; OK"
+  })
+}
+
 // ## Timing
 
 // A client that reads a line as it arrives, where `send` waits 100 ms for more. The simulated
@@ -719,6 +740,36 @@ test "every teacher gets the final count before a question ends, and none of its
     expect teacher.run(script) == "{final_count}; {ending}"
     expect silent.listen(1s).join("; ") == "{final_count}; {ending.replace("; OK", "")}"
     expect teacher.listen(1s).is_empty()
+  })
+}
+
+test "every teacher gets the count at once when DROP or PRUNE changes it, and no older one" {
+  with_fresh_predictions((teacher, silent) => {
+    var ann = Wire("JOIN ann")
+    _ = ann.run("SUBMIT")
+    Net.close(ann.socket)
+    _ = tasks.sleep(10ms)
+
+    expect teacher.run(each("DROP ann", "PRUNE")) == "{final_count}; OK"
+    expect silent.listen(10ms) == [final_count]
+    expect silent.listen(1s).is_empty() and teacher.listen(1s).is_empty()
+  })
+}
+
+test "away seats fill the class until they're pruned, and one can always return" {
+  with_one_box(() => {
+    _ = send("teacher", "ASK q")
+    var keys = List<Text>()
+    for number in 1..=500 {
+      var student = Wire { socket: net.connect("127.0.0.1", 8090) }
+      keys.push(key_in(student.run("JOIN s{number}; VALUE a {number}; SUBMIT"), "s{number}"))
+    }
+
+    expect send("teacher", "SHOW").contains("ASKED q; COUNT 500/500 ")
+    for greeting in ["JOIN", "JOIN ann"] { expect turned_away(greeting) == "BYE class_full" }
+    expect send("s7", "JOIN s7 {keys[6]}").ends_with("{one_box(7)}; ASKED q; SUBMITTED; OK")
+    expect send("teacher", "PRUNE; WHO") == "COUNT 1/1 7:1; OK; STUDENT s7 here 7 0/0; GUESTS 0; OK"
+    _ = take_seat("ann")
   })
 }
 

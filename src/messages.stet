@@ -21,6 +21,8 @@ pub type TeacherCommand =
   | reveal_answer
   | cancel
   | who
+  | drop(Name)
+  | prune
 
 pub type StudentCommand = show | change(Edit) | reset | submit | recap
 
@@ -60,6 +62,7 @@ pub type Refusal =
   | question_open
   | no_such_idea
   | no_recap
+  | no_such_student
 
 // Why a student isn't let in, or a client that was is put out.
-pub type Farewell = name_taken | class_full | wrong_key | replaced | too_slow
+pub type Farewell = name_taken | class_full | wrong_key | replaced | dropped | too_slow

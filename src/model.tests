@@ -17,6 +17,8 @@ pub type TeacherStep =
   | show
   | rejoin
   | who
+  | drop(Pupil)
+  | prune
 
 pub type StudentStep =
   | scribble(SmallEdit)
@@ -40,6 +42,7 @@ pub data Model {
   copies: List<Diagram>,
   named: Set<Pupil>,
   seated: Set<Pupil>,
+  with_old_key: Set<Pupil> = Set(),
   connected: Set<Pupil> = Set.of(Pupil.all),
   took_part: Set<Pupil> = Set.of(Pupil.all),
   results: List<List<Bool>> = [[], [], []],
@@ -60,6 +63,7 @@ pub fn Model.play(edit self, step: Step) {
   match step {
     :teacher(desk, action) => {
       reply = @run_teacher(action)
+      for other in Desk.all { @catch_up(other) }
       @to_teachers[Int(desk)].append(reply)
     }
     :student(pupil, action) => {
@@ -81,6 +85,8 @@ fn Model.run_teacher(edit self, action: TeacherStep) -> List<Text> {
   match action {
     :show | :rejoin => return ["CLEAR", "ASKED what next?", @count(), "OK"]
     :who => return @who()
+    :drop(pupil) => return @drop(pupil)
+    :prune => @prune()
     :draw(_) | :ask => return ["ERR question_open"]
     :answer(small) => {
       if refusal(answer, small.full()) is some(line) { return [line] }
@@ -117,6 +123,8 @@ fn Model.run_teacher_between_questions(edit self, action: TeacherStep) -> List<T
     :show | :rejoin => return ["CLEAR", "OK"]
     :answer(_) | :show_idea(_) | :end_question(_) => return ["ERR no_question"]
     :who => return @who()
+    :drop(pupil) => return @drop(pupil)
+    :prune => @prune()
     :draw(small) => {
       if refusal(@board, small.full()) is some(line) { return [line] }
       @settle_on(applied(@board, small.full()))
@@ -125,7 +133,6 @@ fn Model.run_teacher_between_questions(edit self, action: TeacherStep) -> List<T
       @answer = @board
       @took_part = @connected
       @tell_everyone("ASKED what next?")
-      for desk in Desk.all { @catch_up(desk) }
     }
   }
 
@@ -143,6 +150,21 @@ fn Model.who(self) -> List<Text> {
   }
 
   lines + ["GUESTS {@connected.difference(@seated).size}", "OK"]
+}
+
+fn Model.drop(edit self, pupil: Pupil) -> List<Text> {
+  if not @seated.has(pupil) { return ["ERR no_such_student"] }
+  @tell(pupil, "BYE dropped")
+  @forget(pupil)
+  @seated.swap_remove(pupil)
+  @with_old_key.add(pupil)
+  @results[Int(pupil)].clear()
+  @recaps.swap_remove(pupil)
+  ["OK"]
+}
+
+fn Model.prune(edit self) {
+  for pupil in @seated.difference(@connected) { _ = @drop(pupil) }
 }
 
 fn Model.run_student(edit self, pupil: Pupil, action: StudentStep) -> List<Text> {
@@ -177,6 +199,11 @@ fn Model.run_student(edit self, pupil: Pupil, action: StudentStep) -> List<Text>
 }
 
 fn Model.join(edit self, pupil: Pupil) -> List<Text> {
+  if @with_old_key.has(pupil) {
+    @with_old_key.swap_remove(pupil)
+    return ["BYE wrong_key"]
+  }
+
   var lines = List<Text>()
   if @named.has(pupil) {
     if @connected.has(pupil) { lines.push("BYE replaced") }

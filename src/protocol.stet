@@ -31,6 +31,8 @@ pub fn parse_teacher_command(line: [u8]) -> TeacherCommand? {
     ["REVEAL"] => :reveal_answer
     ["CANCEL"] => :cancel
     ["WHO"] => :who
+    ["DROP", name] => :drop(try Name.of(name))
+    ["PRUNE"] => :prune
     else => :change_board(try parse_edit(words))
   }
 }
@@ -82,6 +84,7 @@ pub fn format_refusal(refusal: Refusal) -> Text {
     :question_open => "question_open"
     :no_such_idea => "no_such_idea"
     :no_recap => "no_recap"
+    :no_such_student => "no_such_student"
   }
 
   "ERR {reason}\n"

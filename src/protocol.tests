@@ -24,6 +24,8 @@ test "a malformed line isn't a command" {
     "ASK what\u{1b}[2J",
     "ANSWER",
     "ANSWER REVEAL",
+    "DROP",
+    "DROP a-b",
     "NEW a 1 0",
     "NEW null 1 0 0",
     "NEW a.b 1 0 0",

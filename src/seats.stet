@@ -105,6 +105,12 @@ fn Classroom.remove(edit self, id: Int) {
   if edit @round is some(round) { round.tally.withdraw(id) }
 }
 
+fn Classroom.prune(edit self) {
+  for id, student in copy @students {
+    if not student.is_here() { @remove(id) }
+  }
+}
+
 fn Classroom.roll(self) -> Roll {
   var seats = List<Standing>()
   for id, student in @students {

@@ -24,7 +24,7 @@ fn Classroom.reply_to(edit self, id: Int, command: StudentCommand) -> Reply {
 fn Classroom.overhear(edit self, viewer: Int, command: TeacherCommand) -> List<Event> {
   news = @run_teacher(command) catch _ { return [] }
   match news.to_students {
-    :nothing => []
+    :nothing | :dropped(_) => []
     :same(events) => events
     :separate(letters) => letters.get(viewer) else []
   }

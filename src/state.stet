@@ -118,14 +118,20 @@ pub fn State.run_teacher(edit self, edit tx: Tx, teacher: Client, command: Teach
     :separate(letters) => for student in @student_ids.keys() {
       @send(edit tx, student, Frozen.of(protocol.format_events(letters[@student_ids.at(student)])))
     }
+    :dropped(id) => @dismiss(edit tx, id, :dropped)
   }
 
-  // SHOW's reply has the count in it.
-  if command is :show { _ = @feeds.at_to_edit(teacher).catch_up(count_before) }
-
-  // Every teacher gets a question's first and final counts, and the sender also gets any other.
+  // Every teacher gets a count that the command changes, and a question's final one. The sender
+  // also gets any other.
   count_after = @classroom.count()
-  audience: List<Client> = if count_after == count_before { [teacher] } else { @feeds.keys() }
+  has_changed = count_after != count_before
+  audience: List<Client> = if has_changed { @feeds.keys() } else { [teacher] }
+
+  // The earlier count is skipped if it's in SHOW's reply, or if a new one takes its place.
+  if command is :show or (has_changed and count_after is not none) {
+    for other in audience { _ = @feeds.at_to_edit(other).catch_up(count_before) }
+  }
+
   @tell_count(edit tx, audience, count_before)
   @tell_all(edit tx, :teacher, news.to_teachers)
   @tell_count(edit tx, audience, count_after)

@@ -53,7 +53,11 @@ fn Lesson.join(edit self, pupil: Pupil) {
   }
 
   var tx = Tx.for_test()
-  client = @server.join(edit tx, :student(arrival))
+  client = @server.join(edit tx, :student(arrival)) catch farewell {
+    @devices[Int(pupil)].has_key = false
+    return @devices[Int(pupil)].unread.add(protocol.format_farewell(farewell))
+  }
+
   @collect(pupil)
   @devices[Int(pupil)].client = client
   @devices[Int(pupil)].has_key = true
@@ -101,6 +105,8 @@ fn Lesson.play_teacher(edit self, desk: Desk, action: TeacherStep) {
     :end_question(is_revealed) => @say(teacher, if is_revealed { "REVEAL" } else { "CANCEL" })
     :show => @say(teacher, "SHOW")
     :who => @say(teacher, "WHO")
+    :drop(pupil) => @say(teacher, "DROP {pupil.name}")
+    :prune => @say(teacher, "PRUNE")
     :rejoin => @teachers[Int(desk)] = @rejoin(teacher)
   }
 }
@@ -333,8 +339,12 @@ fn CountWatcher.check(edit self, output: Str, step: Step?, before: Text?, after:
     }
   }
 
-  // A question's first count comes at once, and none comes after its end.
-  if before is none or after is none { expect @last == after }
+  // A question's first count comes at once, as does any that a teacher changes, and none comes
+  // after its end.
+  if before is none or after is none or (step is :teacher(_, _) and after != before) {
+    expect @last == after
+  }
+
   @behind_since = if @last == after { none } else { @behind_since else now }
   expect now - (@behind_since else now) < 1s
 }
