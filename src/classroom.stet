@@ -27,6 +27,7 @@ pub type Classroom {
   board: Frozen<Diagram>,
   round: Round? = none,
   students: Map<Int, Student> = Map(),
+  is_locked: Bool = false,
 }
   // **Mirroring.** Between questions, everyone's copy is the board.
   claim @round is not none or every _, student in @students {
@@ -178,6 +179,10 @@ pub fn Classroom.run_teacher(edit self, command: TeacherCommand) -> News fails R
     }
     :prune => {
       @prune()
+      News {}
+    }
+    :set_lock(is_locked) => {
+      @is_locked = is_locked
       News {}
     }
   }

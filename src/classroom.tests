@@ -41,6 +41,18 @@ test "a class has room for 500 students" {
   expect room.join(500, :guest, 1000) == 500
 }
 
+test "a locked class is the reason ahead of a taken name, which is ahead of a full class" {
+  var room = Classroom()
+  expect room.join(1, :new_seat("ann", "key"), 1) == 1
+  expect room.join(2, :new_seat("bob", "other"), 1) fails :class_full
+  expect room.join(2, :new_seat("ann", "other"), 1) fails :name_taken
+
+  _ = room.run_teacher(:set_lock(true))
+  expect room.join(2, :new_seat("ann", "other"), 1) fails :class_locked
+  expect room.join(2, :returning("ann", "other"), 1) fails :wrong_key
+  expect room.join(2, :returning("ann", "key"), 1) == 1
+}
+
 // Student 0 has a copy of their own, and each of the others has submitted theirs.
 fn class_with(own: [SmallEdit], guesses: [List<SmallEdit>], answer: [SmallEdit]) -> Classroom {
   var room = Classroom()

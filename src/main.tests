@@ -584,6 +584,27 @@ test "DROP ends a seat, with its prediction, its score and its key, and frees th
   })
 }
 
+test "a locked class takes no new student, but lets seats return and puts nobody out" {
+  with_one_box(() => {
+    key = take_seat("ann")
+    _ = send("guest", "JOIN")
+    close("ann")
+    expect send("teacher", "LOCK; LOCK") == "OK; OK"
+    for greeting in ["JOIN", "JOIN bob", "JOIN ann"] {
+      expect turned_away(greeting) == "BYE class_locked"
+    }
+
+    expect send("ann", "JOIN ann {key}") == "SEAT ann {key}; {one_box(1)}; OK"
+    expect send("assistant", "TEACH {token}") == "{one_box(1)}; OK"
+    for line in ["WHO", "DROP ann", "PRUNE", "LOCK", "UNLOCK"] {
+      expect send("guest", line) == "ERR bad_command"
+    }
+
+    expect send("assistant", "UNLOCK; UNLOCK") == "OK; OK"
+    _ = take_seat("bob")
+  })
+}
+
 // ## Timing
 
 // A client that reads a line as it arrives, where `send` waits 100 ms for more. The simulated

@@ -23,6 +23,7 @@ pub type TeacherCommand =
   | who
   | drop(Name)
   | prune
+  | set_lock(is_locked: Bool)
 
 pub type StudentCommand = show | change(Edit) | reset | submit | recap
 
@@ -65,4 +66,11 @@ pub type Refusal =
   | no_such_student
 
 // Why a student isn't let in, or a client that was is put out.
-pub type Farewell = name_taken | class_full | wrong_key | replaced | dropped | too_slow
+pub type Farewell =
+  | class_locked
+  | name_taken
+  | class_full
+  | wrong_key
+  | replaced
+  | dropped
+  | too_slow

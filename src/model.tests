@@ -19,6 +19,7 @@ pub type TeacherStep =
   | who
   | drop(Pupil)
   | prune
+  | set_lock(is_locked: Bool)
 
 pub type StudentStep =
   | scribble(SmallEdit)
@@ -44,6 +45,7 @@ pub data Model {
   seated: Set<Pupil>,
   with_old_key: Set<Pupil> = Set(),
   connected: Set<Pupil> = Set.of(Pupil.all),
+  is_locked: Bool = false,
   took_part: Set<Pupil> = Set.of(Pupil.all),
   results: List<List<Bool>> = [[], [], []],
   recaps: Map<Pupil, (Diagram, Diagram)> = Map(),  // The copy, and the answer.
@@ -87,6 +89,7 @@ fn Model.run_teacher(edit self, action: TeacherStep) -> List<Text> {
     :who => return @who()
     :drop(pupil) => return @drop(pupil)
     :prune => @prune()
+    :set_lock(is_locked) => @is_locked = is_locked
     :draw(_) | :ask => return ["ERR question_open"]
     :answer(small) => {
       if refusal(answer, small.full()) is some(line) { return [line] }
@@ -125,6 +128,7 @@ fn Model.run_teacher_between_questions(edit self, action: TeacherStep) -> List<T
     :who => return @who()
     :drop(pupil) => return @drop(pupil)
     :prune => @prune()
+    :set_lock(is_locked) => @is_locked = is_locked
     :draw(small) => {
       if refusal(@board, small.full()) is some(line) { return [line] }
       @settle_on(applied(@board, small.full()))
@@ -204,13 +208,14 @@ fn Model.join(edit self, pupil: Pupil) -> List<Text> {
     return ["BYE wrong_key"]
   }
 
+  if not @named.has(pupil) { @forget(pupil) }
+  if @is_locked and not @seated.has(pupil) { return ["BYE class_locked"] }
+
   var lines = List<Text>()
   if @named.has(pupil) {
     if @connected.has(pupil) { lines.push("BYE replaced") }
     @seated.add(pupil)
     lines.push("SEAT {pupil.name} key_of_{pupil.name}")
-  } else {
-    @forget(pupil)
   }
 
   @connected.add(pupil)

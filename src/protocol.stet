@@ -33,6 +33,8 @@ pub fn parse_teacher_command(line: [u8]) -> TeacherCommand? {
     ["WHO"] => :who
     ["DROP", name] => :drop(try Name.of(name))
     ["PRUNE"] => :prune
+    ["LOCK"] => :set_lock(true)
+    ["UNLOCK"] => :set_lock(false)
     else => :change_board(try parse_edit(words))
   }
 }

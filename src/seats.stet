@@ -66,6 +66,7 @@ pub fn Classroom.join(edit self, new_id: Int, arrival: Arrival, capacity: Int) -
     :returning(name, key) => return @return_to_seat(name, key)
   }
 
+  if @is_locked { fail Farewell.class_locked }
   if seat is some(wanted) and @find_seat(wanted.name) is not none { fail Farewell.name_taken }
   if @students.size >= min(max_students, capacity) { fail Farewell.class_full }
   @students[new_id] = Student { diagram: @board, seat }

@@ -107,6 +107,7 @@ fn Lesson.play_teacher(edit self, desk: Desk, action: TeacherStep) {
     :who => @say(teacher, "WHO")
     :drop(pupil) => @say(teacher, "DROP {pupil.name}")
     :prune => @say(teacher, "PRUNE")
+    :set_lock(is_locked) => @say(teacher, if is_locked { "LOCK" } else { "UNLOCK" })
     :rejoin => @teachers[Int(desk)] = @rejoin(teacher)
   }
 }
