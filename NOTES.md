@@ -30,7 +30,7 @@ And SPEC.md is silent on these:
 - One person can take several seats, or join as several guests, until the teacher locks the class.
 - A key is in lower case, and has to be given exactly. `JOIN` with a name that breaks the rules for names is `BYE bad_greeting`, with or without a key.
 - A seat is connected until the server notices that its connection has ended, so one whose network has silently gone can still take part in a question.
-- A connection that's replaced or dropped gets the lines that were already on their way to it, and then its `BYE`.
+- A connection that's replaced or dropped gets the lines that were already on their way to it, and then its `BYE`. But if it has stopped reading and students' connections have spilled into the room that's kept for teachers, it's cut off without them, for rule 11's sake.
 - A `DROP` or `PRUNE` that changes the count sends every teacher the new count, and skips any older one that they hadn't had.
 - Values are compared as text, so 7 and 07 differ. Boxes and variables have separate names, and case matters.
 - A student who never submits still gets a verdict and a correction, for their copy as it stands.

@@ -11,6 +11,7 @@ import ./outbox { Delivery, Outbox }
 import ./protocol
 
 const output_added = tasks.Notify.new()
+const room_needed = tasks.Notify.new()
 
 pub type Role = teacher | student
 
@@ -21,6 +22,8 @@ pub type Entrant = teacher | student(Arrival)
 pub data Client { role: Role, number: Int }
 
 pub fn Client.output_added(self) -> tasks.Notify { output_added.derive(@number) }
+
+pub fn Client.room_needed(self) -> tasks.Notify { room_needed.derive(@number) }
 
 pub shared port Shared = SharedState<State>
 
@@ -78,6 +81,10 @@ fn State.admit_student(edit self, edit tx: Tx, arrival: Arrival) -> Client fails
   @dismiss(edit tx, id, :replaced)
   @outboxes.put(student, Outbox())
   @student_ids.put(student, id)
+  for other in @outboxes.keys_where((client, _) => @is_in_the_way(client)) {
+    tx.wake_all(other.room_needed())
+  }
+
   @schedule_counts(edit tx)
   @reply(edit tx, student, @classroom.welcome(id))
   student
@@ -90,6 +97,14 @@ fn State.dismiss(edit self, edit tx: Tx, id: Int, farewell: Farewell) {
     @outboxes.at_to_edit(client).close(farewell)
     tx.wake_all(client.output_added())
   }
+}
+
+// Whether a connection that was dismissed is still open, in room that's kept for teachers.
+pub fn State.is_in_the_way(self, client: Client) -> Bool {
+  student_connections = @outboxes.size() - @feeds.size()
+  student_connections > room_for_students(@max_clients)
+    and client.role is :student
+    and not @student_ids.has(client)
 }
 
 pub fn State.leave(edit self, edit tx: Tx, client: Client) {

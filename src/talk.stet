@@ -47,8 +47,23 @@ pub fn handle_connection(edit connection: listener.Connection, teachers: config.
   // A student may only listen for a whole lesson. TCP keepalive drops a dead one.
   connection.read_timeout = connection.idle_timeout
   connection.idle_timeout = forever
+  tasks.cancel_when(
+    () => converse(edit connection, member.client),
+    () => wait_until_in_the_way(client),
+  )
+}
+
+// A connection that was replaced or dropped can be stuck in a write for minutes, and one student
+// could fill the machine with those.
+fn wait_until_in_the_way(client: Client) {
+  _ = client.room_needed()
+    .wait_until(forever, () => shared_state.read(Shared, state => state.is_in_the_way(client)))
+  _ = tasks.sleep(reply_delay * 2)  // One that isn't stuck has said goodbye by then.
+}
+
+fn converse(edit connection: listener.Connection, client: Client) {
   loop {
-    delivery = shared_state.change(Shared, (state, _) => state.take_output(member.client))
+    delivery = shared_state.change(Shared, (state, _) => state.take_output(client))
     connection.send(delivery.text)
     if delivery.farewell is some(farewell) {
       return connection.send(protocol.format_farewell(farewell))

@@ -1,5 +1,7 @@
 #!/usr/bin/env python3
 """Runs the built server with too few files or too little memory for the largest class."""
+import time
+
 from harness import BOXES, STUDENTS, TOKEN, VARIABLES, Client, Goodbye, box, largest_diagram, running_server
 
 
@@ -35,6 +37,47 @@ def teachers_arrive_last():
     teachers[-1].run(["CANCEL"])
     students.append(Client("JOIN"))
     return len(students)
+
+
+def stall(greeting):
+    student = Client(greeting, is_narrow=True)
+    student.send(["SHOW"] * 8)
+    time.sleep(0.05)
+    return student
+
+
+def last_word(student):
+    try:
+        while True:
+            student.read()
+    except Goodbye as reason:
+        return str(reason)
+
+
+def dismissed_connections_stall():
+    """Connections that were replaced or dropped, and read nothing, don't shut the teachers out."""
+    teacher = Client(f"TEACH {TOKEN}")
+    teacher.run(largest_diagram())
+    first = stall("JOIN ann")
+    _, key = first.latest["SEAT"]
+
+    # While there's room, a slow one still gets its goodbye.
+    stalled = [stall(f"JOIN ann {key}")]
+    assert last_word(first) == "replaced"
+
+    for _ in range(20):
+        stalled += [stall(f"JOIN ann {key}"), stall("JOIN bob")]
+        teacher.run(["DROP bob"])
+    _teachers = [Client(f"TEACH {TOKEN}") for _ in range(7)]
+
+
+def a_full_class_returns():
+    """Every seat is taken over, as after a wifi outage, and each old connection gets its goodbye."""
+    old = [Client(f"JOIN s{number}") for number in range(24)]
+    new = [Client("JOIN {} {}".format(*student.latest["SEAT"])) for student in old]
+    assert [last_word(student) for student in old] == ["replaced"] * len(new)
+    assert fill_class() == ([], "class_full")
+    _teacher = Client(f"TEACH {TOKEN}")
 
 
 def redraw(old, new):
@@ -75,6 +118,12 @@ for limits in [{"files": n} for n in (128, 256, 512)] + [{"memory_mb": n} for n 
 
 with running_server(files=1024, memory_mb=2048):
     assert teachers_arrive_last() == STUDENTS
+
+with running_server(memory_mb=64):
+    dismissed_connections_stall()
+
+with running_server(memory_mb=128):
+    a_full_class_returns()
 
 for memory_mb in (64, 512):
     with running_server(memory_mb=memory_mb):
