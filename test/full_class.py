@@ -67,6 +67,47 @@ def submit_at_once():
     assert submitted - start < 2 and time.monotonic() - submitted < 1
 
 
-for lesson in (teach, submit_at_once):
+def miss_the_reveal():
+    """Every seat is away for the reveal of the slowest correction, and then returns for its recap."""
+    teacher = Client(f"TEACH {TOKEN}")
+    teacher.run(largest_diagram() + ["ASK " + "?" * 1020])
+    teacher.run([f"ANSWER RENAME {box(i)} {box(i + 1)}" for i in reversed(range(BOXES))])
+    students = timed("taking seats", lambda: [Client(f"JOIN {box(n, 's')}") for n in range(STUDENTS)])
+    submit_all(students, lambda n: [f"MOVE {box(0)} {n} {n}"])
+    greetings = ["JOIN {} {}".format(*student.latest["SEAT"]) for student in students]
+    assert len({student.latest["SEAT"][1] for student in students}) == STUDENTS
+
+    def disconnect(expected):
+        for student in students:
+            student.close()
+        deadline = time.monotonic() + 30
+        while reply_to(teacher, "WHO", "STUDENT") != [f"{box(n, 's')} {expected}" for n in range(STUDENTS)]:
+            assert time.monotonic() < deadline
+
+    disconnect("away 1 0/0")
+    timed("the reveal", lambda: teacher.run(["REVEAL"]))
+    students = timed("returning", lambda: [Client(greeting) for greeting in greetings])
+    recaps = timed("500 recaps", lambda: [reply_to(student, "RECAP", "RECAP") for student in students])
+    for number, (student, recap) in enumerate(zip(students, recaps)):
+        assert (student.boxes, student.variables) == (teacher.boxes, teacher.variables)
+        assert f"NEW {box(0)} b{0:063} {number} {number}" in recap and "VERDICT right" in recap
+    timed("100 RECAPs at once", lambda: students[0].run(["RECAP"] * 100))
+
+    disconnect("away - 1/1")
+    timed("pruning", lambda: teacher.run(["PRUNE"]))
+    assert reply_to(teacher, "WHO", "STUDENT") == []
+
+
+def reply_to(client, command, first_word):
+    """Returns the rest of each line of the reply that begins with this word."""
+    client.send([command])
+    lines = []
+    while (word := client.read()) != "OK":
+        if word == first_word:
+            lines.append(" ".join(client.latest[word]))
+    return lines
+
+
+for lesson in (teach, submit_at_once, miss_the_reveal):
     with running_server():
         lesson()
