@@ -73,7 +73,7 @@ pub fn Classroom.count(self) -> Count? {
 
   ideas = (try @round).tally.counts()
   Count {
-    students: @students.values().count(student => student.is_here() or student.has_submitted),
+    students: @students.count((_, student) => student.is_here() or student.has_submitted),
     ideas,
   }
 }
