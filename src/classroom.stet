@@ -41,6 +41,17 @@ pub type Classroom {
     }
   }
 
+  // **Seats.** A name has at most one.
+  claim every id, one in @students {
+    every other_id, other in @students {
+      if one.seat is some(seat) and other.is_named(seat.name) { id == other_id }
+    }
+  }
+
+  // A question opens with exactly the connected seats taking part.
+  claim @round is not none
+    or every _, student in @students { student.takes_part() == student.is_here() }
+
   // **Limits.** The numbers here and in `is_within_limits` are README.md's. They don't use the
   // constants above, or a slip in one of those would change the claim too.
   claim @students.size <= 500
@@ -134,6 +145,27 @@ pub fn Classroom.run_teacher(edit self, command: TeacherCommand) -> News fails R
   claim if command is :cancel { @round is none and identical(@board, old @board) }
   claim if command is :change_answer(_) | :reveal_answer | :cancel and old @round is none { fails }
 
+  // **Seats.** Only DROP and PRUNE put anyone out, and they leave everyone else as they were.
+  claim every id: Int {
+    @students.has(id)
+      == ((old @students).get(id) is some(student) and not puts_out(command, student))
+  }
+
+  claim if command is :drop(_) | :prune | :set_lock(_) {
+    has_same_lesson(old self, self)
+      and every id, student in @students { identical((old @students).get(id), student) }
+  }
+
+  claim if command is :drop(name) {
+    if succeeds {
+      result.to_students is :dropped(id) and (old @students)[id].is_named(name)
+    } else {
+      not (old self).has_seat(name)
+    }
+  }
+
+  claim @is_locked == if command is :set_lock(is_locked) { is_locked } else { old @is_locked }
+
   // **Screens.** What's sent keeps each student's screen the same as the record of their copy, and
   // each teacher's the same as the board. SHOW makes a teacher's the same whatever it was.
   claim if succeeds { keeps_screens(old @students, result.to_students, @students) }
@@ -194,7 +226,7 @@ spec fn keeps_screens(
   after: Map<Int, Student>,
 ) -> Bool {
   every id, student in before {
-    after.get(id) is some(now) and brings(student.diagram, news.sent_to(id), now.diagram)
+    if after.get(id) is some(now) { brings(student.diagram, news.sent_to(id), now.diagram) }
   }
 }
 
@@ -277,6 +309,7 @@ fn Classroom.reveal_answer(edit self) -> News fails Refusal {
 
 fn cancellation_for(guess: Diagram, board: Diagram) -> List<Event> {
   claim result is [:canceled(edits)] and leads_to(guess, edits, board)
+  claim brings(guess, result, board)
 
   [:canceled(edits_between(guess, board))]
 }
@@ -285,6 +318,7 @@ fn Classroom.cancel(edit self) -> News fails Refusal {
   claim fails == (old @round is none)
   claim @round is none, identical(@board, old @board)
   claim every id: Int { @students.has(id) == (old @students).has(id) }
+  claim every id, student in @students { student.is_settled((old @students)[id], @board) }
   claim if succeeds {
     result.to_students is :separate(letters) and every id, student in old @students {
       identical(letters.get(id), cancellation_for(student.diagram, @board))
@@ -306,11 +340,21 @@ fn Classroom.cancel(edit self) -> News fails Refusal {
   News { to_students: :separate(corrections), to_teachers: [:canceled([])] }
 }
 
+spec fn Student.is_settled(self, was: Student, board: Frozen<Diagram>) -> Bool {
+  identical(@diagram, board)
+    and not @has_submitted
+    and has_same_owner(was, self)
+    and has_same_record(was, self)
+    and @is_here() == was.is_here()
+    and @takes_part() == was.is_here()
+}
+
 // Ends any question, and gives everyone the same diagram.
 fn Classroom.settle_on(edit self, board: Frozen<Diagram>) {
   proved require is_within_limits(board)
   claim identical(@board, board), @round is none
   claim every id: Int { @students.has(id) == (old @students).has(id) }
+  claim every id, student in @students { student.is_settled((old @students)[id], board) }
 
   @board = board
   @round = none
@@ -357,7 +401,7 @@ pub fn Classroom.run_student(edit self, id: Int, command: StudentCommand) -> Lis
       }
   }
 
-  claim changes_only(id, old self, self)
+  claim changes_only(id, old self, self), identical(@students[id].seat, before.seat)
 
   var student = @students[id]
   events = student.run(@board, @round?.question, command)
@@ -376,12 +420,15 @@ pub fn Classroom.run_student(edit self, id: Int, command: StudentCommand) -> Lis
 // **Only the teacher** changes the board, the question or the answer, and nobody changes a
 // classmate's copy or withdraws their prediction.
 spec fn changes_only(id: Int, before: Classroom, after: Classroom) -> Bool {
+  has_same_lesson(before, after) and after.is_locked == before.is_locked and every other: Int {
+    other == id or identical(after.students.get(other), before.students.get(other))
+  }
+}
+
+spec fn has_same_lesson(before: Classroom, after: Classroom) -> Bool {
   identical(after.board, before.board)
     and after.round?.question == before.round?.question
     and identical(after.round?.answer, before.round?.answer)
-    and every other: Int {
-      other == id or identical(after.students.get(other), before.students.get(other))
-    }
 }
 
 // This is given only what the student may see.

@@ -54,3 +54,9 @@ pub proof fn follows_edits(start: Diagram, first: [Event], middle: Diagram, edit
 
   if not edits.is_empty() { follows_edits(start, first, middle, edits[..edits.size - 1]) }
 }
+
+pub proof fn ignores_seat(start: Diagram, name: Name, key: Text, events: [Event]) {
+  claim identical(followed(start, [Event.seat(name, key)] + events), followed(start, events))
+
+  if not events.is_empty() { ignores_seat(start, name, key, events[..events.size - 1]) }
+}

@@ -17,6 +17,8 @@ data Seat {
 
 fn Student.is_here(self) -> Bool { (@seat?.presence else :here) == :here }
 
+spec fn Student.takes_part(self) -> Bool { @seat?.presence != :away }
+
 fn Student.is_named(self, name: Name) -> Bool { @seat is some(seat) and seat.name == name }
 
 fn Student.set_presence(edit self, presence: Presence) {
@@ -35,6 +37,8 @@ fn Student.mark(edit self, question: Question, answer: Frozen<Diagram>, is_right
 
 // Returns the id of the student whose seat has this name.
 fn Classroom.find_seat(self, name: Name) -> Int? {
+  claim if result is some(id) { @students[id].is_named(name) } else { not @has_seat(name) }
+
   for id, student in @students {
     if student.is_named(name) { return id }
   }
@@ -47,15 +51,24 @@ fn Classroom.find_seat(self, name: Name) -> Int? {
 pub fn Classroom.join(edit self, new_id: Int, arrival: Arrival, capacity: Int) -> Int
     fails Farewell {
   require not @students.has(new_id)
-  claim if arrival is :guest {
-    succeeds == ((old @students).size < min(500, capacity))
-      and if succeeds {
-        result == new_id and identical(@students.get(new_id), Student {
-          diagram: @board,
-          has_submitted: false,
-          seat: none,
-        })
-      }
+
+  // **Seats.** A seat's name and key always get it back, as it was, and nothing else does.
+  claim if arrival is :returning(name, key) {
+    if succeeds {
+      (old @students)[result].is_opened_by(name, key)
+        and @students[result].is_here()
+        and loses_nothing(result, old self, self)
+    } else {
+      fails :wrong_key and every _, student in @students { not student.is_opened_by(name, key) }
+    }
+  } else if old @is_locked {
+    fails :class_locked
+  } else if arrival is :new_seat(name, _) and (old self).has_seat(name) {
+    fails :name_taken
+  } else if (old @students).size >= min(500, capacity) {
+    fails :class_full
+  } else {
+    succeeds and result == new_id and @students[new_id].is_new(arrival, @board)
   }
 
   claim if succeeds { changes_only(result, old self, self) } else { identical(self, old self) }
@@ -73,6 +86,46 @@ pub fn Classroom.join(edit self, new_id: Int, arrival: Arrival, capacity: Int) -
   new_id
 }
 
+spec fn Classroom.has_seat(self, name: Name) -> Bool {
+  any _, student in @students { student.is_named(name) }
+}
+
+spec fn Student.is_opened_by(self, name: Name, key: Str) -> Bool {
+  @seat is some(seat) and seat.name == name and seat.key == key
+}
+
+spec fn Student.is_new(self, arrival: Arrival, board: Frozen<Diagram>) -> Bool {
+  identical(@diagram, board)
+    and not @has_submitted
+    and @is_here()
+    and if arrival is :new_seat(name, key) {
+      @is_opened_by(name, key)
+        and @seat?.score == Score { right: 0, asked: 0 }
+        and @seat?.recap is none
+    } else {
+      @seat is none
+    }
+}
+
+// The student has the same copy, prediction, idea and seat, whether or not they're connected.
+spec fn loses_nothing(id: Int, before: Classroom, after: Classroom) -> Bool {
+  before.students.get(id) is some(was)
+    and after.students.get(id) is some(now)
+    and identical(now.diagram, was.diagram)
+    and now.has_submitted == was.has_submitted
+    and has_same_owner(was, now)
+    and has_same_record(was, now)
+    and identical(after.round, before.round)
+}
+
+spec fn has_same_owner(was: Student, now: Student) -> Bool {
+  now.seat?.name == was.seat?.name and now.seat?.key == was.seat?.key
+}
+
+spec fn has_same_record(was: Student, now: Student) -> Bool {
+  now.seat?.score == was.seat?.score and identical(now.seat?.recap, was.seat?.recap)
+}
+
 fn Classroom.return_to_seat(edit self, name: Name, key: Str) -> Int fails Farewell {
   id = @find_seat(name) else fail Farewell.wrong_key
   seat = @students[id].seat else panic("only a seat has a name")
@@ -83,9 +136,18 @@ fn Classroom.return_to_seat(edit self, name: Name, key: Str) -> Int fails Farewe
 
 // The reply to a student's JOIN.
 pub fn Classroom.welcome(self, id: Int) -> List<Event> {
+  // **Screens.** It makes the student's screen the same as their copy, whatever it was.
+  claim every shown: Diagram { brings(shown, result, @students[id].diagram) }
+
   student = @students[id]
   view = student_view(student.diagram, @round?.question)
   seat = student.seat else return view
+  prove every shown: Diagram {
+    brings(shown, [Event.seat(seat.name, seat.key)] + view, student.diagram)
+  } by {
+    screen.ignores_seat(shown, seat.name, seat.key, view)
+  }
+
   var events = [Event.seat(seat.name, seat.key)] + view
   if student.has_submitted { events.push(:submitted) }
   events
@@ -94,6 +156,13 @@ pub fn Classroom.welcome(self, id: Int) -> List<Event> {
 // The student's connection has ended.
 pub fn Classroom.leave(edit self, id: Int) {
   claim changes_only(id, old self, self)
+  claim if (old @students)[id].seat is none {
+    not @students.has(id)
+  } else {
+    loses_nothing(id, old self, self)
+      and not @students[id].is_here()
+      and @students[id].takes_part() == (@round is not none)
+  }
 
   if @students[id].seat is none { return @remove(id) }
   @students[id].set_presence(if @round is none { :away } else { :left_during_question })
@@ -104,6 +173,14 @@ fn Classroom.remove(edit self, id: Int) {
 
   @students.swap_remove(id)
   if edit @round is some(round) { round.tally.withdraw(id) }
+}
+
+spec fn puts_out(command: TeacherCommand, student: Student) -> Bool {
+  match command {
+    :drop(name) => student.seat?.name == name
+    :prune => not student.is_here()
+    else => false
+  }
 }
 
 fn Classroom.prune(edit self) {

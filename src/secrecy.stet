@@ -53,7 +53,47 @@ pub fn teacher_shows_nothing(
   claim result
 
   (in_a, in_b) = (a.overhear(viewer, command), b.overhear(viewer, command))
-  proof_only(identical(in_a, in_b) and look_the_same(a, b, viewer))
+  is_out_of_both =
+    command is :drop(_) | :prune and not a.students.has(viewer) and not b.students.has(viewer)
+  proof_only(identical(in_a, in_b) and (is_out_of_both or look_the_same(a, b, viewer)))
+}
+
+pub fn welcome_shows_nothing(a: Classroom, b: Classroom, viewer: Int) -> ProofOnly<Bool>
+    fails nothing {
+  proved require look_the_same(a, b, viewer)
+  claim result
+
+  (in_a, in_b) = (a.welcome(viewer), b.welcome(viewer))
+  proof_only(identical(in_a, in_b))
+}
+
+pub fn going_away_shows_nothing(
+  take a: Classroom,
+  take b: Classroom,
+  viewer: Int,
+) -> ProofOnly<Bool> fails nothing {
+  proved require look_the_same(a, b, viewer), a.students[viewer].seat is not none
+  claim result
+
+  a.leave(viewer)
+  b.leave(viewer)
+  proof_only(look_the_same(a, b, viewer))
+}
+
+pub fn returning_shows_nothing(
+  take a: Classroom,
+  take b: Classroom,
+  viewer: Int,
+  new_id: Int,
+  capacity: Int,
+) -> ProofOnly<Bool> fails Farewell {
+  proved require look_the_same(a, b, viewer)
+  claim succeeds and result
+
+  seat = copy a.students[viewer].seat else return proof_only(true)
+  arrival = Arrival.returning(seat.name, seat.key)
+  (in_a, in_b) = (a.join(new_id, arrival, capacity), b.join(new_id, arrival, capacity))
+  proof_only(in_a == viewer and in_b == viewer and look_the_same(a, b, viewer))
 }
 
 // The rest may happen in just one of the rooms, so they have to leave no trace at all.
@@ -67,7 +107,7 @@ pub fn answer_leaves_no_trace(take room: Classroom, viewer: Int, change: Edit) -
   proof_only(heard.is_empty() and look_the_same(old room, room, viewer))
 }
 
-type ClassmateAction = join | leave | run(StudentCommand)
+type ClassmateAction = join(arrival: Arrival, capacity: Int) | leave | run(StudentCommand)
 
 pub fn classmate_leaves_no_trace(
   take room: Classroom,
@@ -76,10 +116,14 @@ pub fn classmate_leaves_no_trace(
   action: ClassmateAction,
 ) -> ProofOnly<Bool> fails nothing {
   proved require room.students.has(viewer), classmate != viewer
+  proved require if action is :join(:returning(name, key), _) {
+    not room.students[viewer].is_opened_by(name, key)
+  }
+
   claim result
 
   match action {
-    :join => _ = room.join(classmate, :guest, 500) catch _ {}
+    :join(arrival, capacity) => _ = room.join(classmate, arrival, capacity) catch _ {}
     :leave => room.leave(classmate)
     :run(command) => _ = room.reply_to(classmate, command)
   }
