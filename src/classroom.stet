@@ -164,6 +164,18 @@ pub fn Classroom.run_teacher(edit self, command: TeacherCommand) -> News fails R
     }
   }
 
+  // **Scores and recaps.** Only a reveal changes them, and no command changes who is connected.
+  claim every id, student in @students {
+    (old @students).get(id) is some(was)
+      and has_same_owner(was, student)
+      and student.is_here() == was.is_here()
+      and if command is :reveal_answer and old @round is some(round) {
+        is_marked(was, student, round)
+      } else {
+        has_same_record(was, student)
+      }
+  }
+
   claim @is_locked == if command is :set_lock(is_locked) { is_locked } else { old @is_locked }
 
   // **Screens.** What's sent keeps each student's screen the same as the record of their copy, and
@@ -271,7 +283,7 @@ spec fn names_right_idea(round: Round, events: [Event]) -> Bool {
 }
 
 fn correction_for(guess: Diagram, answer: Diagram) -> List<Event> {
-  claim is_correction(result, guess, answer)
+  claim is_correction(result, guess, answer), brings(guess, result, answer)
 
   [:verdict(have_same_structure(guess, answer)), :revealed(correct(guess, answer))]
 }
@@ -285,6 +297,16 @@ fn Classroom.reveal_answer(edit self) -> News fails Refusal {
       and @round is none
   }
 
+  claim every id: Int { @students.has(id) == (old @students).has(id) }
+  claim if old @round is some(round) {
+    every id, student in @students {
+      (old @students).get(id) is some(was)
+        and has_same_owner(was, student)
+        and student.is_here() == was.is_here()
+        and is_marked(was, student, round)
+    }
+  }
+
   claim if succeeds { keeps_screens(old @students, result.to_students, @students) }
   claim if succeeds {
     brings(old @board, result.to_teachers, @board) and result.reply.is_empty()
@@ -292,18 +314,19 @@ fn Classroom.reveal_answer(edit self) -> News fails Refusal {
 
   claim if fails { identical(self, old self) }
 
-  Round { question, answer, tally } = copy @round else fail Refusal.no_question
+  round = copy @round else fail Refusal.no_question
   var corrections = Map<Int, List<Event>>()
-  for id, student in @students { corrections[id] = correction_for(student.diagram, answer) }
-
-  right_idea = tally.idea_like(answer)
-  for id, edit student in @students {
-    is_right = tally.predictions.get(id) is some(prediction) and prediction.idea == right_idea
-    student.mark(question, answer, is_right)
+  for id, student in @students {
+    corrections[id] = correction_for(student.diagram, round.answer)
   }
 
-  to_teachers: List<Event> = [:right_idea(right_idea), :revealed(edits_between(@board, answer))]
-  @settle_on(answer)
+  right_idea = round.tally.idea_like(round.answer)
+  to_teachers: List<Event> = [
+    :right_idea(right_idea),
+    :revealed(edits_between(@board, round.answer)),
+  ]
+  mark_all(edit @students, round, right_idea)
+  @settle_on(round.answer)
   News { to_students: :separate(corrections), to_teachers }
 }
 
@@ -385,7 +408,13 @@ pub fn Classroom.run_student(edit self, id: Int, command: StudentCommand) -> Lis
   spec before = (old @students)[id]
   spec is_open = old @round is not none
   claim match command {
-    :show | :recap => identical(@students[id], before)
+    :show => identical(@students[id], before)
+    :recap => identical(@students[id], before)
+      and if before.seat?.recap is some(recap) {
+        succeeds and repeats(result, recap)
+      } else {
+        fails :no_recap
+      }
     :submit => succeeds == is_open
       and if succeeds {
         @students[id].has_submitted and identical(@students[id].diagram, before.diagram)
@@ -445,14 +474,7 @@ fn Student.run(
 
   match command {
     :show => student_view(@diagram, question)
-    :recap => {
-      recap = @seat?.recap else fail Refusal.no_recap
-      [
-        :recap(
-          student_view(recap.guess, recap.question) + correction_for(recap.guess, recap.answer)
-        ),
-      ]
-    }
+    :recap => (@seat?.recap else fail Refusal.no_recap).reply()
     _ if question is none => fail Refusal.no_question
     :change(change) => @change_to(edited(@diagram, change), [change])
     :reset => @change_to(board, edits_between(@diagram, board))

@@ -26,15 +26,6 @@ fn Student.set_presence(edit self, presence: Presence) {
   @seat = Frozen.of(Seat { ..seat.value, presence })
 }
 
-// Records the question that's being revealed, for a seat that took part.
-fn Student.mark(edit self, question: Question, answer: Frozen<Diagram>, is_right: Bool) {
-  seat = @seat else return
-  if seat.presence is :away { return }
-  score = Score { right: seat.score.right + Int(is_right), asked: seat.score.asked + 1 }
-  recap = Recap { question, guess: @diagram, answer }
-  @seat = Frozen.of(Seat { ..seat.value, score, recap })
-}
-
 // Returns the id of the student whose seat has this name.
 fn Classroom.find_seat(self, name: Name) -> Int? {
   claim if result is some(id) { @students[id].is_named(name) } else { not @has_seat(name) }
@@ -45,6 +36,8 @@ fn Classroom.find_seat(self, name: Name) -> Int? {
 
   none
 }
+
+// ## Coming and going
 
 // Returns the student's id, which is `new_id` unless they're returning. The machine has room for
 // `capacity` students.
@@ -198,4 +191,75 @@ fn Classroom.roll(self) -> Roll {
   }
 
   Roll { guests: @students.size - seats.size, seats }
+}
+
+// ## Scores and recaps
+
+// Records the question that's being revealed, for each seat that took part.
+fn mark_all(edit students: Map<Int, Student>, round: Round, right_idea: Int?) {
+  proved require round.tally.is_idea_of(right_idea, round.answer)
+  proved require every id: Int {
+    identical(round.tally.predictions.get(id)?.guess, submitted(students, id))
+  }
+
+  claim students.size == (old students).size
+  claim every id: Int { students.has(id) == (old students).has(id) }
+  claim every id, student in students {
+    is_marked((old students)[id], student, round)
+      and changes_only_record((old students)[id], student)
+  }
+
+  for id, edit student in students {
+    is_right = round.tally.predictions.get(id) is some(prediction) and prediction.idea == right_idea
+    student.mark(round, is_right)
+  }
+}
+
+fn Student.mark(edit self, round: Round, is_right: Bool) {
+  proved require is_right == (@has_submitted and is_alike(@diagram, round.answer))
+  claim is_marked(old self, self, round), changes_only_record(old self, self)
+
+  seat = @seat else return
+  if seat.presence is :away { return }
+  score = Score { right: seat.score.right + Int(is_right), asked: seat.score.asked + 1 }
+  recap = Recap { question: round.question, guess: @diagram, answer: round.answer }
+  @seat = Frozen.of(Seat { ..seat.value, score, recap })
+}
+
+spec fn changes_only_record(was: Student, now: Student) -> Bool {
+  identical(now.diagram, was.diagram)
+    and now.has_submitted == was.has_submitted
+    and has_same_owner(was, now)
+    and now.is_here() == was.is_here()
+}
+
+// A seat that took part was asked once more, and was right if it submitted the answer's structure.
+spec fn is_marked(was: Student, now: Student, round: Round) -> Bool {
+  if was.seat is some(before) and was.takes_part() {
+    is_right = was.has_submitted and is_alike(was.diagram, round.answer)
+    now.seat is some(after)
+      and after.score.asked == before.score.asked + 1
+      and after.score.right == before.score.right + Int(is_right)
+      and identical(after.recap, Recap {
+        question: round.question,
+        guess: was.diagram,
+        answer: round.answer,
+      })
+  } else {
+    has_same_record(was, now)
+  }
+}
+
+// A recap draws the student's copy as it was, and then has its true verdict and correction.
+spec fn repeats(reply: [Event], recap: Recap) -> Bool {
+  reply is [:recap(events)]
+    and events.size >= 2
+    and brings(Diagram(), events[..events.size - 2], recap.guess)
+    and is_correction(events[events.size - 2..], recap.guess, recap.answer)
+}
+
+fn Recap.reply(self) -> List<Event> {
+  claim repeats(result, self)
+
+  [:recap(student_view(@guess, @question) + correction_for(@guess, @answer))]
 }
