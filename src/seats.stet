@@ -168,6 +168,8 @@ fn Classroom.remove(edit self, id: Int) {
   if edit @round is some(round) { round.tally.withdraw(id) }
 }
 
+// ## For teachers
+
 spec fn puts_out(command: TeacherCommand, student: Student) -> Bool {
   match command {
     :drop(name) => student.seat?.name == name
@@ -177,6 +179,8 @@ spec fn puts_out(command: TeacherCommand, student: Student) -> Bool {
 }
 
 fn Classroom.prune(edit self) {
+  claim every _, student in @students { student.is_here() }
+
   for id, student in copy @students {
     if not student.is_here() { @remove(id) }
   }
