@@ -34,7 +34,7 @@ In this lesson, `>` marks what's typed. The server's echo of each edit and its `
     VAR head b                          LINK b next a
 
 ## The protocol
-Lines are UTF-8, with words separated by spaces. A client's first line is `JOIN` for a student, or `TEACH token`, and is answered as `SHOW` is. The reply to each command ends with `OK`, or is just `ERR reason` if the command changed nothing. Other lines can arrive between replies. `BYE reason` means that the server is closing the connection.
+Lines are UTF-8, with words separated by spaces. A client's first line is `JOIN` for a guest, `JOIN name` or `JOIN name key` for a student with a [seat](#seats), or `TEACH token`, and is answered as `SHOW` is. The reply to each command ends with `OK`, or is just `ERR reason` if the command changed nothing. Other lines can arrive between replies. `BYE reason` means that the server is closing the connection.
 
 A client keeps one diagram, and applies each edit line that it *receives*. Its own edits are echoed back when they're accepted.
 
@@ -58,30 +58,45 @@ A name is 1 to 32 ASCII letters, digits or underscores, and can't be `null`. A v
 | teacher | `IDEA n` | Sends `IDEA n edit` for each edit from the board to one student's drawing of that idea |
 | teacher | `REVEAL` | Ends the question, and makes the answer the board |
 | teacher | `CANCEL` | Ends the question, and throws the answer away unseen |
+| teacher | `WHO` | Sends a `STUDENT` line for each seat, in ASCII order of name, and then `GUESTS n` |
+| teacher | `DROP name`, `PRUNE` | Ends that seat, or every seat that's away, with its prediction, score and key, and frees the name |
+| teacher | `LOCK`, `UNLOCK` | Refuses new seats and guests, or takes them again. Teachers and returning seats always get past it |
 | student | an edit, `RESET` | Changes your copy, or takes it back to the board, while a question is open |
 | student | `SUBMIT` | Makes your copy your prediction |
+| student | `RECAP` | Repeats the latest revealed question that your seat took part in |
 
 | The server sends | Meaning |
 |-|-|
 | `CLEAR` | Empty your diagram |
+| `SEAT name key` | Comes first in the reply to a seat's `JOIN`. Keep the key, to return with |
+| `SUBMITTED` | Comes just before that reply's `OK`, if your prediction is counted |
+| `STUDENT ann here 2 3/5` | In the reply to `WHO`: ann is `here` and not `away`, holds idea 2 (`-` is none), and was right in 3 of 5 questions |
+| `RECAP line` | A line of what `SHOW` would have sent just before that reveal, or of your verdict and correction. It isn't for your diagram |
 | `ASKED text` | A question is open |
-| `COUNT 5/8 2:4 1:1` | To teachers: 5 of 8 students have submitted. Four hold idea 2, and one holds idea 1 |
+| `COUNT 5/8 2:4 1:1` | To teachers: 5 of 8 students have submitted. Four hold idea 2, and one holds idea 1. The 8 are those who are connected, and away seats that have submitted |
 | `WITHDRAWN` | You changed your copy, so it isn't counted until you submit it again |
 | `VERDICT right`, `VERDICT wrong` | To a student at the reveal: whether your copy has the answer's structure |
 | `VERDICT idea n`, `VERDICT no_idea` | To teachers at the reveal: which idea was right |
 | `REVEALED n`, `CANCELED n` | The question is over, and the next n lines are the edits that take your diagram to the board |
 
-`ERR`'s reasons are `bad_command`, `name_taken`, `no_such_box`, `no_such_variable`, `no_such_idea`, `no_question`, `question_open`, `too_many_boxes` and `too_many_variables`. `BYE`'s are `bad_greeting`, `wrong_token`, `try_later`, `class_full`, `full`, `line_too_long`, `too_slow`, `idle` and `shutting_down`.
+`ERR`'s reasons are `bad_command`, `name_taken`, `no_such_box`, `no_such_variable`, `no_such_idea`, `no_such_student`, `no_recap`, `no_question`, `question_open`, `too_many_boxes` and `too_many_variables`. `BYE`'s are `bad_greeting`, `wrong_token`, `try_later`, `class_locked`, `name_taken`, `class_full`, `wrong_key`, `replaced`, `dropped`, `full`, `line_too_long`, `too_slow`, `idle` and `shutting_down`.
 
-Counts that students cause reach each teacher at least half a second apart, and the latest arrives within a second. Those in between are skipped, and so is one that's the same as the last. `ASK` and `SHOW` give their count at once. A teacher who hasn't had the latest count also gets it before any `OK` or `ERR`, and before the `VERDICT` or `CANCELED` that ends the question.
+Counts that students cause reach each teacher at least half a second apart, and the latest arrives within a second. Those in between are skipped, and so is one that's the same as the last. `ASK` and `SHOW` give their count at once, and every teacher gets one at once if `DROP` or `PRUNE` changes it. A teacher who hasn't had the latest count also gets it before any `OK` or `ERR`, and before the `VERDICT` or `CANCELED` that ends the question.
 
 The reply to a student's command is held for 5 ms. Commands that are sent together share that delay, and nobody else waits for it.
 
-There's room for 500 students, 200 boxes and 100 variables in a diagram, and 1,024 bytes in a client's line. The server's `ASKED` and `COUNT` lines can be longer. With all of those at their limits, any command of a student's took about 1 ms of work at most, and a reveal 0.6 s, during which other clients wait.
+There's room for 500 students including away seats, 200 boxes and 100 variables in a diagram, and 1,024 bytes in a client's line. The server's `ASKED` and `COUNT` lines can be longer. With all of those at their limits, a `RECAP` took about 2 ms of work, any other command of a student's about 1 ms at most, and a reveal 0.6 s, during which other clients wait.
 
 A class of 500 needs a machine or container that allows 2 GiB of memory and 1,024 open files, though it uses far less memory while its clients keep up. A smaller one takes fewer students, such as 120 with 512 MiB, and keeps room for teachers.
 
 That room may not help a teacher who shares a public address with the class. Once three quarters of the machine's connections are taken, a public address that holds half of them gets `BYE full`, whoever is connecting. With 2 GiB, that's from 384 connections on, so allow 3 GiB for a class of 500 at one such address. Local and private addresses have no such limit.
+
+## Seats
+A guest's copy and prediction end with their connection. A seat's don't.
+- `JOIN name` takes a new seat, whose name follows the rules for a box's. Its key is 32 random hex digits. The reasons for a refusal are `class_locked`, `name_taken` and `class_full`, in that order.
+- `JOIN name key` returns to it, even if the class is locked or full. A wrong key or an unknown name gets `BYE wrong_key`. If the seat is still connected, the old connection gets `BYE replaced`, and nothing more from it is run.
+- While a seat is away, its prediction stays counted and its copy follows the lesson. It lasts until a teacher drops it, or the server stops.
+- A seat takes part in a question if it's connected at any time while that's open. Its score is `right/asked`: it was asked the revealed questions that it took part in, and was right where its submitted prediction had the answer's structure.
 
 ## What timing gives away
 A `SUBMIT` takes the same steps whether or not a classmate agrees, and its reply is held for a fixed time. But the work doesn't take exactly constant time, and a student can still see it through a second connection that has to wait for the server, or through a burst of commands that outlasts the delay.
@@ -103,15 +118,18 @@ The second row's 32% didn't repeat: 320 more lessons gave 20% and 18%.
 ## What's proved
 These hold for every input, for calls that return.
 - **Grouping.** Two submitted predictions are one idea exactly when they have the same variables, every path such as `head.next.prev` finds the same value in both, and two paths that meet in one also meet in the other.
-- **Counting.** The tally has the present copy of each student who has submitted and no other, and the teachers' number for an idea is how many of those hold it. While a question is open, `SUBMIT` marks a copy as submitted, and any accepted edit or `RESET` unmarks it.
+- **Counting.** The tally has the present copy of each student who has submitted and no other, and the teachers' number for an idea is how many of those hold it. The total is the students who are here or have submitted. While a question is open, `SUBMIT` marks a copy as submitted, and any accepted edit or `RESET` unmarks it.
 - **Corrections.** A reveal of an open question has a correction and a true verdict for every student. Each edit in it fits, and they take the server's record of that student's copy exactly to the answer, including names and places.
 - **The right idea.** The teachers' verdict names the idea of exactly those who submitted the answer's structure, or no idea if nobody did.
-- **Screens.** A client that applies the events meant for it, in order, keeps exactly the server's record of its copy, or for a teacher, the board. That holds for every command, whoever sent it. The reply to `SHOW` gets there from any diagram.
+- **Screens.** A client that applies the events meant for it, in order, keeps exactly the server's record of its copy, or for a teacher, the board. That holds for every command, whoever sent it. The reply to `SHOW` or a student's `JOIN` gets there from any diagram.
 - **Edits.** An edit to the board between questions, or to the answer or a copy during one, is accepted exactly when it fits and stays within the limits, and is then applied. A refused command changes nothing. A student's commands, joining and leaving never change the board, the question, the answer or a classmate's copy.
-- **Questions.** `ASK` is accepted exactly when no question is open, and the answer starts as the board. A teacher's `SHOW` and `IDEA` change nothing, `ANSWER` changes no copy or prediction, and `CANCEL` leaves the board as it was.
-- **Secrecy.** Until the reveal, the events and refusals that the class's rules give a student are the same whatever the answer is and whatever classmates do.
+- **Questions.** `ASK` is accepted exactly when no question is open, and the answer starts as the board. A teacher's `SHOW`, `IDEA` and `WHO` change nothing, `ANSWER` changes no copy or prediction, and `CANCEL` leaves the board as it was.
+- **Seats.** Going away and returning leave a seat's copy, prediction, idea, score and recap as they were. A return succeeds exactly when it has a seat's name and key, and a refused `JOIN` changes nothing. No two seats have one name.
+- **Scores and recaps.** Only a reveal changes them, and only for the seats that are here or left during that question. Each of those has been asked once more, and is right once more exactly if it submitted the answer's structure. Its `RECAP` then draws its copy as it was, with a true verdict and edits that lead to that answer.
+- **Dropping.** `DROP` ends just the seat with that name, and `PRUNE` just those that are away. No other command puts anyone out.
+- **Secrecy.** Until the reveal, the events and refusals that the class's rules give a student are the same whatever the answer is and whatever classmates without their key do. That includes the reply to a return, and `RECAP`.
 - **Mirroring.** Between questions, the server's record of every copy is the board.
-- **Limits.** The board, the answer and the record of each copy never have more than 200 boxes or 100 variables. The class's rules take a student exactly when it has fewer than 500. The lower limit on a small machine is only tested.
+- **Limits.** The board, the answer and the record of each copy never have more than 200 boxes or 100 variables. The class's rules take a new student exactly when it's unlocked, any name is free, and it has fewer than 500, or than a small machine's lower limit. Working that limit out is only tested.
 - **Signing in.** A greeting gives the teacher's role only if the library's check found a token valid, and a teacher's command is only run for a client with that role.
 - The code that handles a student's command, joining or leaving never counts the ideas.
 - No arrow or variable points to a missing box. Those that pointed to a box follow its `RENAME`, or become null at its `DELETE`, and no others change.
@@ -121,17 +139,19 @@ Apart from those about signing in and who counts the ideas, the proofs end at th
 - Parsing and printing lines, including the n of `REVEALED n` and the order of a `COUNT`, and delivering each line to the right clients in order.
 - When counts are sent, including that each teacher's last is the true final one, and how long a student's reply is held.
 - That the right token gets in.
+- Which connection speaks for a seat: that the seat is away once that ends, and that nothing more is run from one that was replaced or dropped.
+- That each seat gets a fresh key, which no teacher is sent, and what `WHO` lists.
 - The timeouts, the limit on a line, and dropping a slow client.
-- Which edits fit a diagram, the reason in an `ERR`, the numbering of ideas, and the `ASKED`, `ANSWER`, `IDEA` and `WITHDRAWN` lines.
+- Which edits fit a diagram, the reason in an `ERR`, the numbering of ideas, and the `ASKED`, `ANSWER`, `IDEA`, `WITHDRAWN`, `SEAT` and `SUBMITTED` lines.
 - That the server allocates the same memory for a student's command whatever the answer and the classmates' guesses are, and that a `SUBMIT` takes about as long whether or not anyone agrees.
-- That a small machine keeps room for teachers, and memory for the reveal.
+- That a small machine keeps room for teachers, even from replaced connections that have stopped reading, and memory for the reveal.
 - That partway through a correction, a copy stays within the limits and a right guess stays right.
 
-Random lessons with two teachers and three students check every line that's sent against a plain model, in src/model.tests. They also check a student's bytes against a twin lesson with no secrets, and the teachers' counts against a clock. The scripts in test/ run the built server at its limits, on small machines, and against a student who times its replies.
+Random lessons with two teachers and three students, each a guest or a seat, check every line that's sent against a plain model, in src/model.tests. They also check a student's bytes against a twin lesson with no secrets, and the teachers' counts against a clock. The scripts in test/ run the built server at its limits, on small machines, and against a student who times its replies.
 
 No test reaches `BYE try_later` or the limit for one address, since both need a public address.
 
 ## The code
 - **diagram**, **structure**, **correction** and **tally** are about diagrams: editing, comparing, correcting and grouping them. The tally groups guesses by their **shape**, which is a structure written out without names or places.
-- **classroom** has the rules of a lesson, in terms of **messages**. For its claims, **secrecy** states what they keep hidden, and **screen** what a client shows.
+- **classroom** has the rules of a lesson, in terms of **messages**, and its part **seats** has those for who is in the class, and their scores. For its claims, **secrecy** states what they keep hidden, and **screen** what a client shows.
 - **protocol** reads and writes lines, **state** puts them in each client's **outbox**, and **talk** runs a connection. Each teacher's **count_feed** decides which counts they get, and when.
