@@ -181,7 +181,12 @@ spec fn puts_out(command: TeacherCommand, student: Student) -> Bool {
 fn Classroom.prune(edit self) {
   claim every _, student in @students { student.is_here() }
 
-  for id, student in copy @students {
+  everyone = copy @students
+  for id, student in everyone {
+    invariant every other, kept in @students {
+      identical((old @students).get(other), kept) and (kept.is_here() or _rest.has(other))
+    }
+
     if not student.is_here() { @remove(id) }
   }
 }
