@@ -52,13 +52,13 @@ A name is 1 to 32 ASCII letters, digits or underscores, and can't be `null`. A v
 | From | Command | Meaning |
 |-|-|-|
 | anyone | `SHOW` | Sends `CLEAR` and the edits that draw your diagram, and then any open question. A teacher also gets its answer and count |
+| anyone | `WHO` | Sends a `STUDENT` line for each seat, in ASCII order of name, and then `GUESTS n`. Only a teacher's list has the ideas |
 | teacher | an edit | Changes the board for everyone. It's refused while a question is open |
 | teacher | `ASK text` | Opens a question. The answer and each student's copy start as the board |
 | teacher | `ANSWER edit` | Changes the hidden answer. Teachers get the same line, which isn't for the board |
 | teacher | `IDEA n` | Sends `IDEA n edit` for each edit from the board to one student's drawing of that idea |
 | teacher | `REVEAL` | Ends the question, and makes the answer the board |
 | teacher | `CANCEL` | Ends the question, and throws the answer away unseen |
-| teacher | `WHO` | Sends a `STUDENT` line for each seat, in ASCII order of name, and then `GUESTS n` |
 | teacher | `DROP name`, `PRUNE` | Ends that seat, or every seat that's away, with its prediction, score and key, and frees the name |
 | teacher | `LOCK`, `UNLOCK` | Refuses new seats and guests, or takes them again. Teachers and returning seats always get past it |
 | student | an edit, `RESET` | Changes your copy, or takes it back to the board, while a question is open |
@@ -70,7 +70,7 @@ A name is 1 to 32 ASCII letters, digits or underscores, and can't be `null`. A v
 | `CLEAR` | Empty your diagram |
 | `SEAT name key` | Comes first in the reply to a seat's `JOIN`. Keep the key, to return with |
 | `SUBMITTED` | Comes just before that reply's `OK`, if your prediction is counted |
-| `STUDENT ann here 2 3/5` | In the reply to `WHO`: ann is `here` and not `away`, holds idea 2 (`-` is none), and was right in 3 of 5 questions |
+| `STUDENT ann here 2 3/5` | In the reply to `WHO`: ann is `here` and not `away`, holds idea 2 (`-` is none), and was right in 3 of 5 questions. A student gets `-` for every idea, even their own, since the numbers would give away classmates' guesses |
 | `RECAP line` | A line of what `SHOW` would have sent just before that reveal, or of your verdict and correction. It isn't for your diagram |
 | `ASKED text` | A question is open |
 | `COUNT 5/8 2:4 1:1` | To teachers: 5 of 8 students have submitted. Four hold idea 2, and one holds idea 1. The 8 are those who are connected, and away seats that have submitted |

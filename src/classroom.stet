@@ -215,7 +215,7 @@ pub fn Classroom.run_teacher(edit self, command: TeacherCommand) -> News fails R
     }
     :reveal_answer => @reveal_answer()
     :cancel => @cancel()
-    :who => News { reply: [:roll(@roll())] }
+    :who => News { reply: [:roll(@roll(shows_ideas: true))] }
     :drop(name) => {
       id = @find_seat(name) else fail Refusal.no_such_student
       @remove(id)
@@ -409,6 +409,7 @@ pub fn Classroom.run_student(edit self, id: Int, command: StudentCommand) -> Lis
   spec is_open = old @round is not none
   claim match command {
     :show => identical(@students[id], before)
+    :who => identical(self, old self)
     :recap => identical(@students[id], before)
       and if before.seat?.recap is some(recap) {
         succeeds and repeats(result, recap)
@@ -432,6 +433,7 @@ pub fn Classroom.run_student(edit self, id: Int, command: StudentCommand) -> Lis
 
   claim changes_only(id, old self, self), identical(@students[id].seat, before.seat)
 
+  if command is :who { return [:roll(@roll(shows_ideas: false))] }
   var student = @students[id]
   events = student.run(@board, @round?.question, command)
   if edit @round is some(round) {
@@ -467,6 +469,7 @@ fn Student.run(
   question: Question?,
   command: StudentCommand,
 ) -> List<Event> fails Refusal {
+  proved require command is not :who
   claim if succeeds { brings(old @diagram, result, @diagram) }
   claim if command is :show {
     succeeds and every shown: Diagram { brings(shown, result, @diagram) }
@@ -475,6 +478,7 @@ fn Student.run(
   match command {
     :show => student_view(@diagram, question)
     :recap => (@seat?.recap else fail Refusal.no_recap).reply()
+    :who => panic("WHO is about the whole class")
     _ if question is none => fail Refusal.no_question
     :change(change) => @change_to(edited(@diagram, change), [change])
     :reset => @change_to(board, edits_between(@diagram, board))

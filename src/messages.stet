@@ -25,14 +25,14 @@ pub type TeacherCommand =
   | prune
   | set_lock(is_locked: Bool)
 
-pub type StudentCommand = show | change(Edit) | reset | submit | recap
+pub type StudentCommand = show | change(Edit) | reset | submit | recap | who
 
 // How many students are connected or have a prediction, and how many of them hold each idea.
 pub data Count { students: Int, ideas: Map<Int, Int> }
 
 pub data Score { right: Int = 0, asked: Int = 0 }
 
-// What a teacher may know about a seat, which leaves out its key.
+// What WHO says about a seat, which leaves out its key. Only a teacher is told its idea.
 pub data Standing { name: Name, is_here: Bool, idea: Int?, score: Score }
 
 pub data Roll { seats: List<Standing>, guests: Int }

@@ -46,6 +46,7 @@ pub fn parse_student_command(line: [u8]) -> StudentCommand? {
     ["SUBMIT"] => :submit
     ["RESET"] => :reset
     ["RECAP"] => :recap
+    ["WHO"] => :who
     else => :change(try parse_edit(words))
   }
 }

@@ -191,11 +191,15 @@ fn Classroom.prune(edit self) {
   }
 }
 
-fn Classroom.roll(self) -> Roll {
+// ## Who is in class
+
+// Ideas are for teachers alone. They show who agrees with whom, and even a student's own number
+// shows whether a classmate had that idea first.
+fn Classroom.roll(self, shows_ideas: Bool) -> Roll {
   var seats = List<Standing>()
   for id, student in @students {
     seat = student.seat else continue
-    idea = @round?.tally.predictions.get(id)?.idea
+    idea = if shows_ideas { @round?.tally.predictions.get(id)?.idea } else { none }
     seats.push(Standing { name: seat.name, is_here: student.is_here(), idea, score: seat.score })
   }
 
