@@ -28,6 +28,7 @@ pub type StudentStep =
   | reset
   | show
   | recap
+  | who
   | leave
   | join  // A seat's old connection stays open, and a guest closes theirs first.
   | rejoin
@@ -86,7 +87,7 @@ fn Model.run_teacher(edit self, action: TeacherStep) -> List<Text> {
   answer = copy @answer else return @run_teacher_between_questions(action)
   match action {
     :show | :rejoin => return ["CLEAR", "ASKED what next?", @count(), "OK"]
-    :who => return @who()
+    :who => return @who(is_teacher: true)
     :drop(pupil) => return @drop(pupil)
     :prune => @prune()
     :set_lock(is_locked) => @is_locked = is_locked
@@ -125,7 +126,7 @@ fn Model.run_teacher_between_questions(edit self, action: TeacherStep) -> List<T
   match action {
     :show | :rejoin => return ["CLEAR", "OK"]
     :answer(_) | :show_idea(_) | :end_question(_) => return ["ERR no_question"]
-    :who => return @who()
+    :who => return @who(is_teacher: true)
     :drop(pupil) => return @drop(pupil)
     :prune => @prune()
     :set_lock(is_locked) => @is_locked = is_locked
@@ -143,11 +144,11 @@ fn Model.run_teacher_between_questions(edit self, action: TeacherStep) -> List<T
   ["OK"]
 }
 
-fn Model.who(self) -> List<Text> {
+fn Model.who(self, is_teacher: Bool) -> List<Text> {
   var lines = List<Text>()
   for pupil in Pupil.all.filter(pupil => @seated.has(pupil)) {
     presence = if @connected.has(pupil) { "here" } else { "away" }
-    idea = if @ideas.has(pupil) { "{@ideas[pupil]}" } else { "-" }
+    idea = if is_teacher and @ideas.has(pupil) { "{@ideas[pupil]}" } else { "-" }
     results = @results[Int(pupil)]
     score = "{results.count(is_right => is_right)}/{results.size}"
     lines.push("STUDENT {pupil.name} {presence} {idea} {score}")
@@ -182,6 +183,7 @@ fn Model.run_student(edit self, pupil: Pupil, action: StudentStep) -> List<Text>
     :rejoin => @run_student(pupil, :leave) + @run_student(pupil, :join)
     _ if not @connected.has(pupil) => []
     :guess(small) => @run_student(pupil, :scribble(small)) + @run_student(pupil, :submit)
+    :who => @who(is_teacher: false)
     :recap => {
       (guess, answer) = @recaps.get(pupil) else return ["ERR no_recap"]
       verdict = if plain.outline(guess) == plain.outline(answer) { "right" } else { "wrong" }

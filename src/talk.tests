@@ -120,6 +120,7 @@ fn Lesson.play_student(edit self, pupil: Pupil, action: StudentStep) {
     :reset => ["RESET"]
     :show => ["SHOW"]
     :recap => ["RECAP"]
+    :who => ["WHO"]
     :leave => return @leave(pupil)
     :join => return @join(pupil)
     :rejoin => {
@@ -247,7 +248,7 @@ fn Comparison.play(edit self, step: Step) {
 fn Comparison.look_back(edit self) {
   @play(:teacher(:laptop, :who))
   for pupil in Pupil.all {
-    for action in [StudentStep.join, :recap] { @play(:student(pupil, action)) }
+    for action in [StudentStep.join, :recap, :who] { @play(:student(pupil, action)) }
   }
 }
 
@@ -278,16 +279,15 @@ test "a question that the whole class answers agrees with the model too" (
   for (pupil, action) in second_thoughts { both.play(:student(pupil, action)) }
   for number in 1..=4 { both.play(:teacher(:projector, :show_idea(number))) }
 
+  for pupil in Pupil.all { both.play(:student(pupil, :who)) }
   both.play(:teacher(:laptop, :who))
   both.play(:teacher(:laptop, :end_question(true)))
   both.look_back()
 }
 
-test "until the reveal, Ann gets the same bytes as if there were no answer and no other guesses" (
-  earlier: [Step],
-  steps: [Step],
-  named: Set<Pupil>,
-) {
+// If Ann asks who is in class, she does so after every step, and her classmates come and go in both
+// lessons. Otherwise even that is a secret.
+fn compare_twins(earlier: [Step], steps: [Step], named: Set<Pupil>, asks_who: Bool) {
   var busy = Lesson(named)
   for step in earlier { busy.play(step) }
 
@@ -295,16 +295,38 @@ test "until the reveal, Ann gets the same bytes as if there were no answer and n
   for action in [TeacherStep.end_question(true), :ask] { busy.play_teacher(:laptop, action) }
   var quiet = copy busy
   for step in steps {
-    if step is :teacher(_, :end_question(true)) { continue }
+    if step is :teacher(_, :end_question(true)) | :student(:ann, :who) { continue }
     is_secret = match step {
       :teacher(_, action) => action is :answer(_) | :show_idea(_)
+      :student(_, :leave | :join | :rejoin) if asks_who => false
       :student(pupil, _) => pupil != :ann
     }
 
     busy.play(step)
     if not is_secret { quiet.play(step) }
+    if asks_who {
+      busy.play_student(:ann, :who)
+      quiet.play_student(:ann, :who)
+    }
+
     expect busy.output_for(:ann) == quiet.output_for(:ann)
   }
+}
+
+test "until the reveal, Ann gets the same bytes as if there were no answer and no other guesses" (
+  earlier: [Step],
+  steps: [Step],
+  named: Set<Pupil>,
+) {
+  compare_twins(earlier, steps, named, asks_who: false)
+}
+
+test "she gets the same bytes even if she keeps asking who is in class" (
+  earlier: [Step],
+  steps: [Step],
+  named: Set<Pupil>,
+) {
+  compare_twins(earlier, steps, named, asks_who: true)
 }
 
 test "any line gets exactly one OK or ERR, which comes last" (line: [u8], is_teacher: Bool) {
@@ -437,7 +459,7 @@ test "all that the server does for a student takes the same work, whatever the s
 ) {
   var unanimous = lesson_with(own, List.filled(2, copy own), own, named)
   var divided = lesson_with(own, guesses, answer, named)
-  for line in ["SUBMIT", "SHOW", line_of(next), "SUBMIT", "SUBMIT", "RESET", "SUBMIT"] {
+  for line in ["SUBMIT", "SHOW", "WHO", line_of(next), "SUBMIT", "SUBMIT", "RESET", "SUBMIT"] {
     expect divided.work_of(line) == unanimous.work_of(line)
   }
 
