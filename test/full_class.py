@@ -98,9 +98,36 @@ def miss_the_reveal():
     assert reply_to(teacher, "WHO", "STUDENT") == []
 
 
+def ask_who_is_in_class():
+    """The longest list, while every seat has an idea of its own."""
+    teacher = Client(f"TEACH {TOKEN}")
+    teacher.run(largest_diagram() + ["ASK what next?"])
+    names = [box(n, "s") for n in range(STUDENTS)]
+    students = [Client(f"JOIN {name}") for name in reversed(names)]
+    submit_all(students, lambda n: [f"VALUE {box(0)} {n}"])
+    expected = [f"{name} here - 0/0" for name in names]
+
+    def ask_at_once(askers, times):
+        for student in askers:
+            student.send(["WHO"] * times)
+        # The teacher is served meanwhile, and still has every prediction.
+        lines = timed("the teacher's WHO", lambda: reply_to(teacher, "WHO", "STUDENT"))
+        assert sorted(int(line.split()[2]) for line in lines) == list(range(1, STUDENTS + 1))
+        for student in askers:
+            for _ in range(times):
+                assert next_reply(student, "STUDENT") == expected and student.latest["GUESTS"] == ["0"]
+
+    timed("500 students' WHOs", lambda: ask_at_once(students, 1))
+    timed("200 WHOs at once, which would fill several outboxes", lambda: ask_at_once(students[:1], 200))
+
+
 def reply_to(client, command, first_word):
-    """Returns the rest of each line of the reply that begins with this word."""
     client.send([command])
+    return next_reply(client, first_word)
+
+
+def next_reply(client, first_word):
+    """Returns the rest of each line of the reply that begins with this word."""
     lines = []
     while (word := client.read()) != "OK":
         if word == first_word:
@@ -108,6 +135,6 @@ def reply_to(client, command, first_word):
     return lines
 
 
-for lesson in (teach, submit_at_once, miss_the_reveal):
+for lesson in (teach, submit_at_once, miss_the_reveal, ask_who_is_in_class):
     with running_server():
         lesson()
