@@ -123,11 +123,12 @@ These hold for every input, for calls that return.
 - **The right idea.** The teachers' verdict names the idea of exactly those who submitted the answer's structure, or no idea if nobody did.
 - **Screens.** A client that applies the events meant for it, in order, keeps exactly the server's record of its copy, or for a teacher, the board. That holds for every command, whoever sent it. The reply to `SHOW` or a student's `JOIN` gets there from any diagram.
 - **Edits.** An edit to the board between questions, or to the answer or a copy during one, is accepted exactly when it fits and stays within the limits, and is then applied. A refused command changes nothing. A student's commands, joining and leaving never change the board, the question, the answer or a classmate's copy.
-- **Questions.** `ASK` is accepted exactly when no question is open, and the answer starts as the board. A teacher's `SHOW`, `IDEA` and `WHO` change nothing, `ANSWER` changes no copy or prediction, and `CANCEL` leaves the board as it was.
+- **Questions.** `ASK` is accepted exactly when no question is open, and the answer starts as the board. A teacher's `SHOW` and `IDEA` change nothing, `ANSWER` changes no copy or prediction, and `CANCEL` leaves the board as it was.
 - **Seats.** Going away and returning leave a seat's copy, prediction, idea, score and recap as they were. A return succeeds exactly when it has a seat's name and key, and a refused `JOIN` changes nothing. No two seats have one name.
 - **Scores and recaps.** Only a reveal changes them, and only for the seats that are here or left during that question. Each of those has been asked once more, and is right once more exactly if it submitted the answer's structure. Its `RECAP` then draws its copy as it was, with a true verdict and edits that lead to that answer.
 - **Dropping.** `DROP` ends just the seat with that name, and `PRUNE` just those that are away. No other command puts anyone out.
-- **Secrecy.** Until the reveal, the events and refusals that the class's rules give a student are the same whatever the answer is and whatever classmates without their key do. That includes the reply to a return, and `RECAP`.
+- **Who is in class.** Anyone's `WHO` is accepted and changes nothing. It lists each seat exactly once, with its true name, presence and score, and has the true number of guests. A student's has no ideas.
+- **Secrecy.** Until the reveal, the events and refusals that the class's rules give a student are the same whatever the answer is and whatever classmates without their key do. That includes the reply to a return, and `RECAP`. The exception is that `WHO` shows who has joined and left, and their scores. Its entries are still the same whatever the answer is and whatever anyone draws or submits.
 - **Mirroring.** Between questions, the server's record of every copy is the board.
 - **Limits.** The board, the answer and the record of each copy never have more than 200 boxes or 100 variables. The class's rules take a new student exactly when it's unlocked, any name is free, and it has fewer than 500, or than a small machine's lower limit. Working that limit out is only tested.
 - **Signing in.** A greeting gives the teacher's role only if the library's check found a token valid, and a teacher's command is only run for a client with that role.
@@ -140,14 +141,15 @@ Apart from those about signing in and who counts the ideas, the proofs end at th
 - When counts are sent, including that each teacher's last is the true final one, and how long a student's reply is held.
 - That the right token gets in.
 - Which connection speaks for a seat: that the seat is away once that ends, and that nothing more is run from one that was replaced or dropped.
-- That each seat gets a fresh key, which no teacher is sent, and what `WHO` lists.
+- That each seat gets a fresh key, which no teacher is sent and no `WHO` has.
+- The order of `WHO`'s lines, and the ideas in a teacher's.
 - The timeouts, the limit on a line, and dropping a slow client.
 - Which edits fit a diagram, the reason in an `ERR`, the numbering of ideas, and the `ASKED`, `ANSWER`, `IDEA`, `WITHDRAWN`, `SEAT` and `SUBMITTED` lines.
 - That the server allocates the same memory for a student's command whatever the answer and the classmates' guesses are, and that a `SUBMIT` takes about as long whether or not anyone agrees.
 - That a small machine keeps room for teachers, even from replaced connections that have stopped reading, and memory for the reveal.
 - That partway through a correction, a copy stays within the limits and a right guess stays right.
 
-Random lessons with two teachers and three students, each a guest or a seat, check every line that's sent against a plain model, in src/model.tests. They also check a student's bytes against a twin lesson with no secrets, and the teachers' counts against a clock. The scripts in test/ run the built server at its limits, on small machines, and against a student who times its replies.
+Random lessons with two teachers and three students, each a guest or a seat, check every line that's sent against a plain model, in src/model.tests. They also check a student's bytes against a twin lesson with no secrets, with and without `WHO`, and the teachers' counts against a clock. The scripts in test/ run the built server at its limits, on small machines, and against a student who times its replies.
 
 No test reaches `BYE try_later` or the limit for one address, since both need a public address.
 

@@ -137,6 +137,10 @@ pub fn Classroom.run_teacher(edit self, command: TeacherCommand) -> News fails R
   }
 
   claim if command is :show | :show_idea(_) | :who { identical(self, old self) }
+  claim if command is :who {
+    succeeds and result.reply is [:roll(roll)] and lists_everyone(roll, @students)
+  }
+
   claim if command is :ask(_) | :change_answer(_) {
     identical(@board, old @board) and identical(@students, old @students)
   }
@@ -409,7 +413,11 @@ pub fn Classroom.run_student(edit self, id: Int, command: StudentCommand) -> Lis
   spec is_open = old @round is not none
   claim match command {
     :show => identical(@students[id], before)
-    :who => identical(self, old self)
+    :who => succeeds
+      and identical(self, old self)
+      and result is [:roll(roll)]
+      and lists_everyone(roll, @students)
+      and hides_ideas(roll)
     :recap => identical(@students[id], before)
       and if before.seat?.recap is some(recap) {
         succeeds and repeats(result, recap)
@@ -433,8 +441,8 @@ pub fn Classroom.run_student(edit self, id: Int, command: StudentCommand) -> Lis
 
   claim changes_only(id, old self, self), identical(@students[id].seat, before.seat)
 
-  if command is :who { return [:roll(@roll(shows_ideas: false))] }
   var student = @students[id]
+  if command is :who { return [:roll(@roll(shows_ideas: false))] }
   events = student.run(@board, @round?.question, command)
   if edit @round is some(round) {
     if not student.has_submitted {

@@ -193,11 +193,53 @@ fn Classroom.prune(edit self) {
 
 // ## Who is in class
 
+// Each seat has exactly one line, which is true, and there are no others.
+spec fn lists_everyone(roll: Roll, students: Map<Int, Student>) -> Bool {
+  roll.guests == students.values().count(student => student.seat is none)
+    and (every _, student in students {
+      student.seat is none or any line in roll.seats { student.is_described_by(line) }
+    })
+    and (every line in roll.seats {
+      any _, student in students { student.is_described_by(line) }
+    })
+    and every at, line in roll.seats {
+      every earlier in 0..at { roll.seats[earlier].name != line.name }
+    }
+}
+
+spec fn Student.is_described_by(self, line: Standing) -> Bool {
+  @seat is some(seat)
+    and line.name == seat.name
+    and line.is_here == (seat.presence is :here)
+    and line.score == seat.score
+}
+
+spec fn hides_ideas(roll: Roll) -> Bool {
+  every line in roll.seats { line.idea is none }
+}
+
 // Ideas are for teachers alone. They show who agrees with whom, and even a student's own number
 // shows whether a classmate had that idea first.
 fn Classroom.roll(self, shows_ideas: Bool) -> Roll {
+  claim lists_everyone(result, @students), shows_ideas or hides_ideas(result)
+
   var seats = List<Standing>()
   for id, student in @students {
+    invariant shows_ideas or every line in seats { line.idea is none }
+    invariant seats.size + _rest.entry_list().count(entry => entry.value.seat is not none)
+      == @students.values().count(other => other.seat is not none)
+    invariant every other_id, other in @students {
+      _rest.has(other_id) or other.seat is none or any line in seats { other.is_described_by(line) }
+    }
+
+    invariant every line in seats {
+      any other_id, other in @students { not _rest.has(other_id) and other.is_described_by(line) }
+    }
+
+    invariant every at, line in seats {
+      every earlier in 0..at { seats[earlier].name != line.name }
+    }
+
     seat = student.seat else continue
     idea = if shows_ideas { @round?.tally.predictions.get(id)?.idea } else { none }
     seats.push(Standing { name: seat.name, is_here: student.is_here(), idea, score: seat.score })

@@ -36,7 +36,7 @@ pub fn own_command_shows_nothing(
   viewer: Int,
   command: StudentCommand,
 ) -> ProofOnly<Bool> fails nothing {
-  proved require look_the_same(a, b, viewer)
+  proved require look_the_same(a, b, viewer), command is not :who  // See who_shows_nothing.
   claim result
 
   (in_a, in_b) = (a.reply_to(viewer, command), b.reply_to(viewer, command))
@@ -129,4 +129,130 @@ pub fn classmate_leaves_no_trace(
   }
 
   proof_only(look_the_same(old room, room, viewer))
+}
+
+// ## Who is in class
+//
+// WHO is meant to show the attendance, so it can only be the same in rooms that share that.
+// who_shows_nothing claims that it shows no more, and the rest that no secret affects attendance.
+
+// The rooms may differ in the answer, the tally, and everyone's copy and whether it's submitted.
+spec fn have_same_attendance(a: Classroom, b: Classroom) -> Bool {
+  a.is_locked == b.is_locked and every id: Int {
+    if a.students.get(id) is some(one) {
+      b.students.get(id) is some(other)
+        and has_same_owner(one, other)
+        and one.is_here() == other.is_here()
+        and one.seat?.score == other.seat?.score
+    } else {
+      not b.students.has(id)
+    }
+  }
+}
+
+// The lines are sorted by name when they're printed.
+spec fn have_same_lines(a: Roll, b: Roll) -> Bool {
+  a.guests == b.guests
+    and (every line in a.seats { b.seats.has(line) })
+    and every line in b.seats { a.seats.has(line) }
+}
+
+proof fn has_no_more_students(a: Classroom, b: Classroom) {
+  require have_same_attendance(a, b)
+  claim a.students.size <= b.students.size
+  claim a.students.values().count(student => student.seat is none)
+    <= b.students.values().count(student => student.seat is none)
+
+  pigeonhole(a.students.keys(), id => id, b.students.keys())
+  guests = a.students.entry_list().filter(entry => entry.value.seat is none)
+  others = b.students.entry_list().filter(entry => entry.value.seat is none)
+  prove guests.all_distinct(entry => entry.key)
+  prove every guest in guests {
+    any other in others { other.key == guest.key }
+  }
+
+  pigeonhole(guests, entry => entry.key, others.map(entry => entry.key))
+}
+
+proof fn has_no_other_line(a: Classroom, b: Classroom, one: Roll, other: Roll) {
+  require have_same_attendance(a, b), hides_ideas(one), hides_ideas(other)
+  require lists_everyone(one, a.students), lists_everyone(other, b.students)
+  claim every line in one.seats { other.seats.has(line) }
+
+  prove every line in one.seats {
+    any _, student in b.students { student.is_described_by(line) }
+  }
+}
+
+pub fn who_shows_nothing(take a: Classroom, take b: Classroom, viewer: Int) -> ProofOnly<Bool>
+    fails nothing {
+  proved require have_same_attendance(a, b)
+  claim result
+
+  proof has_no_more_students(a, b)
+  proof has_no_more_students(b, a)
+  :accepted([:roll(one)]) = a.reply_to(viewer, :who) else return proof_only(false)
+  :accepted([:roll(other)]) = b.reply_to(viewer, :who) else return proof_only(false)
+  proof has_no_other_line(a, b, one, other)
+  proof has_no_other_line(b, a, other, one)
+  proof_only(have_same_lines(one, other))
+}
+
+// These may happen in just one of the rooms.
+pub fn secrets_leave_attendance_alone(
+  take room: Classroom,
+  student: Int,
+  command: StudentCommand,
+  change: Edit,
+) -> ProofOnly<Bool> fails nothing {
+  claim result
+
+  spec before = room
+  _ = room.reply_to(student, command)
+  spec between = room
+  _ = room.overhear(student, :change_answer(change))
+  proof_only(have_same_attendance(before, between) and have_same_attendance(between, room))
+}
+
+pub fn teacher_keeps_attendance_the_same(
+  take a: Classroom,
+  take b: Classroom,
+  command: TeacherCommand,
+) -> ProofOnly<Bool> fails nothing {
+  proved require have_same_attendance(a, b), command is not :reveal_answer
+  claim result
+
+  _ = a.run_teacher(command) catch _ {}
+  _ = b.run_teacher(command) catch _ {}
+  proof_only(have_same_attendance(a, b))
+}
+
+pub fn joining_keeps_attendance_the_same(
+  take a: Classroom,
+  take b: Classroom,
+  new_id: Int,
+  arrival: Arrival,
+  capacity: Int,
+) -> ProofOnly<Bool> fails nothing {
+  proved require have_same_attendance(a, b)
+  claim result
+
+  proof has_no_more_students(a, b)
+  proof has_no_more_students(b, a)
+  _ = a.join(new_id, arrival, capacity) catch _ {}
+  _ = b.join(new_id, arrival, capacity) catch _ {}
+  proof_only(have_same_attendance(a, b))
+}
+
+pub fn leaving_keeps_attendance_the_same(
+  take a: Classroom,
+  take b: Classroom,
+  id: Int,
+) -> ProofOnly<Bool> fails nothing {
+  proved require have_same_attendance(a, b)
+  claim result
+
+  a.leave(id)
+  b.leave(id)
+  proof_only(have_same_attendance(a, b))
 }
