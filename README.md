@@ -116,27 +116,26 @@ The second row's 32% didn't repeat: 320 more lessons gave 20% and 18%.
 **The limit** shows with more patience. Given 18 seconds, the bursts and the second connection's `JOIN` each found the classmate's value the slowest in 7 of 15 lessons, and longer would do better. A shared guess adds about 20 ns to each `SUBMIT` in a burst, and about 2 us to the `JOIN`'s 110 us. Both ways also show roughly how many have submitted.
 
 ## What's proved
-These hold for every input, for calls that return.
+The proofs are about the class's rules: what each command changes, and what each client is to be told. Apart from the last two items, they don't cover connections or the text of a line, which are [only tested](#whats-only-tested). They hold for every input, but don't rule out a crash. In them, a student is connected until the server notices that they aren't, which can take many minutes if their network has gone.
 - **Grouping.** Two submitted predictions are one idea exactly when they have the same variables, every path such as `head.next.prev` finds the same value in both, and two paths that meet in one also meet in the other.
-- **Counting.** The tally has the present copy of each student who has submitted and no other, and the teachers' number for an idea is how many of those hold it. The total is the students who are here or have submitted. While a question is open, `SUBMIT` marks a copy as submitted, and any accepted edit or `RESET` unmarks it.
-- **Corrections.** A reveal of an open question has a correction and a true verdict for every student. Each edit in it fits, and they take the server's record of that student's copy exactly to the answer, including names and places.
+- **Counting.** Each student who has submitted is counted once, for their copy as it stands, and nobody else holds an idea. The 8 in `COUNT 5/8` is the number who are connected or have submitted. While a question is open, `SUBMIT` makes a copy a prediction, and any accepted edit or `RESET` withdraws it.
+- **Corrections.** At a reveal, every student has a true verdict, and edits that take their copy exactly to the answer, including names and places.
 - **The right idea.** The teachers' verdict names the idea of exactly those who submitted the answer's structure, or no idea if nobody did.
-- **Screens.** A client that applies the events meant for it, in order, keeps exactly the server's record of its copy, or for a teacher, the board. That holds for every command, whoever sent it. The reply to `SHOW` or a student's `JOIN` gets there from any diagram.
+- **Screens.** A client that applies the edits meant for it, in order, shows exactly the copy that the server has for it, or for a teacher, the board. The reply to `SHOW` or a student's `JOIN` gets there from any diagram.
+- **Mirroring.** Between questions, every copy is the board.
 - **Edits.** An edit to the board between questions, or to the answer or a copy during one, is accepted exactly when it fits and stays within the limits, and is then applied. A refused command changes nothing. A student's commands, joining and leaving never change the board, the question, the answer or a classmate's copy.
+- **Arrows.** No arrow or variable points to a missing box. Those that pointed to a box follow its `RENAME`, or become null at its `DELETE`, and no others change.
 - **Questions.** `ASK` is accepted exactly when no question is open, and the answer starts as the board. A teacher's `SHOW` and `IDEA` change nothing, `ANSWER` changes no copy or prediction, and `CANCEL` leaves the board as it was.
-- **Seats.** Going away and returning leave a seat's copy, prediction, idea, score and recap as they were. A return succeeds exactly when it has a seat's name and key, and a refused `JOIN` changes nothing. No two seats have one name.
-- **Scores and recaps.** Only a reveal changes them, and only for the seats that are here or left during that question. Each of those has been asked once more, and is right once more exactly if it submitted the answer's structure. Its `RECAP` then draws its copy as it was, with a true verdict and edits that lead to that answer.
-- **Dropping.** `DROP` ends just the seat with that name, and `PRUNE` just those that are away. No other command puts anyone out.
-- **Who is in class.** Anyone's `WHO` is accepted and changes nothing. It lists each seat exactly once, with its true name, presence and score, and has the true number of guests. A student's has no ideas.
-- **Secrecy.** Until the reveal, the events and refusals that the class's rules give a student are the same whatever the answer is and whatever classmates without their key do. That includes the reply to a return, and `RECAP`. The exception is that `WHO` shows who has joined and left, and their scores. Its entries are still the same whatever the answer is and whatever anyone draws or submits.
-- **Mirroring.** Between questions, the server's record of every copy is the board.
-- **Limits.** The board, the answer and the record of each copy never have more than 200 boxes or 100 variables. The class's rules take a new student exactly when it's unlocked, any name is free, and it has fewer than 500, or than a small machine's lower limit. Working that limit out is only tested.
-- **Signing in.** A greeting gives the teacher's role only if the library's check found a token valid, and a teacher's command is only run for a client with that role.
-- The code that handles a student's command, joining or leaving never counts the ideas.
-- No arrow or variable points to a missing box. Those that pointed to a box follow its `RENAME`, or become null at its `DELETE`, and no others change.
+- **Seats.** Going away and returning leave a seat's copy, prediction, idea, score and recap as they were. Only a seat's name and key get it back, and they always do once the server has taken the connection. That it has room for the connection isn't proved. A refused `JOIN` changes nothing, and no two seats have one name.
+- **Scores and recaps.** Only a reveal changes them, and only for the seats that were connected during that question. Each of those has been asked once more, and is right once more exactly if it submitted the answer's structure. Its `RECAP` then draws its copy as it was, with a true verdict and edits that lead to that answer.
+- **Dropping.** `DROP` ends just the seat with that name, and `PRUNE` just those that are away. No other command ends a seat.
+- **Who is in class.** Anyone's `WHO` is accepted and changes nothing. It lists each seat exactly once, with its name, its score and whether it's connected, and has the number of guests. A student's list has no ideas.
+- **Secrecy.** Until the reveal, nothing that a student is told depends on the answer, or on what a classmate draws or submits. That includes their refusals, `WHO`, `RECAP` and the reply when they return. It doesn't cover [how long a reply takes](#what-timing-gives-away), or a classmate who has got hold of the student's key.
+- **Limits.** The board, the answer and each copy never have more than 200 boxes or 100 variables. A new student is accepted exactly when the class is unlocked, they haven't asked for a name that's taken, and there are fewer than 500, or than a small machine's lower limit.
+- **Signing in.** Nobody becomes a teacher unless the server library has found their token valid, and a teacher's command is only run for a teacher.
+- **No counting for students.** Running a student's command, or their joining or leaving, never works out the teachers' count, since the time that takes could give away guesses. The proof leaves out the code that then sends the reply or the `ERR`.
 
 ## What's only tested
-Apart from those about signing in and who counts the ideas, the proofs end at the class's rules, which deal in commands and events and not in lines. These are only tested:
 - Parsing and printing lines, including the n of `REVEALED n` and the order of a `COUNT`, and delivering each line to the right clients in order.
 - When counts are sent, including that each teacher's last is the true final one, and how long a student's reply is held.
 - That the right token gets in.
@@ -146,7 +145,7 @@ Apart from those about signing in and who counts the ideas, the proofs end at th
 - The timeouts, the limit on a line, and dropping a slow client.
 - Which edits fit a diagram, the reason in an `ERR`, the numbering of ideas, and the `ASKED`, `ANSWER`, `IDEA`, `WITHDRAWN`, `SEAT` and `SUBMITTED` lines.
 - That the server allocates the same memory for a student's command whatever the answer and the classmates' guesses are, and that a `SUBMIT` takes about as long whether or not anyone agrees.
-- That a small machine keeps room for teachers, even from replaced connections that have stopped reading, and memory for the reveal.
+- A small machine's limit on students, and that it keeps memory for the reveal and room for teachers and returning seats. That room can run out: when a nearly full class returns together after an outage, seats and teachers can get `BYE full` and have to try again. See REVIEWS.md.
 - That partway through a correction, a copy stays within the limits and a right guess stays right.
 
 Random lessons with two teachers and three students, each a guest or a seat, check every line that's sent against a plain model, in src/model.tests. They also check a student's bytes against a twin lesson with no secrets, with and without `WHO`, and the teachers' counts against a clock. The scripts in test/ run the built server at its limits, on small machines, and against a student who times its replies.
