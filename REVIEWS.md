@@ -41,3 +41,53 @@ README.md or NOTES.md allows each of these, but each could hurt someone.
 - A small machine filled with connections that send one byte, or that keep sending after they're refused. A teacher still got in.
 
 `BYE try_later` and the limit for one address weren't tried, since they need a public address.
+
+## 2027-01-08, at 36d2b28
+The code hasn't changed since the review above, so this one looked elsewhere: memory, timers, floods, shutdown and settings. Two bugs were found, both in the built server, over the loopback.
+
+### Bug 1: students who stop reading can make the server panic, and shut everyone out
+**Input.** Start the server with `STET_MEMORY=512M`, which README.md says takes 120 students. The teacher sends `NEW a 1 0 0` and `VAR head a`. 120 students take seats, and all but one then stop reading. They have an 8 KB receive buffer and a segment size of 1,000, as `is_narrow` gives in test/harness.py. The teacher sends `MOVE a 0 0`, `MOVE a 1 0` and so on to `MOVE a 9 0`, over and over, 100 at a time, and reads every reply.
+
+**The right answer.** Each student who falls 1 MiB behind is disconnected, and everyone else carries on. Rule 7 of NOTES.md says that a slow client doesn't hold up the class, and rule 11 that a teacher can still connect.
+
+**What happened.** After about 107,700 edits, which took 10 to 14 s, the server logged `Panic … "the shared state can't grow, because the process is near its memory limit"` and reset the teacher's connection, with no `BYE`. It then reset each `TEACH token` too, so no teacher could get in to `DROP` anyone. That lasted until the stalled connections ended. The board and the seats were all there afterward.
+
+| Memory | Students | The stalled ones | Edits before the panic | Teachers shut out for |
+|-|-|-|-|-|
+| 512 MiB | 120 | read nothing | 107,700, in each of two runs | 53 s |
+| 512 MiB | 120 | have lost their network, by the filter above | 106,800 | 55 s |
+| 512 MiB | 120 | read 4 KB every 5 s | 149,900 | all 5 minutes that it was watched |
+| 1 GiB | 248 | read nothing | 98,500 | not timed |
+| 2 GiB | 500 | read nothing | 90,300 | 4 s |
+
+In the third row, the student who had kept up sent `SHOW` and was reset, and so was their `JOIN name key`.
+
+It takes a script or an animation to send that many edits, and a nearly full class that stalls, which one stranger's connections could be. There was no panic in 200,000 edits with 60 students on 512 MiB, or with 120 on a 24 GiB machine. Nor was there with longer lines, such as `MOVE a 11 11` and `MOVE a 101 101`, though the server warned that it was using up to 379 of its 512 MB.
+
+### Bug 2, a small one: a token with a space is taken at startup, and can never sign in
+**Input.** Start the server with `TEACHERS="t:correct horse battery staple"`, and send `TEACH correct horse battery staple`.
+
+**The right answer.** The teacher gets in, since README.md says that the token "is the part after the colon", and doesn't limit it to a word. Or else the server refuses to start and says why, as it does for other mistakes in `TEACHERS`.
+
+**What happened.** It started with no warning, and the teacher got `BYE bad_greeting`.
+
+### For the owner to decide
+These are in addition to the six above. README.md or NOTES.md allows each.
+1. **A teacher can't put a guest out.** One client's 499 guests stayed through `LOCK` and `PRUNE`, and `DROP` needs a name. The next student got `BYE class_full`, and the guests' votes made the count `COUNT 500/500 1:499 2:1`. The only cure at the server is a restart, which ends every seat and score.
+2. **A second teacher's late `REVEAL` ends the next question.** One teacher sent `REVEAL` and `ASK r`, and the other then sent `REVEAL` without having read those. A seat went from 1/1 to 1/2 with no time to answer, and its `RECAP` of the first question was gone. No command undoes a reveal.
+3. **Moving a box after `SUBMIT` costs a student the mark.** ann submitted the right answer, and then sent `MOVE a 1 0`, which changes no structure. She got `WITHDRAWN`, and at the reveal `VERDICT right`, but her score was 0/1.
+4. **A guest whose connection ends in a locked class can't come back,** until the teacher unlocks it for everyone.
+5. **A question with a right-to-left mark (U+200F) is `ERR bad_command`.** Hebrew or Arabic text that's pasted in can have one, and the teacher can't see it. NOTES.md only says that control characters are refused.
+
+### Tried, with nothing wrong
+- 40 seats acting at once, with 273,000 commands split at random bytes, while one teacher ran 300 questions and another listened. Every verdict, score, final count and right idea agreed with what the students had been sent, and no student's `WHO` had an idea.
+- Twelve ways for half a line to meet a count that's on its way, a push or a minute's silence, including a server that was paused for 65 s.
+- 450 connections flooding `SHOW` on the largest diagram. A teacher's command, a new teacher and a returning seat each took under 0.1 s, and the count came within a second. Floods of `WHO` and of empty lines did less.
+- 120 seats on 512 MiB, each with a largest diagram and a recap of its own, stalled through 16 complete redraws.
+- 60,000 seats taken and dropped over 6,000 questions, with memory steady at 4 MB.
+- Guests who half-close or overrun a line with replies unread, and greetings that arrive a byte a second, on a small machine. A teacher still got in.
+- `JOIN name key`, an edit and `SUBMIT` in one write, followed at once by a close. All 100 were counted.
+- A shutdown while 200 students were submitting, where each got `BYE shutting_down`, and a restart on the same port.
+- Ten other values of `TEACHERS`, an HTTP request as a greeting, and the ticket's cases 1 and 5.
+
+`BYE try_later` and the limit for one address are still untried, since they need a public address.
