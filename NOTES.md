@@ -1,8 +1,5 @@
 # Notes
 
-## Open question
-**May students see idea numbers before the reveal?** The ticket "Let students see who is in class" asks for the same list as a teacher's `WHO`. While a question is open, that list shows who has submitted and who agrees with whom, which rule 3 and SPEC.md forbid: a student could submit one guess after another until their number matched a classmate's. So the rule is kept, and a student's list has `-` for every idea. That includes their own, whose number tells whether someone had the idea first. The two lists only differ while a seat has a prediction in an open question. Showing the numbers would mean giving up rule 3.
-
 ## Rules that must always hold
 1. My prediction is counted with yours exactly when the same variables reach the same values with the same sharing, whatever we called our boxes and wherever we put them.
 2. The edits that I get at the reveal bring my copy exactly to the teacher's diagram.
@@ -30,6 +27,7 @@ The owner has decided these:
 - No command is refused for coming too fast. Instead, students' replies are held and teachers' counts are spaced out, as README.md says.
 - Joining takes no class code, since everyone in the class would know it and could still vote twice.
 - Any student, even a guest, may see each seat's name and score, whether it's connected, and how many guests there are.
+- Rule 3 holds for `WHO` too, so a student's list has `-` for every idea, even their own. The numbers would show who agrees with whom, and who had an idea first.
 
 And SPEC.md is silent on these:
 - A guest or a new seat that joins during a question starts from the board.
