@@ -7,9 +7,12 @@ with scenarios
 
 const token = "0123456789abcdef0123456789abcdef"
 
-fn with_server(scenario: fn()) {
-  scenarios.run(main, settings: ["TEACHERS=ms-lee:{token}", "--listen", "127.0.0.1:8090"], scenario)
+fn with_token(secret: Str, scenario: fn()) {
+  settings: [Str] = ["TEACHERS=ms-lee:{secret}", "--listen", "127.0.0.1:8090"]
+  scenarios.run(main, settings: settings, scenario)
 }
+
+fn with_server(scenario: fn()) { with_token(token, scenario) }
 
 // Sends lines on the named connection, which stays open, and returns the lines that arrive within a
 // second. Both are separated by semicolons.
@@ -246,6 +249,27 @@ test "a bad first line closes the connection, and the lines after it aren't run"
 
     expect receive("ann") == ""
   })
+}
+
+test "a passphrase signs in, and has to match exactly" {
+  passphrase = "correct horse battery staple"
+  with_token(passphrase, () => {
+    for at, given in [passphrase, "   {passphrase}", "{passphrase}  "] {
+      expect send("teacher{at}", "TEACH {given}") == "CLEAR; OK"
+    }
+
+    for wrong in ["correct horse", "{passphrase} x", "correct horse  battery staple"] {
+      expect turned_away("TEACH {wrong}") == "BYE wrong_token"
+    }
+
+    for empty in ["TEACH", "TEACH  "] { expect turned_away(empty) == "BYE bad_greeting" }
+  })
+}
+
+test "a token of 1,018 bytes fits in a line, and a longer one doesn't" {
+  (size, reply) = each((1018, "CLEAR; OK"), (1019, "BYE line_too_long"))
+  long = "x".repeat(size)
+  with_token(long, () => { expect send("teacher", "TEACH {long}") == reply })
 }
 
 test "a line that's too long closes the connection" {
