@@ -49,6 +49,25 @@ test "a greeting has to be exact" {
   expect parse_greeting(line) is none
 }
 
+type Space = one | two | tab
+
+table spelled(space: Space) -> Str {
+  :one => " "
+  :two => "  "
+  :tab => "\t"
+}
+
+// TEACHERS may hold any text that has no whitespace around it.
+test "any token arrives exactly as it was set" (
+  pieces: [(Text, Space)],
+  before: Space,
+  after: Space?,
+) {
+  token = pieces.map(((word, space)) => word + spelled(space)).join("").trim()
+  line = "TEACH{spelled(before)}{token}{after.map(space => spelled(space)) else ""}"
+  expect parse_greeting(line) == if token.is_empty() { none } else { :teach(token) }
+}
+
 expect parse_teacher_command("ASK  what \t next? ") == :ask("what next?")
 
 test "any edit that the server prints reads back the same, whoever sends it" (change: Edit) {
