@@ -32,6 +32,7 @@ The owner has decided these:
 And SPEC.md is silent on these:
 - A guest or a new seat that joins during a question starts from the board.
 - One person can take several seats, or join as several guests, until the teacher locks the class.
+- A first line that reads as an HTTP request, such as `TEACH / HTTP/1.1`, closes the connection with no reply, even if that's the token.
 - A key is in lower case, and has to be given exactly. `JOIN` with a name that breaks the rules for names is `BYE bad_greeting`, with or without a key, and `DROP` with one is `ERR bad_command`.
 - A seat is connected until the server notices that its connection has ended, so one whose network has silently gone can still take part in a question.
 - A connection that's replaced or dropped gets the lines that were already on their way to it, and then its `BYE`. But if it has stopped reading and students' connections have spilled into the room that's kept for teachers, it's cut off without them, for rule 11's sake.

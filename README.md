@@ -7,7 +7,7 @@ A TCP server for teaching linked lists. It mirrors the teacher's diagram of vari
     export TEACHERS="ms-lee:$(openssl rand -hex 16)"; echo "$TEACHERS"
     tmp/main --listen 127.0.0.1:7000
 
-The teacher's token is the part after the colon. For more teachers, add more pairs with commas. Connect with any line-based client, such as `nc 127.0.0.1 7000`. Nothing is saved to disk, and the connection isn't encrypted, so use a network that you trust, or a tunnel.
+The teacher's token is the part after the colon. It may be a passphrase with spaces, but only a token of up to 1,018 bytes fits in a line. For more teachers, add more pairs with commas. Connect with any line-based client, such as `nc 127.0.0.1 7000`. Nothing is saved to disk, and the connection isn't encrypted, so use a network that you trust, or a tunnel.
 
 In this lesson, `>` marks what's typed. The server's echo of each edit and its `OK` are left out.
 
@@ -34,7 +34,7 @@ In this lesson, `>` marks what's typed. The server's echo of each edit and its `
     VAR head b                          LINK b next a
 
 ## The protocol
-Lines are UTF-8, with words separated by spaces. A client's first line is `JOIN` for a guest, `JOIN name` or `JOIN name key` for a student with a [seat](#seats), or `TEACH token`, and is answered as `SHOW` is. The reply to each command ends with `OK`, or is just `ERR reason` if the command changed nothing. Other lines can arrive between replies. `BYE reason` means that the server is closing the connection.
+Lines are UTF-8, with words separated by spaces. A client's first line is `JOIN` for a guest, `JOIN name` or `JOIN name key` for a student with a [seat](#seats), or `TEACH token`, and is answered as `SHOW` is. The token is all of the line after `TEACH`, without the whitespace around it, and has to match exactly. The reply to each command ends with `OK`, or is just `ERR reason` if the command changed nothing. Other lines can arrive between replies. `BYE reason` means that the server is closing the connection.
 
 A client keeps one diagram, and applies each edit line that it *receives*. Its own edits are echoed back when they're accepted.
 

@@ -12,11 +12,12 @@ pub type Greeting =
   | teach(token: Text)
 
 pub fn parse_greeting(line: [u8]) -> Greeting? {
-  match (try line.utf8()).words().list() {
+  text = try line.utf8()
+  if text.words_n(2) is ["TEACH", token] { return :teach(token) }
+  match text.words().list() {
     ["JOIN"] => :join
     ["JOIN", name] => :take_seat(try Name.of(name))
     ["JOIN", name, key] => :return_to_seat(try Name.of(name), key)
-    ["TEACH", token] => :teach(token)
     else => none
   }
 }

@@ -45,7 +45,7 @@ expect format_refusal(:too_many_boxes) == "ERR too_many_boxes\n"
 expect format_refusal(:too_many_variables) == "ERR too_many_variables\n"
 
 test "a greeting has to be exact" {
-  line = each("", "join", "JOIN a-b", "JOIN null k", "JOIN ann k k", "TEACH", "TEACH a b")
+  line = each("", "join", "JOIN a-b", "JOIN null k", "JOIN ann k k", "TEACH", "TEACHa b")
   expect parse_greeting(line) is none
 }
 
