@@ -3,7 +3,9 @@
 import socket
 import time
 
-from harness import BOXES, FIVE_BOXES, PORT, STUDENTS, TOKEN, Client, box, largest_diagram, running_server
+from harness import (
+    BOXES, FIVE_BOXES, PORT, STUDENTS, TOKEN, Client, box, largest_diagram, next_reply, reply_to, running_server,
+)
 
 
 def timed(what, work):
@@ -74,7 +76,7 @@ def miss_the_reveal():
     teacher.run([f"ANSWER RENAME {box(i)} {box(i + 1)}" for i in reversed(range(BOXES))])
     students = timed("taking seats", lambda: [Client(f"JOIN {box(n, 's')}") for n in range(STUDENTS)])
     submit_all(students, lambda n: [f"MOVE {box(0)} {n} {n}"])
-    greetings = ["JOIN {} {}".format(*student.latest["SEAT"]) for student in students]
+    greetings = [student.return_greeting() for student in students]
     assert len({student.latest["SEAT"][1] for student in students}) == STUDENTS
 
     def disconnect(expected):
@@ -119,20 +121,6 @@ def ask_who_is_in_class():
 
     timed("500 students' WHOs", lambda: ask_at_once(students, 1))
     timed("200 WHOs at once, which would fill several outboxes", lambda: ask_at_once(students[:1], 200))
-
-
-def reply_to(client, command, first_word):
-    client.send([command])
-    return next_reply(client, first_word)
-
-
-def next_reply(client, first_word):
-    """Returns the rest of each line of the reply that begins with this word."""
-    lines = []
-    while (word := client.read()) != "OK":
-        if word == first_word:
-            lines.append(" ".join(client.latest[word]))
-    return lines
 
 
 for lesson in (teach, submit_at_once, miss_the_reveal, ask_who_is_in_class):

@@ -8,10 +8,13 @@ import resource
 import secrets
 import socket
 import subprocess
+import sys
+import tempfile
 
 STUDENTS, BOXES, VARIABLES = 500, 200, 100
 PORT = int(os.environ["PORT"])
 TOKEN = secrets.token_hex(16)
+ONE_BOX = ["NEW a 1 0 0", "VAR head a"]
 FIVE_BOXES = (
     [f"NEW n{i} {i} 0 0" for i in range(5)] + [f"LINK n{i} next n{i + 1}" for i in range(4)] + ["VAR head n0"]
 )
@@ -32,6 +35,9 @@ class Client:
         self.lines = self.socket.makefile(encoding="utf-8")
         self.boxes, self.variables, self.latest = {}, {}, {}
         self.run([greeting])
+
+    def return_greeting(self):
+        return "JOIN {} {}".format(*self.latest["SEAT"])
 
     def close(self):
         self.lines.close()
@@ -95,6 +101,24 @@ class Client:
             self.read()
 
 
+def sign_in_and_leave():
+    Client(f"TEACH {TOKEN}").close()
+
+
+def reply_to(client, command, first_word):
+    client.send([command])
+    return next_reply(client, first_word)
+
+
+def next_reply(client, first_word):
+    """Returns the rest of each line of the reply that begins with this word."""
+    lines = []
+    while (word := client.read()) != "OK":
+        if word == first_word:
+            lines.append(" ".join(client.latest[word]))
+    return lines
+
+
 def predict(edit):
     student = Client("JOIN")
     student.run([edit, "SUBMIT"])
@@ -117,7 +141,7 @@ def largest_diagram(prefix="b"):
 
 @contextlib.contextmanager
 def running_server(files=None, memory_mb=None):
-    """Runs the server, with any limits that are given on its open files and its memory."""
+    """Runs the server, with any limits that are given on its open files and its memory. It mustn't panic."""
     _, most_files = resource.getrlimit(resource.RLIMIT_NOFILE)
     resource.setrlimit(resource.RLIMIT_NOFILE, (min(most_files, 4096), most_files))
     settings = {"TEACHERS": f"teacher:{TOKEN}"}
@@ -128,16 +152,23 @@ def running_server(files=None, memory_mb=None):
         if files:
             resource.setrlimit(resource.RLIMIT_NOFILE, (files, files))
 
+    log = tempfile.TemporaryFile("w+")
     server = subprocess.Popen(
         [os.environ["PROGRAM"], "--listen", f"127.0.0.1:{PORT}"],
         env={**os.environ, **settings},
         preexec_fn=limit_files,
         stdout=subprocess.PIPE,
+        stderr=log,
     )
     try:
         assert server.stdout.readline().startswith(b"listening")
-        yield
+        yield server
         server.terminate()
         assert server.wait(10) == 0
     finally:
         server.kill()
+        server.wait()
+        log.seek(0)
+        logged = log.read()
+        sys.stderr.write(logged)
+    assert "panic" not in logged.lower()

@@ -74,7 +74,7 @@ def dismissed_connections_stall():
 def a_full_class_returns():
     """Every seat is taken over, as after a wifi outage, and each old connection gets its goodbye."""
     old = [Client(f"JOIN s{number}") for number in range(24)]
-    new = [Client("JOIN {} {}".format(*student.latest["SEAT"])) for student in old]
+    new = [Client(student.return_greeting()) for student in old]
     assert [last_word(student) for student in old] == ["replaced"] * len(new)
     assert fill_class() == ([], "class_full")
     _teacher = Client(f"TEACH {TOKEN}")
