@@ -1,0 +1,56 @@
+#!/usr/bin/env python3
+"""Measures the memory that stalled students cost, however their lines are cut up and shared.
+
+The server gives each connection 2 MiB of half its memory, and can't go on once three quarters are
+used. So at 3 MiB each, a full class of stalled students would end the lesson.
+"""
+import pathlib
+import random
+
+from harness import ONE_BOX, TOKEN, Client, running_server
+
+STALLED, MOST_MIB_EACH, BEHIND = 16, 2.5, 1_000_000
+
+
+# These return some of a teacher's commands, and how many bytes they send each student.
+def shared_line(_):
+    return ["MOVE a 1 0"], len("MOVE a 1 0\n")
+
+
+def own_line(question_size):
+    """The lines that end a question are written for each student separately."""
+    return ["ASK " + "q" * question_size, "CANCEL"], question_size + len("ASKED \nCANCELED 0\n")
+
+
+def peak_mib(server):
+    status = pathlib.Path(f"/proc/{server.pid}/status").read_text()
+    return int(status.split("VmHWM:")[1].split()[0]) / 1024
+
+
+def mib_each(server, draw):
+    teacher = Client(f"TEACH {TOKEN}")
+    teacher.run(ONE_BOX)
+    students = [Client("JOIN", is_narrow=True) for _ in range(STALLED)]
+    before = peak_mib(server)
+
+    def fill_outboxes():
+        sent = 0
+        while sent < BEHIND:
+            steps = [draw() for _ in range(50)]
+            teacher.run([command for commands, _ in steps for command in commands])
+            sent += sum(size for _, size in steps)
+
+    # Each reads just enough for the server to start on their full outbox, which then fills again.
+    fill_outboxes()
+    for student in students:
+        student.lines.read(200_000)
+    fill_outboxes()
+    return (peak_mib(server) - before) / STALLED
+
+
+generator = random.Random(1)
+for kinds, longest in [([shared_line], 1), ([own_line], 1), ([own_line], 1020), ([shared_line, own_line], 100)]:
+    with running_server() as server:
+        used = mib_each(server, lambda: generator.choice(kinds)(generator.randint(1, longest)))
+        print([kind.__name__ for kind in kinds], longest, f"{used:.1f} MiB each", flush=True)
+        assert used < MOST_MIB_EACH
