@@ -36,6 +36,7 @@ And SPEC.md is silent on these:
 - A key is in lower case, and has to be given exactly. `JOIN` with a name that breaks the rules for names is `BYE bad_greeting`, with or without a key, and `DROP` with one is `ERR bad_command`.
 - A seat is connected until the server notices that its connection has ended, so one whose network has silently gone can still take part in a question.
 - A connection that's replaced or dropped gets the lines that were already on their way to it, and then its `BYE`. But if it has stopped reading and students' connections have spilled into the room that's kept for teachers, it's cut off without them, for rule 11's sake.
+- A student who falls 1 MiB behind leaves the class at once, though their connection may still be getting the lines before its `BYE too_slow`.
 - A `DROP` or `PRUNE` that changes the count sends every teacher the new count, and skips any older one that they hadn't had.
 - Values are compared as text, so 7 and 07 differ. Boxes and variables have separate names, and case matters.
 - A student who never submits still gets a verdict and a correction, for their copy as it stands.

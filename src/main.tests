@@ -305,8 +305,8 @@ test "a student who stops reading is dropped, and holds nobody up" {
       expect receive("bo").count("CANCELED 0") == 50
     }
 
-    expect receive("ann").ends_with("; BYE too_slow")
     expect send("teacher", "ASK who is left?") == "ASKED who is left?; COUNT 0/1; OK"
+    expect receive("ann").ends_with("; BYE too_slow")
   })
 }
 

@@ -5,28 +5,38 @@ import ./messages { Farewell }
 
 pub const max_size = 1 << 20  // A client that falls more bytes behind than this is disconnected.
 
-// A message is Frozen so that all of its receivers share one copy.
+// Messages are joined into pieces of at least this size, since a short one that's kept by itself
+// takes several times its size in memory. Every change copies the unfinished piece, so it's small.
+const piece_size = 1024
+
 pub type Outbox {
-  messages: Queue<Frozen<Text>> = Queue(),
+  pieces: Queue<Frozen<Text>> = Queue(),
+  unfinished: Text = "",
   size: Size = 0,
   farewell: Farewell? = none,  // Once there is one, nothing more is added.
 }
 
 pub fn Outbox.new() -> Outbox { Outbox {} }
 
-pub fn Outbox.visit_tables(edit self, edit visitor: Visitor) { @messages.visit(edit visitor) }
+pub fn Outbox.visit_tables(edit self, edit visitor: Visitor) { @pieces.visit(edit visitor) }
 
-pub fn Outbox.is_empty(self) -> Bool { @messages.is_empty() and @farewell is none }
+pub fn Outbox.is_empty(self) -> Bool { @size == 0 and not @is_closed() }
+
+pub fn Outbox.is_closed(self) -> Bool { @farewell is not none }
 
 pub fn Outbox.is_half_full(self) -> Bool { @size >= max_size / 2 }
 
-pub fn Outbox.add(edit self, message: Frozen<Text>) {
-  if @farewell is not none { return }
+pub fn Outbox.add(edit self, message: Str) {
+  if @is_closed() { return }
 
   // After one is dropped, the later ones would make no sense.
-  if @size + message.value.size > max_size { return @close(:too_slow) }
-  @size += message.value.size
-  @messages.push_back(message)
+  if @size + message.size > max_size { return @close(:too_slow) }
+  @size += message.size
+  @unfinished.add(message)
+  if @unfinished.size >= piece_size {
+    @unfinished.shrink_to_fit()
+    @pieces.push_back(Frozen.of(replace(edit @unfinished, "")))
+  }
 }
 
 pub fn Outbox.close(edit self, farewell: Farewell) { @farewell = farewell }
@@ -36,7 +46,9 @@ pub data Delivery { text: Text, farewell: Farewell? }
 
 pub fn Outbox.take_all(edit self) -> Delivery {
   var text = ""
-  while @messages.pop_front() is some(message) { text.add(message.value) }
+  text.reserve(@size)
+  while @pieces.pop_front() is some(piece) { text.add(piece.value) }
+  text.add(replace(edit @unfinished, ""))
 
   @size = 0
   Delivery { text, farewell: @farewell }

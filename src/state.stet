@@ -111,15 +111,16 @@ pub fn State.leave(edit self, edit tx: Tx, client: Client) {
   claim Classroom.count never called
 
   @outboxes.remove(client)
-  match client.role {
-    :teacher => @feeds.remove(client)
-    :student => {
-      id = copy @student_ids.get(client) else return
-      @student_ids.remove(client)
-      @classroom.edit_value(room => room.leave(id))
-      @schedule_counts(edit tx)
-    }
-  }
+  @feeds.remove(client)
+  @leave_class(edit tx, client)
+}
+
+// If this connection speaks for a student, their seat is away or the guest is gone.
+fn State.leave_class(edit self, edit tx: Tx, client: Client) {
+  id = copy @student_ids.get(client) else return
+  @student_ids.remove(client)
+  @classroom.edit_value(room => room.leave(id))
+  @schedule_counts(edit tx)
 }
 
 pub fn State.run_teacher(edit self, edit tx: Tx, teacher: Client, command: TeacherCommand) {
@@ -131,7 +132,7 @@ pub fn State.run_teacher(edit self, edit tx: Tx, teacher: Client, command: Teach
     :nothing => {}
     :same(events) => @tell_all(edit tx, :student, events)
     :separate(letters) => for student in @student_ids.keys() {
-      @send(edit tx, student, Frozen.of(protocol.format_events(letters[@student_ids.at(student)])))
+      @send(edit tx, student, protocol.format_events(letters[@student_ids.at(student)]))
     }
     :dropped(id) => @dismiss(edit tx, id, :dropped)
   }
@@ -165,7 +166,7 @@ pub fn State.run_student(edit self, edit tx: Tx, student: Client, command: Stude
 
 pub fn State.refuse(edit self, edit tx: Tx, client: Client, refusal: Refusal) {
   if client.role is :teacher { @tell_count(edit tx, [client], @classroom.count()) }
-  @send(edit tx, client, Frozen.of(protocol.format_refusal(refusal)))
+  @send(edit tx, client, protocol.format_refusal(refusal))
 }
 
 fn State.schedule_counts(edit self, edit tx: Tx) {
@@ -179,7 +180,7 @@ fn State.schedule_counts(edit self, edit tx: Tx) {
 fn State.tell_count(edit self, edit tx: Tx, teachers: [Client], latest: Count?) {
   for teacher in teachers {
     count = @feeds.at_to_edit(teacher).catch_up(latest) else continue
-    @send(edit tx, teacher, Frozen.of(protocol.format_events([:count(count)])))
+    @send(edit tx, teacher, protocol.format_events([:count(count)]))
   }
 }
 
@@ -188,18 +189,21 @@ fn State.clients(self, role: Role) -> List<Client> {
 }
 
 fn State.reply(edit self, edit tx: Tx, client: Client, events: [Event]) {
-  @send(edit tx, client, Frozen.of(protocol.format_reply(events)))
+  @send(edit tx, client, protocol.format_reply(events))
 }
 
 fn State.tell_all(edit self, edit tx: Tx, role: Role, events: [Event]) {
   if events.is_empty() { return }
-  message = Frozen.of(protocol.format_events(events))
+  message = protocol.format_events(events)
   for client in @clients(role) { @send(edit tx, client, message) }
 }
 
-fn State.send(edit self, edit tx: Tx, client: Client, message: Frozen<Text>) {
+fn State.send(edit self, edit tx: Tx, client: Client, message: Str) {
   @outboxes.at_to_edit(client).add(message)
   tx.wake_all(client.output_added())
+
+  // A student who is too far behind will see no more questions, however long their goodbye takes.
+  if @outboxes.at(client).is_closed() { @leave_class(edit tx, client) }
 }
 
 pub fn State.is_outbox_half_full(self, client: Client) -> Bool {
@@ -215,7 +219,7 @@ pub fn State.take_output(edit self, client: Client) -> Delivery {
   if @count_due_at(client) is some(due_at)
       and due_at <= Clock.monotonic()
       and @feeds.at_to_edit(client).catch_up(@classroom.count()) is some(count) {
-    @outboxes.at_to_edit(client).add(Frozen.of(protocol.format_events([:count(count)])))
+    @outboxes.at_to_edit(client).add(protocol.format_events([:count(count)]))
   }
 
   @outboxes.at_to_edit(client).take_all()

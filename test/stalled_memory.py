@@ -6,6 +6,7 @@ used. So at 3 MiB each, a full class of stalled students would end the lesson.
 """
 import pathlib
 import random
+from concurrent.futures import ThreadPoolExecutor
 
 from harness import ONE_BOX, TOKEN, Client, running_server
 
@@ -41,9 +42,10 @@ def mib_each(server, draw):
             sent += sum(size for _, size in steps)
 
     # Each reads just enough for the server to start on their full outbox, which then fills again.
+    # They read side by side, since each may have to wait for TCP's next retry, and those back off.
     fill_outboxes()
-    for student in students:
-        student.lines.read(200_000)
+    with ThreadPoolExecutor(STALLED) as pool:
+        list(pool.map(lambda student: student.lines.read(300_000), students))
     fill_outboxes()
     return (peak_mib(server) - before) / STALLED
 
