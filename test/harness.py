@@ -3,10 +3,12 @@
 The clients keep their diagrams with code of their own, from the lines that they're sent.
 """
 import contextlib
+import ctypes
 import os
 import resource
 import secrets
 import socket
+import struct
 import subprocess
 import sys
 import tempfile
@@ -14,6 +16,7 @@ import tempfile
 STUDENTS, BOXES, VARIABLES = 500, 200, 100
 PORT = int(os.environ["PORT"])
 TOKEN = secrets.token_hex(16)
+SO_ATTACH_FILTER = 26
 ONE_BOX = ["NEW a 1 0 0", "VAR head a"]
 FIVE_BOXES = (
     [f"NEW n{i} {i} 0 0" for i in range(5)] + [f"LINK n{i} next n{i + 1}" for i in range(4)] + ["VAR head n0"]
@@ -25,11 +28,11 @@ class Goodbye(Exception):
 
 
 class Client:
-    def __init__(self, greeting, is_narrow=False):
+    def __init__(self, greeting, is_narrow=False, receive_buffer=8192):
         self.socket = socket.socket()
         if is_narrow:  # Like a real network. The loopback would hold megabytes that haven't been read.
             self.socket.setsockopt(socket.IPPROTO_TCP, socket.TCP_MAXSEG, 1000)
-            self.socket.setsockopt(socket.SOL_SOCKET, socket.SO_RCVBUF, 8192)
+            self.socket.setsockopt(socket.SOL_SOCKET, socket.SO_RCVBUF, receive_buffer)
         self.socket.settimeout(60)
         self.socket.connect(("127.0.0.1", PORT))
         self.lines = self.socket.makefile(encoding="utf-8")
@@ -38,6 +41,11 @@ class Client:
 
     def return_greeting(self):
         return "JOIN {} {}".format(*self.latest["SEAT"])
+
+    def lose_network(self):
+        """The connection stays open, and drops every packet."""
+        drop_all = ctypes.create_string_buffer(struct.pack("HBBI", 0x06, 0, 0, 0))  # In BPF, `ret #0`.
+        self.socket.setsockopt(socket.SOL_SOCKET, SO_ATTACH_FILTER, struct.pack("HP", 1, ctypes.addressof(drop_all)))
 
     def close(self):
         self.lines.close()
