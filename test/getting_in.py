@@ -2,6 +2,7 @@
 """Runs the built server with more connections open than it has room for, most of them dead weight."""
 import asyncio
 import contextlib
+import socket
 import time
 
 from harness import ONE_BOX, PORT, TOKEN, Client, reply_to, running_server, sign_in_and_leave
@@ -81,6 +82,54 @@ def return_all_at_once(seats):
 
     asyncio.run(return_all())
 
+
+def linger(greeting):
+    """Returns a connection that has had its first reply, or been closed, and stays open."""
+    connection = socket.create_connection(("127.0.0.1", PORT), timeout=60)
+    with contextlib.suppress(ConnectionError):
+        connection.sendall(f"{greeting}\n".encode())
+        connection.recv(4096)
+    return connection
+
+
+def send_a_byte(connections):
+    for connection in connections:
+        with contextlib.suppress(ConnectionError):
+            connection.send(b"x")
+
+
+def one_student_keeps_connecting(times, has_key):
+    _teacher, ann = start_lesson(), Client("JOIN ann")
+    lingering = []
+    for number in range(1, times + 1):
+        lingering.append(linger(ann.return_greeting() if has_key else "JOIN ann"))
+        if number % 50 == 0:
+            send_a_byte(lingering)
+    for _ in range(3):
+        sign_in_and_leave()
+        time.sleep(0.2)
+        send_a_byte(lingering)
+    if not has_key:
+        ann.run(["SHOW"])
+
+
+def refusal_arrives_despite_more_input():
+    """While there's room, a refused client isn't reset for what it goes on sending."""
+    with socket.create_connection(("127.0.0.1", PORT), timeout=60) as connection:
+        connection.sendall(b"JOIN zed x\nSHOW\n")
+        for _ in range(5):
+            time.sleep(0.05)
+            connection.sendall(b"SHOW\n" * 10_000)
+        assert connection.makefile().read() == "BYE wrong_key\n"
+
+
+with running_server():
+    refusal_arrives_despite_more_input()
+
+for memory_mb, times in [(2048, 700), (512, 200)]:
+    for has_key in (False, True):
+        with running_server(files=1024, memory_mb=memory_mb):
+            one_student_keeps_connecting(times, has_key)
 
 for memory_mb, seats in [(2048, 500), (512, 120)]:
     for lesson in (return_after_an_outage, return_after_stalling, return_all_at_once):
