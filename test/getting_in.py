@@ -5,7 +5,7 @@ import contextlib
 import socket
 import time
 
-from harness import ONE_BOX, PORT, TOKEN, Client, reply_to, running_server, sign_in_and_leave
+from harness import ONE_BOX, PORT, TOKEN, Client, linger, reply_to, running_server, send_a_byte, sign_in_and_leave
 
 
 def start_lesson():
@@ -81,21 +81,6 @@ def return_all_at_once(seats):
         expect_all_here(teacher, seats)
 
     asyncio.run(return_all())
-
-
-def linger(greeting):
-    """Returns a connection that has had its first reply, or been closed, and stays open."""
-    connection = socket.create_connection(("127.0.0.1", PORT), timeout=60)
-    with contextlib.suppress(ConnectionError):
-        connection.sendall(f"{greeting}\n".encode())
-        connection.recv(4096)
-    return connection
-
-
-def send_a_byte(connections):
-    for connection in connections:
-        with contextlib.suppress(ConnectionError):
-            connection.send(b"x")
 
 
 def one_student_keeps_connecting(times, has_key):

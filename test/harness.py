@@ -113,6 +113,21 @@ def sign_in_and_leave():
     Client(f"TEACH {TOKEN}").close()
 
 
+def linger(greeting):
+    """Returns a connection that has had its first reply, or been closed, and stays open."""
+    connection = socket.create_connection(("127.0.0.1", PORT), timeout=60)
+    with contextlib.suppress(ConnectionError):
+        connection.sendall(f"{greeting}\n".encode())
+        connection.recv(4096)
+    return connection
+
+
+def send_a_byte(connections):
+    for connection in connections:
+        with contextlib.suppress(ConnectionError):
+            connection.send(b"x")
+
+
 def reply_to(client, command, first_word):
     client.send([command])
     return next_reply(client, first_word)
