@@ -11,7 +11,7 @@
 8. If I apply the edits that I'm sent, my screen is the copy that the server counts and corrects. Each teacher's is the board.
 9. The idea that the teacher is told was right is held by exactly those who predicted the answer.
 10. No diagram grows past the limits, whether it's the board, the answer or a copy.
-11. However many students have joined, a teacher can still connect. The exception is a teacher at a public address that already holds half of the machine's connections, once three quarters of them are taken.
+11. However many students have joined, and however many old, refused or stalled connections are still open, a teacher or a seat with its key gets in at the first try. When more connect at one moment than the machine has room for, some may have to try again, and all are in within ten seconds. The other exception is a public address that already holds half of the machine's connections, once three quarters of them are taken.
 12. The last count that a teacher gets before a question ends is the true final one.
 13. Losing my connection never changes my seat's copy, prediction or score, and only my key gets them back. Nobody else is ever sent that key.
 14. Asking who is in class changes nothing: no copy, prediction, score or count.
@@ -35,7 +35,7 @@ And SPEC.md is silent on these:
 - A first line that reads as an HTTP request, such as `TEACH / HTTP/1.1`, closes the connection with no reply, even if that's the token.
 - A key is in lower case, and has to be given exactly. `JOIN` with a name that breaks the rules for names is `BYE bad_greeting`, with or without a key, and `DROP` with one is `ERR bad_command`.
 - A seat is connected until the server notices that its connection has ended, so one whose network has silently gone can still take part in a question.
-- A connection that's replaced or dropped gets the lines that were already on their way to it, and then its `BYE`. But if it has stopped reading and students' connections have spilled into the room that's kept for teachers, it's cut off without them, for rule 11's sake.
+- A connection that's replaced or dropped gets the lines that were already on their way to it, and then its `BYE`, unless room is short as README.md says.
 - A student who falls 1 MiB behind leaves the class at once, though their connection may still be getting the lines before its `BYE too_slow`.
 - A `DROP` or `PRUNE` that changes the count sends every teacher the new count, and skips any older one that they hadn't had.
 - Values are compared as text, so 7 and 07 differ. Boxes and variables have separate names, and case matters.

@@ -89,6 +89,10 @@ There's room for 500 students including away seats, 200 boxes and 100 variables 
 
 A class of 500 needs a machine or container that allows 2 GiB of memory and 1,024 open files, though it uses far less memory while its clients keep up. A smaller one takes fewer students, such as 120 with 512 MiB, and keeps room for teachers.
 
+Old connections don't use that room up. One that has been refused, replaced or put out is normally given time to get its last lines and its `BYE`. But while fewer than eight connections are free, it's closed at once, and may miss them.
+
+So a class that returns in turn after an outage gets in at the first try. Only when more connect at one moment than there are free connections do some get `BYE full`, or a reset. With a full class and one teacher, 11 are free with 2 GiB, and 7 with 512 MiB. If those who are refused try again every tenth of a second, all are in within ten seconds. For 500 seats on the loopback, that took under one.
+
 That room may not help a teacher who shares a public address with the class. Once three quarters of the machine's connections are taken, a public address that holds half of them gets `BYE full`, whoever is connecting. With 2 GiB, that's from 384 connections on, so allow 3 GiB for a class of 500 at one such address. Local and private addresses have no such limit.
 
 ## Seats
@@ -145,7 +149,7 @@ The proofs are about the class's rules: what each command changes, and what each
 - The timeouts, the limit on a line, and dropping a slow client.
 - Which edits fit a diagram, the reason in an `ERR`, the numbering of ideas, and the `ASKED`, `ANSWER`, `IDEA`, `WITHDRAWN`, `SEAT` and `SUBMITTED` lines.
 - That the server allocates the same memory for a student's command whatever the answer and the classmates' guesses are, and that a `SUBMIT` takes about as long whether or not anyone agrees.
-- A small machine's limit on students, and that it keeps memory for the reveal and room for teachers and returning seats. That room can run out: when a nearly full class returns together after an outage, seats and teachers can get `BYE full` and have to try again. See REVIEWS.md.
+- A small machine's limit on students, and that it keeps memory for the reveal and room for teachers and returning seats. That includes a full class that stalls or returns after an outage, and connections that stay open after their `BYE`.
 - That partway through a correction, a copy stays within the limits and a right guess stays right.
 
 Random lessons with two teachers and three students, each a guest or a seat, check every line that's sent against a plain model, in src/model.tests. They also check a student's bytes against a twin lesson with no secrets, with and without `WHO`, and the teachers' counts against a clock. The scripts in test/ run the built server at its limits, on small machines, and against a student who times its replies.
@@ -155,4 +159,4 @@ No test reaches `BYE try_later` or the limit for one address, since both need a 
 ## The code
 - **diagram**, **structure**, **correction** and **tally** are about diagrams: editing, comparing, correcting and grouping them. The tally groups guesses by their **shape**, which is a structure written out without names or places.
 - **classroom** has the rules of a lesson, in terms of **messages**, and its part **seats** has those for who is in the class, and their scores. For its claims, **secrecy** states what they keep hidden, and **screen** what a client shows.
-- **protocol** reads and writes lines, **state** puts them in each client's **outbox**, and **talk** runs a connection. Each teacher's **count_feed** decides which counts they get, and when.
+- **protocol** reads and writes lines, **state** puts them in each client's **outbox**, and **talk** runs a connection. **slots** counts the connections, and closes those that are over. Each teacher's **count_feed** decides which counts they get, and when.

@@ -397,8 +397,12 @@ test "a student who reads nothing for a minute is dropped, even if they aren't f
   })
 }
 
-test "a shutdown doesn't wait for idle clients" {
+test "a shutdown doesn't wait for idle clients, or for one that was refused and hasn't closed" {
   with_class(() => {
+    stranger = net.connect("127.0.0.1", 8090)
+    expect Net.write(stranger, "HELLO\n") is :sent
+    wait(100ms)
+
     since = checkpoint()
     send_sigterm()
     expect since.exit_codes() == [0]

@@ -11,7 +11,8 @@ import ./outbox { Delivery, Outbox }
 import ./protocol
 
 const output_added = tasks.Notify.new()
-const room_needed = tasks.Notify.new()
+const outbox_closed = tasks.Notify.new()
+pub const room_needed = tasks.Notify.new()
 
 pub type Role = teacher | student
 
@@ -23,13 +24,14 @@ pub data Client { role: Role, number: Int }
 
 pub fn Client.output_added(self) -> tasks.Notify { output_added.derive(@number) }
 
-pub fn Client.room_needed(self) -> tasks.Notify { room_needed.derive(@number) }
+pub fn Client.outbox_closed(self) -> tasks.Notify { outbox_closed.derive(@number) }
 
 pub shared port Shared = SharedState<State>
 
 // The classroom is Frozen so that a change that only empties an outbox doesn't copy it.
 pub type State {
-  max_clients: Int,  // How many connections the machine has room for.
+  max_clients: Int,       // How many connections the machine has room for.
+  connections: Size = 0,  // This includes those that haven't signed in, and those that are closing.
   classroom: Frozen<Classroom> = Frozen.of(Classroom()),
   outboxes: Table<Client, Outbox> = Table(),
   feeds: Table<Client, CountFeed> = Table(),  // One for each teacher.
@@ -53,6 +55,15 @@ pub fn new(max_clients: Int) -> SharedState<State> {
 
 // Students can't take the machine's last few connections, or they could shut the teachers out.
 fn room_for_students(max_clients: Int) -> Int { max_clients - min(8, max_clients / 2) }
+
+pub fn State.is_room_short(self) -> Bool { @connections > room_for_students(@max_clients) }
+
+pub fn State.add_connection(edit self, edit tx: Tx) {
+  @connections += 1
+  if @is_room_short() { tx.wake_all(room_needed) }
+}
+
+pub fn State.remove_connection(edit self) { @connections -= 1 }
 
 // A teacher is never turned away.
 pub fn State.join(edit self, edit tx: Tx, entrant: Entrant) -> Client fails Farewell {
@@ -81,10 +92,6 @@ fn State.admit_student(edit self, edit tx: Tx, arrival: Arrival) -> Client fails
   @dismiss(edit tx, id, :replaced)
   @outboxes.put(student, Outbox())
   @student_ids.put(student, id)
-  for other in @outboxes.keys_where((client, _) => @is_in_the_way(client)) {
-    tx.wake_all(other.room_needed())
-  }
-
   @schedule_counts(edit tx)
   @reply(edit tx, student, @classroom.welcome(id))
   student
@@ -96,15 +103,8 @@ fn State.dismiss(edit self, edit tx: Tx, id: Int, farewell: Farewell) {
     @student_ids.remove(client)
     @outboxes.at_to_edit(client).close(farewell)
     tx.wake_all(client.output_added())
+    tx.wake_all(client.outbox_closed())
   }
-}
-
-// Whether a connection that was dismissed is still open, in room that's kept for teachers.
-pub fn State.is_in_the_way(self, client: Client) -> Bool {
-  student_connections = @outboxes.size() - @feeds.size()
-  student_connections > room_for_students(@max_clients)
-    and client.role is :student
-    and not @student_ids.has(client)
 }
 
 pub fn State.leave(edit self, edit tx: Tx, client: Client) {
@@ -203,8 +203,13 @@ fn State.send(edit self, edit tx: Tx, client: Client, message: Str) {
   tx.wake_all(client.output_added())
 
   // A student who is too far behind will see no more questions, however long their goodbye takes.
-  if @outboxes.at(client).is_closed() { @leave_class(edit tx, client) }
+  if @is_outbox_closed(client) {
+    @leave_class(edit tx, client)
+    tx.wake_all(client.outbox_closed())
+  }
 }
+
+pub fn State.is_outbox_closed(self, client: Client) -> Bool { @outboxes.at(client).is_closed() }
 
 pub fn State.is_outbox_half_full(self, client: Client) -> Bool {
   @outboxes.at(client).is_half_full()

@@ -28,4 +28,14 @@ test "an away seat keeps its place on a small machine" {
   }
 }
 
+test "room is short while fewer than eight connections are free" {
+  var server = State(20), tx = Tx.for_test()
+  for _ in 0..12 { server.add_connection(edit tx) }
+  expect not server.is_room_short()
+  server.add_connection(edit tx)
+  expect server.is_room_short()
+  server.remove_connection()
+  expect not server.is_room_short()
+}
+
 expect room_for_students(8) == 4

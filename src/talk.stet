@@ -9,6 +9,7 @@ import server/listener
 import ./messages { Refusal }
 import ./outbox
 import ./protocol
+import ./slots
 import ./state { Client, Entrant, Shared, State }
 
 const max_line_size = 1024
@@ -33,6 +34,16 @@ fn leave(client: Client) {
 }
 
 pub fn handle_connection(edit connection: listener.Connection, teachers: config.Tokens) {
+  _slot = slots.take_slot()
+  attend(edit connection, teachers) catch reason {
+    if reason is :aborted | :draining { fail reason }
+    return slots.hang_up(edit connection, goodbye_for(reason))
+  }
+
+  slots.hang_up(edit connection)
+}
+
+fn attend(edit connection: listener.Connection, teachers: config.Tokens) {
   // The role that a greeting gave is the one that every later line is run with.
   claim before State.join(_, _, joined) { sign_in returned some(joined) }
   claim before run_line(_, _, sender, _) { State.join returned sender }
@@ -53,12 +64,11 @@ pub fn handle_connection(edit connection: listener.Connection, teachers: config.
   )
 }
 
-// A connection that was replaced or dropped can be stuck in a write for minutes, and one student
-// could fill the machine with those.
+// A connection that's being put out can be stuck in a write for minutes.
 fn wait_until_in_the_way(client: Client) {
-  _ = client.room_needed()
-    .wait_until(forever, () => shared_state.read(Shared, state => state.is_in_the_way(client)))
-  _ = tasks.sleep(reply_delay * 2)  // One that isn't stuck has said goodbye by then.
+  _ = client.outbox_closed()
+    .wait_until(forever, () => shared_state.read(Shared, state => state.is_outbox_closed(client)))
+  slots.wait_until_needed()
 }
 
 fn converse(edit connection: listener.Connection, client: Client) {
@@ -180,13 +190,16 @@ fn run_line(edit state: State, edit tx: Tx, client: Client, line: [u8]) fails Re
   }
 }
 
-// The listener calls this whenever a connection ends, unless handle_connection returned normally.
+table goodbye_for(reason: listener.EndReason) -> Str {
+  :full                              => "BYE full\n"
+  :too_long                          => "BYE line_too_long\n"
+  :draining                          => "BYE shutting_down\n"
+  :idle                              => "BYE idle\n"
+  :stopped(_) or :closed or :aborted => ""
+}
+
+// The listener calls this for a client that it has no room for, and if handle_connection fails.
 pub fn send_goodbye(socket: net.Conn, reason: listener.EndReason) {
-  match reason {
-    :full => _ = Net.write(socket, "BYE full\n")
-    :too_long => _ = Net.write(socket, "BYE line_too_long\n")
-    :draining => _ = Net.write(socket, "BYE shutting_down\n")
-    :idle => _ = Net.write(socket, "BYE idle\n")
-    :stopped(_) | :closed | :aborted => {}
-  }
+  goodbye = goodbye_for(reason)
+  if not goodbye.is_empty() { _ = Net.write(socket, goodbye) }
 }
