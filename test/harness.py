@@ -16,7 +16,7 @@ import tempfile
 STUDENTS, BOXES, VARIABLES = 500, 200, 100
 PORT = int(os.environ["PORT"])
 TOKEN = secrets.token_hex(16)
-SO_ATTACH_FILTER = 26
+SO_ATTACH_FILTER, SO_DETACH_FILTER = 26, 27
 ONE_BOX = ["NEW a 1 0 0", "VAR head a"]
 FIVE_BOXES = (
     [f"NEW n{i} {i} 0 0" for i in range(5)] + [f"LINK n{i} next n{i + 1}" for i in range(4)] + ["VAR head n0"]
@@ -46,6 +46,9 @@ class Client:
         """The connection stays open, and drops every packet."""
         drop_all = ctypes.create_string_buffer(struct.pack("HBBI", 0x06, 0, 0, 0))  # In BPF, `ret #0`.
         self.socket.setsockopt(socket.SOL_SOCKET, SO_ATTACH_FILTER, struct.pack("HP", 1, ctypes.addressof(drop_all)))
+
+    def regain_network(self):
+        self.socket.setsockopt(socket.SOL_SOCKET, SO_DETACH_FILTER, 0)
 
     def close(self):
         self.lines.close()
