@@ -34,8 +34,9 @@ And SPEC.md is silent on these:
 - One person can take several seats, or join as several guests, until the teacher locks the class.
 - A first line that reads as an HTTP request, such as `TEACH / HTTP/1.1`, closes the connection with no reply, even if that's the token.
 - A key is in lower case, and has to be given exactly. `JOIN` with a name that breaks the rules for names is `BYE bad_greeting`, with or without a key, and `DROP` with one is `ERR bad_command`.
-- A seat is connected until the server notices that its connection has ended, so one whose network has silently gone can still take part in a question.
+- A seat is connected until the server notices that its connection has ended, so one whose network has silently gone can still take part in a question that's open before then.
 - A connection that's replaced or dropped gets the lines that were already on their way to it, and then its `BYE`, unless room is short as README.md says.
+- A client that's far behind and takes its lines in steps that are over half a minute apart may be taken for one that has stopped.
 - A student who falls 1 MiB behind leaves the class at once, though their connection may still be getting the lines before its `BYE too_slow`.
 - A `DROP` or `PRUNE` that changes the count sends every teacher the new count, and skips any older one that they hadn't had.
 - Values are compared as text, so 7 and 07 differ. Boxes and variables have separate names, and case matters.
@@ -47,5 +48,5 @@ And SPEC.md is silent on these:
 - A correction removes before it adds, so it stays within a diagram's limits. When two boxes have to trade names, one is briefly called `spare1`, or the next such name that's free.
 - Teachers may be connected several times, and all share one board and one question. Students can't take the last eight connections that the machine has room for, or the last half if that's fewer, and get `BYE class_full` instead. Away seats count toward that lower limit too.
 - Once a client has signed in, a line that isn't a command gets an error and doesn't close the connection, so that a typo doesn't cost a student their guess.
-- A client that has signed in may be silent for any time, but only for a minute before that or partway through a line. Each piece of a line starts that minute again. One that falls 1 MiB behind, or reads nothing for a minute once the network's buffers are full, is disconnected.
+- A client that has signed in may be silent for any time, but only for a minute before that or partway through a line. Each piece of a line starts that minute again.
 - Runs of ASCII whitespace in a question become one space. Control characters are refused in questions and values.

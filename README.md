@@ -85,6 +85,8 @@ Counts that students cause reach each teacher at least half a second apart, and 
 
 The reply to a student's command is held for 5 ms. Commands that are sent together share that delay, and nobody else waits for it.
 
+A client that only listens may do so for any time. One whose machine has taken nothing that was sent to it for a minute is disconnected, within 15 seconds more, and so is one that falls 1 MiB behind. A seat is then away, and a guest is gone. While nothing is being sent to a client, it takes up to 200 seconds to notice that its network has gone.
+
 There's room for 500 students including away seats, 200 boxes and 100 variables in a diagram, and 1,024 bytes in a client's line. The server's `ASKED` and `COUNT` lines can be longer. With all of those at their limits, a `RECAP` took about 2 ms of work, any other command of a student's about 1 ms at most, and a reveal 0.6 s, during which other clients wait.
 
 A class of 500 needs a machine or container that allows 2 GiB of memory and 1,024 open files, though it uses far less memory while its clients keep up. A smaller one takes fewer students, such as 120 with 512 MiB, and keeps room for teachers.
@@ -120,7 +122,7 @@ The second row's 32% didn't repeat: 320 more lessons gave 20% and 18%.
 **The limit** shows with more patience. Given 18 seconds, the bursts and the second connection's `JOIN` each found the classmate's value the slowest in 7 of 15 lessons, and longer would do better. A shared guess adds about 20 ns to each `SUBMIT` in a burst, and about 2 us to the `JOIN`'s 110 us. Both ways also show roughly how many have submitted.
 
 ## What's proved
-The proofs are about the class's rules: what each command changes, and what each client is to be told. Apart from the last two items, they don't cover connections or the text of a line, which are [only tested](#whats-only-tested). They hold for every input, but don't rule out a crash. In them, a student is connected until the server notices that they aren't, which can take many minutes if their network has gone.
+The proofs are about the class's rules: what each command changes, and what each client is to be told. Apart from the last two items, they don't cover connections or the text of a line, which are [only tested](#whats-only-tested). They hold for every input, but don't rule out a crash. In them, a student is connected until the server notices that they aren't, which takes over a minute if their network has gone.
 - **Grouping.** Two submitted predictions are one idea exactly when they have the same variables, every path such as `head.next.prev` finds the same value in both, and two paths that meet in one also meet in the other.
 - **Counting.** Each student who has submitted is counted once, for their copy as it stands, and nobody else holds an idea. The 8 in `COUNT 5/8` is the number who are connected or have submitted. While a question is open, `SUBMIT` makes a copy a prediction, and any accepted edit or `RESET` withdraws it.
 - **Corrections.** At a reveal, every student has a true verdict, and edits that take their copy exactly to the answer, including names and places.
@@ -146,17 +148,17 @@ The proofs are about the class's rules: what each command changes, and what each
 - Which connection speaks for a seat: that the seat is away once that ends, and that nothing more is run from one that was replaced or dropped.
 - That each seat gets a fresh key, which no teacher is sent and no `WHO` has.
 - The order of `WHO`'s lines, and the ideas in a teacher's.
-- The timeouts, the limit on a line, and dropping a slow client.
+- The timeouts, the limit on a line, noticing a lost network, and dropping a slow client before it costs too much memory.
 - Which edits fit a diagram, the reason in an `ERR`, the numbering of ideas, and the `ASKED`, `ANSWER`, `IDEA`, `WITHDRAWN`, `SEAT` and `SUBMITTED` lines.
 - That the server allocates the same memory for a student's command whatever the answer and the classmates' guesses are, and that a `SUBMIT` takes about as long whether or not anyone agrees.
 - A small machine's limit on students, and that it keeps memory for the reveal and room for teachers and returning seats. That includes a full class that stalls or returns after an outage, and connections that stay open after their `BYE`.
 - That partway through a correction, a copy stays within the limits and a right guess stays right.
 
-Random lessons with two teachers and three students, each a guest or a seat, check every line that's sent against a plain model, in src/model.tests. They also check a student's bytes against a twin lesson with no secrets, with and without `WHO`, and the teachers' counts against a clock. The scripts in test/ run the built server at its limits, on small machines, and against a student who times its replies.
+Random lessons with two teachers and three students, each a guest or a seat, check every line that's sent against a plain model, in src/model.tests. They also check a student's bytes against a twin lesson with no secrets, with and without `WHO`, and the teachers' counts against a clock. The scripts in test/ run the built server at its limits, on small machines, and against a student who times its replies. Those in slow/ take minutes, and are run by hand. Only they wait out the minute for a lost network.
 
 No test reaches `BYE try_later` or the limit for one address, since both need a public address.
 
 ## The code
 - **diagram**, **structure**, **correction** and **tally** are about diagrams: editing, comparing, correcting and grouping them. The tally groups guesses by their **shape**, which is a structure written out without names or places.
 - **classroom** has the rules of a lesson, in terms of **messages**, and its part **seats** has those for who is in the class, and their scores. For its claims, **secrecy** states what they keep hidden, and **screen** what a client shows.
-- **protocol** reads and writes lines, **state** puts them in each client's **outbox**, and **talk** runs a connection. **slots** counts the connections, and closes those that are over. Each teacher's **count_feed** decides which counts they get, and when.
+- **protocol** reads and writes lines, **state** puts them in each client's **outbox**, and **talk** runs a connection. **slots** counts the connections, and closes those that are over. **uptake** tells when a client has stopped taking what it's sent. Each teacher's **count_feed** decides which counts they get, and when.

@@ -36,7 +36,7 @@ class Student:
         with contextlib.suppress(BlockingIOError, ConnectionError):
             if self.habit == "talks_but_is_deaf":
                 self.client.send(["WHO"])
-            elif self.habit == "trickles":
+            if self.habit == "trickles":
                 if second % 5 == 0:
                     self.client.socket.recv(4096)
             elif self.habit != "stalls" or second < FIRST_BURST_AT:

@@ -11,11 +11,18 @@ import ./outbox
 import ./protocol
 import ./slots
 import ./state { Client, Entrant, Shared, State }
+import ./uptake { Uptake }
 
 const max_line_size = 1024
 
 // How long a student's reply is held. It's several times what their slowest command takes.
 const reply_delay = 5ms
+
+// A client that takes nothing for a minute is disconnected. This allows for the time between looks.
+const max_stall = 65s
+
+// A long write would hide a slow client's progress from Uptake.
+const max_write_size = 16 << 10
 
 const no_event = tasks.Notify.new()
 
@@ -58,10 +65,21 @@ fn attend(edit connection: listener.Connection, teachers: config.Tokens) {
   // A student may only listen for a whole lesson. TCP keepalive drops a dead one.
   connection.read_timeout = connection.idle_timeout
   connection.idle_timeout = forever
+  socket = copy connection.socket
   tasks.cancel_when(
     () => converse(edit connection, member.client),
-    () => wait_until_in_the_way(client),
+    () => tasks.cancel_when(() => wait_until_in_the_way(client), () => reset_if_stalled(socket)),
   )
+}
+
+// The listener only notices a client that takes nothing once a write to it is stuck, and TCP sends
+// no keepalive while there's something to acknowledge.
+fn reset_if_stalled(socket: net.ConnId) {
+  var progress = Uptake(Clock.monotonic())
+  while tasks.sleep(1s) is :woke {
+    stall = progress.look(Clock.monotonic(), Net.bytes_written(socket), Net.unacked_bytes(socket))
+    if stall >= max_stall { return net.reset(socket) }
+  }
 }
 
 // A connection that's being put out can be stuck in a write for minutes.
@@ -74,7 +92,7 @@ fn wait_until_in_the_way(client: Client) {
 fn converse(edit connection: listener.Connection, client: Client) {
   loop {
     delivery = shared_state.change(Shared, (state, _) => state.take_output(client))
-    connection.send(delivery.text)
+    for piece in delivery.text.bytes.chunks(max_write_size) { connection.send(piece) }
     if delivery.farewell is some(farewell) {
       return connection.send(protocol.format_farewell(farewell))
     }
