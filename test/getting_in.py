@@ -108,6 +108,27 @@ def refusal_arrives_despite_more_input():
         assert connection.makefile().read() == "BYE wrong_key\n"
 
 
+def lost_teachers_fill_the_machine():
+    """A teacher with bad wifi reconnects until no connection is free, while the lesson goes on."""
+    teacher = start_lesson()
+    students = [Client(f"JOIN s{number}") for number in range(120)]
+    lost = [Client(f"TEACH {TOKEN}") for _ in range(7)]
+    for client in lost:
+        client.lose_network()
+    teacher.run(["MOVE a 1 0"])
+
+    async def come_in():
+        for greeting in (students[0].return_greeting(), f"TEACH {TOKEN}"):
+            (await keep_trying(greeting)).close()
+
+    asyncio.run(asyncio.wait_for(come_in(), 10))
+    for client in [teacher] + students[1:]:
+        client.run(["SHOW"])
+
+
+with running_server(files=1024, memory_mb=512):
+    lost_teachers_fill_the_machine()
+
 with running_server():
     refusal_arrives_despite_more_input()
 
