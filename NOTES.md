@@ -1,5 +1,8 @@
 # Notes
 
+## Open question
+**When teachers' connections fill the machine, should a new one put out an old one?** It takes eight of them with a full class on 512 MiB, or twelve on 2 GiB. Rule 11 wants the newcomer in at the first try, but a teacher whose network has gone looks like one who only listens, who may stay for any time. So nobody is put out on a guess, and teachers and returning seats get `BYE full` until a lost connection is noticed. That's about five seconds after something is sent to it, or up to 200 if nothing is. Putting out the oldest would let them in at once, but could cut off a working teacher or a projector.
+
 ## Rules that must always hold
 1. My prediction is counted with yours exactly when the same variables reach the same values with the same sharing, whatever we called our boxes and wherever we put them.
 2. The edits that I get at the reveal bring my copy exactly to the teacher's diagram.
@@ -11,7 +14,7 @@
 8. If I apply the edits that I'm sent, my screen is the copy that the server counts and corrects. Each teacher's is the board.
 9. The idea that the teacher is told was right is held by exactly those who predicted the answer.
 10. No diagram grows past the limits, whether it's the board, the answer or a copy.
-11. However many students have joined, and however many old, refused or stalled connections are still open, a teacher or a seat with its key gets in at the first try. When more connect at one moment than the machine has room for, some may have to try again, and all are in within ten seconds. The other exception is a public address that already holds half of the machine's connections, once three quarters of them are taken.
+11. However many students have joined, and however many old, refused or stalled connections are still open, a teacher or a seat with its key gets in at the first try. When more connect at one moment than the machine has room for, some may have to try again, and all are in within ten seconds. The other exceptions are a public address that already holds half of the machine's connections, once three quarters of them are taken, and the open question above.
 12. The last count that a teacher gets before a question ends is the true final one.
 13. Losing my connection never changes my seat's copy, prediction or score, and only my key gets them back. Nobody else is ever sent that key.
 14. Asking who is in class changes nothing: no copy, prediction, score or count.

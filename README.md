@@ -93,7 +93,9 @@ A class of 500 needs a machine or container that allows 2 GiB of memory and 1,02
 
 Old connections don't use that room up. One that has been refused, replaced or put out is normally given time to get its last lines and its `BYE`. But while fewer than eight connections are free, it's closed at once, and may miss them.
 
-So a class that returns in turn after an outage gets in at the first try. Only when more connect at one moment than there are free connections do some get `BYE full`, or a reset. With a full class and one teacher, 11 are free with 2 GiB, and 7 with 512 MiB. If those who are refused try again every tenth of a second, all are in within ten seconds. For 500 seats on the loopback, that took under one.
+A teacher's new connection doesn't replace their old one, which keeps its room until it's noticed to have gone. If teachers' connections take all that the students leave, newcomers get `BYE full`. While that lasts, any client that has taken nothing for about five seconds is disconnected.
+
+Otherwise, a class that returns in turn after an outage gets in at the first try. Only when more connect at one moment than there are free connections do some get `BYE full`, or a reset. With a full class and one teacher, 11 are free with 2 GiB, and 7 with 512 MiB. If those who are refused try again every tenth of a second, all are in within ten seconds. For 500 seats on the loopback, that took under one.
 
 That room may not help a teacher who shares a public address with the class. Once three quarters of the machine's connections are taken, a public address that holds half of them gets `BYE full`, whoever is connecting. With 2 GiB, that's from 384 connections on, so allow 3 GiB for a class of 500 at one such address. Local and private addresses have no such limit.
 

@@ -58,6 +58,9 @@ fn room_for_students(max_clients: Int) -> Int { max_clients - min(8, max_clients
 
 pub fn State.is_room_short(self) -> Bool { @connections > room_for_students(@max_clients) }
 
+// Only clients that have signed in count here, so that a stranger can't make the machine seem full.
+pub fn State.is_full(self) -> Bool { @outboxes.size() >= @max_clients }
+
 pub fn State.add_connection(edit self, edit tx: Tx) {
   @connections += 1
   if @is_room_short() { tx.wake_all(room_needed) }

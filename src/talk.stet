@@ -20,6 +20,7 @@ const reply_delay = 5ms
 
 // A client that takes nothing for a minute is disconnected. This allows for the time between looks.
 const max_stall = 65s
+const max_stall_when_full = 5s  // Then it's keeping others out.
 
 // A long write would hide a slow client's progress from Uptake.
 const max_write_size = 16 << 10
@@ -78,7 +79,9 @@ fn reset_if_stalled(socket: net.ConnId) {
   var progress = Uptake(Clock.monotonic())
   while tasks.sleep(1s) is :woke {
     stall = progress.look(Clock.monotonic(), Net.bytes_written(socket), Net.unacked_bytes(socket))
-    if stall >= max_stall { return net.reset(socket) }
+    is_full = shared_state.read(Shared, state => state.is_full())
+    limit = if is_full { max_stall_when_full } else { max_stall }
+    if stall >= limit { return net.reset(socket) }
   }
 }
 
