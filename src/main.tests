@@ -310,6 +310,19 @@ test "a student who stops reading is dropped, and holds nobody up" {
   })
 }
 
+test "a student who reads a little now and then is dropped at 1 MiB behind too" {
+  with_server(() => {
+    var teacher = Wire("TEACH {token}"), student = Wire("JOIN")
+    fifty_kilobytes = List.filled(50, "ASK {"?".repeat(1000)}; CANCEL").join("; ")
+    for _ in 0..18 { _ = teacher.run(fifty_kilobytes) }
+    for _ in 0..400 { expect student.next_line(Clock.monotonic() + 1s) is not none }
+    expect teacher.run("WHO") == "GUESTS 1; OK"
+
+    for _ in 0..10 { _ = teacher.run(fifty_kilobytes) }
+    expect teacher.run("WHO") == "GUESTS 0; OK"
+  })
+}
+
 test "a student who floods the server and reads no replies holds nobody up" {
   with_class(() => {
     _ = write_bytes("ann", "SHOW\n".repeat(5000), 0s)
