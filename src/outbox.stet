@@ -5,9 +5,13 @@ import ./messages { Farewell }
 
 pub const max_size = 1 << 20  // A client that falls more bytes behind than this is disconnected.
 
-// Messages are joined into pieces of at least this size, since a short one that's kept by itself
-// takes several times its size in memory. Every change copies the unfinished piece, so it's small.
+// Messages are kept in pieces of about this size, since a short one that's kept by itself takes
+// several times its size in memory. Every change copies the unfinished piece, so it's small.
 const piece_size = 1024
+
+// What has been taken no longer counts toward max_size. A long write would also hide a slow
+// client's progress from Uptake.
+const delivery_size = 16 << 10
 
 pub type Outbox {
   pieces: Queue<Frozen<Text>> = Queue(),
@@ -32,24 +36,29 @@ pub fn Outbox.add(edit self, message: Str) {
   // After one is dropped, the later ones would make no sense.
   if @size + message.size > max_size { return @close(:too_slow) }
   @size += message.size
-  @unfinished.add(message)
-  if @unfinished.size >= piece_size {
-    @unfinished.shrink_to_fit()
-    @pieces.push_back(Frozen.of(replace(edit @unfinished, "")))
+  var rest = message
+  while not rest.is_empty() {
+    part = rest.first_bytes(piece_size)
+    rest = rest[part.size..]
+    @unfinished.add(part)
+    if @unfinished.size >= piece_size {
+      @unfinished.shrink_to_fit()
+      @pieces.push_back(Frozen.of(replace(edit @unfinished, "")))
+    }
   }
 }
 
 pub fn Outbox.close(edit self, farewell: Farewell) { @farewell = farewell }
 
-// If there's a farewell, the connection ends with it after this text.
-pub data Delivery { text: Text, farewell: Farewell? }
+// If there's more, the text may stop partway through a line. If there's a farewell, the connection
+// ends with it once there's no more.
+pub data Delivery { text: Text, has_more: Bool, farewell: Farewell? }
 
-pub fn Outbox.take_all(edit self) -> Delivery {
+pub fn Outbox.take_some(edit self) -> Delivery {
   var text = ""
-  text.reserve(@size)
-  while @pieces.pop_front() is some(piece) { text.add(piece.value) }
-  text.add(replace(edit @unfinished, ""))
+  while text.size < delivery_size and @pieces.pop_front() is some(piece) { text.add(piece.value) }
+  if @pieces.is_empty() { text.add(replace(edit @unfinished, "")) }
 
-  @size = 0
-  Delivery { text, farewell: @farewell }
+  @size -= text.size
+  Delivery { text, has_more: @size > 0, farewell: @farewell }
 }

@@ -1,11 +1,22 @@
+fn Outbox.take_all(edit self) -> Delivery {
+  var text = ""
+  loop {
+    delivery = @take_some()
+    expect delivery.text.size <= 20_000
+    text.add(delivery.text)
+    if not delivery.has_more { return Delivery { ..delivery, text } }
+  }
+}
+
 test "an outbox that overflows ends with the last message that fit, and never skips one" {
   var outbox = Outbox()
   outbox.add("a".repeat(max_size))
-  expect outbox.take_all() == Delivery { text: "a".repeat(max_size), farewell: none }
+  expect outbox.take_all()
+    == Delivery { text: "a".repeat(max_size), has_more: false, farewell: none }
   expect outbox.is_empty()
 
   for text in ["b", "c".repeat(max_size), "d"] { outbox.add(text) }
-  expect outbox.take_all() == Delivery { text: "b", farewell: :too_slow }
+  expect outbox.take_all() == Delivery { text: "b", has_more: false, farewell: :too_slow }
 }
 
 test "a client may fall 1 MiB behind, and not a byte more" {
@@ -20,7 +31,8 @@ test "messages of any sizes come out whole and in order" (batches: [[(Text, u8)]
   for batch in batches {
     messages = batch.map(((text, times)) => text.first_bytes(20).repeat(times))
     for message in messages { outbox.add(message) }
-    expect outbox.take_all() == Delivery { text: messages.join(""), farewell: none }
+    expect outbox.take_all()
+      == Delivery { text: messages.join(""), has_more: false, farewell: none }
     expect outbox.is_empty()
   }
 }

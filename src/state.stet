@@ -230,5 +230,5 @@ pub fn State.take_output(edit self, client: Client) -> Delivery {
     @outboxes.at_to_edit(client).add(protocol.format_events([:count(count)]))
   }
 
-  @outboxes.at_to_edit(client).take_all()
+  @outboxes.at_to_edit(client).take_some()
 }

@@ -22,15 +22,12 @@ const reply_delay = 5ms
 const max_stall = 65s
 const max_stall_when_full = 5s  // Then it's keeping others out.
 
-// A long write would hide a slow client's progress from Uptake.
-const max_write_size = 16 << 10
-
 const no_event = tasks.Notify.new()
 
 pub const options: listener.Options = listener.Options {
   shutdown_timeout: 4s,
   files_per_connection: 0,
-  // A slow client's outbox can fill again while all that it held before is still being sent.
+  // A full outbox takes a little over its size, and a student has a copy and a recap besides.
   memory_per_connection: 2 * outbox.max_size,
 }
 
@@ -95,7 +92,8 @@ fn wait_until_in_the_way(client: Client) {
 fn converse(edit connection: listener.Connection, client: Client) {
   loop {
     delivery = shared_state.change(Shared, (state, _) => state.take_output(client))
-    for piece in delivery.text.bytes.chunks(max_write_size) { connection.send(piece) }
+    connection.send(delivery.text)
+    if delivery.has_more { continue }
     if delivery.farewell is some(farewell) {
       return connection.send(protocol.format_farewell(farewell))
     }

@@ -104,12 +104,14 @@ def students_hold_all_they_can():
             attentive.take_correction()
             assert (attentive.boxes, attentive.variables) == (teacher.boxes, teacher.variables)
 
-    # Each reads just enough for the server to start on their full outbox, which then fills again.
+    # Each reads a little, which doesn't buy them room for a second megabyte.
     reveal_a_megabyte()
     for student in stalled:
         student.wait_for("REVEALED")
-    reveal_a_megabyte()
+    teacher.run(["SHOW"])
     assert teacher.latest["COUNT"] == [f"0/{len(stalled) + 1}"]
+    reveal_a_megabyte()
+    assert teacher.latest["COUNT"] == ["0/1"]
 
 
 for limits in [{"files": n} for n in (128, 256, 512)] + [{"memory_mb": n} for n in (64, 128, 250, 2000)]:

@@ -1,8 +1,7 @@
 #!/usr/bin/env python3
 """Measures the memory that stalled students cost, however their lines are cut up and shared.
 
-The server gives each connection 2 MiB of half its memory, and can't go on once three quarters are
-used. So at 3 MiB each, a full class of stalled students would end the lesson.
+The server counts on 2 MiB for each connection when it works out how many it has room for.
 """
 import pathlib
 import random
@@ -10,7 +9,7 @@ from concurrent.futures import ThreadPoolExecutor
 
 from harness import ONE_BOX, TOKEN, Client, running_server
 
-STALLED, MOST_MIB_EACH, BEHIND = 16, 2.5, 1_000_000
+STALLED, MOST_MIB_EACH, BEHIND = 16, 2, 1_000_000
 
 
 # These return some of a teacher's commands, and how many bytes they send each student.
@@ -41,7 +40,7 @@ def mib_each(server, draw):
             teacher.run([command for commands, _ in steps for command in commands])
             sent += sum(size for _, size in steps)
 
-    # Each reads just enough for the server to start on their full outbox, which then fills again.
+    # Each reads enough for the server to start on their full outbox, which then fills again.
     # They read side by side, since each may have to wait for TCP's next retry, and those back off.
     fill_outboxes()
     with ThreadPoolExecutor(STALLED) as pool:
