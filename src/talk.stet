@@ -39,6 +39,10 @@ fn leave(client: Client) {
 }
 
 pub fn handle_connection(edit connection: listener.Connection, teachers: config.Tokens) {
+  // The role that a greeting gave is the one that every later line is run with.
+  claim before State.join(_, _, joined) { sign_in returned some(joined) }
+  claim before run_line(_, _, sender, _) { State.join returned sender }
+
   _slot = slots.take_slot()
   attend(edit connection, teachers) catch reason {
     if reason is :aborted | :draining { fail reason }
@@ -49,10 +53,6 @@ pub fn handle_connection(edit connection: listener.Connection, teachers: config.
 }
 
 fn attend(edit connection: listener.Connection, teachers: config.Tokens) {
-  // The role that a greeting gave is the one that every later line is run with.
-  claim before State.join(_, _, joined) { sign_in returned some(joined) }
-  claim before run_line(_, _, sender, _) { State.join returned sender }
-
   entrant = sign_in(edit connection, teachers) else return
   client = shared_state.change(Shared, (state, tx) => state.join(edit tx, entrant)) catch farewell {
     return connection.send(protocol.format_farewell(farewell))
