@@ -1,12 +1,9 @@
 # Notes
 
-## Open question
-**When teachers' connections fill the machine, should a new one put out an old one?** It takes eight of them with a full class on 512 MiB, or twelve on 2 GiB. Rule 11 wants the newcomer in at the first try, but a teacher whose network has gone looks like one who only listens, who may stay for any time. So nobody is put out on a guess, and teachers and returning seats get `BYE full` until a lost connection is noticed. That's about five seconds after something is sent to it, or up to 200 if nothing is. Putting out the oldest would let them in at once, but could cut off a working teacher or a projector.
-
 ## Rules that must always hold
 1. My prediction is counted with yours exactly when the same variables reach the same values with the same sharing, whatever we called our boxes and wherever we put them.
 2. The edits that I get at the reveal bring my copy exactly to the teacher's diagram.
-3. Before the reveal, nothing that I'm sent depends on the answer or on a classmate's guess.
+3. Before the reveal, nothing that I'm sent depends on the answer or on a classmate's guess. So my `WHO` has no ideas, not even my own, since the numbers would show who agrees with whom, and who had an idea first.
 4. The teacher's count has each submitted prediction once, as it stands now, however often its student reconnects.
 5. Only the teacher changes the board, and between questions everyone's copy is the board.
 6. No arrow points to a box that isn't there.
@@ -14,11 +11,13 @@
 8. If I apply the edits that I'm sent, my screen is the copy that the server counts and corrects. Each teacher's is the board.
 9. The idea that the teacher is told was right is held by exactly those who predicted the answer.
 10. No diagram grows past the limits, whether it's the board, the answer or a copy.
-11. However many students have joined, and however many old, refused or stalled connections are still open, a teacher or a seat with its key gets in at the first try. When more connect at one moment than the machine has room for, some may have to try again, and all are in within ten seconds. The other exceptions are a public address that already holds half of the machine's connections, once three quarters of them are taken, and the open question above.
+11. However many students have joined, and however many old, refused or stalled connections are still open, a teacher or a seat with its key gets in at the first try. There are three exceptions:
+    - When more connect at one moment than the machine has room for, some may have to try again. All are in within ten seconds.
+    - A public address is refused if it already holds half of the machine's connections, once three quarters of them are taken.
+    - When teachers' own connections fill the machine, newcomers are refused until a lost one is noticed. The owner has decided that no teacher is put out on a guess, since one whose network has gone looks like a projector that only listens.
 12. The last count that a teacher gets before a question ends is the true final one.
-13. Losing my connection never changes my seat's copy, prediction or score, and only my key gets them back. Nobody else is ever sent that key.
-14. Asking who is in class changes nothing: no copy, prediction, score or count.
-15. The list of who is in class has every seat exactly once, with its true score, and never has a key.
+13. Losing my connection never changes my seat's copy, prediction or score, and only my key gets them back. That key is only ever sent to me, when I join, and is never in the list of who is in class.
+14. Asking who is in class changes nothing: no copy, prediction, score or count. The list has every seat exactly once, with its true score.
 
 ## Other rules
 The owner has decided these:
@@ -30,7 +29,6 @@ The owner has decided these:
 - No command is refused for coming too fast. Instead, students' replies are held and teachers' counts are spaced out, as README.md says.
 - Joining takes no class code, since everyone in the class would know it and could still vote twice.
 - Any student, even a guest, may see each seat's name and score, whether it's connected, and how many guests there are.
-- Rule 3 holds for `WHO` too, so a student's list has `-` for every idea, even their own. The numbers would show who agrees with whom, and who had an idea first.
 
 And SPEC.md is silent on these:
 - A guest or a new seat that joins during a question starts from the board.
