@@ -2,6 +2,9 @@
 // race can be repeated.
 import tasks
 import server/scenarios { checkpoint, close, send_sigterm, wait, write_bytes }
+import ./scenes/clients {
+  Wire, key_in, last_words, lines_in, receive, send, take_seat, turned_away,
+}
 
 with scenarios
 
@@ -13,23 +16,6 @@ fn with_token(secret: Str, scenario: fn()) {
 }
 
 fn with_server(scenario: fn()) { with_token(token, scenario) }
-
-// Sends lines on the named connection, which stays open, and returns the lines that arrive within a
-// second. Both are separated by semicolons.
-fn send(connection: Str, script: Str) -> Text {
-  lines_in(write_bytes(connection, "{script.replace("; ", "\n")}\n", 1s))
-}
-
-fn receive(connection: Str) -> Text { lines_in(write_bytes(connection, "", 1s)) }
-
-// Like `receive`, and the server has to have closed the connection.
-fn last_words(connection: Str) -> Text {
-  reply = write_bytes(connection, "", 1s)
-  expect reply.is_closed()
-  lines_in(reply)
-}
-
-fn lines_in(reply: scenarios.Reply) -> Text { reply.bytes().utf8_lossy().lines().join("; ") }
 
 // Starts the server with a teacher, two students, and the list head -> a:1 -> b:2 on the board.
 fn with_class(scenario: fn()) {
@@ -437,23 +423,6 @@ fn with_one_box(scenario: fn()) {
 
 fn one_box(value: Int) -> Text { "CLEAR; NEW a {value} 0 0; VAR head a" }
 
-// Joins on a connection that has the seat's name, and returns the key.
-fn take_seat(name: Str) -> Text { key_in(send(name, "JOIN {name}"), name) }
-
-fn key_in(reply: Str, name: Str) -> Text {
-  key = reply.cut(';').0.strip_prefix("SEAT {name} ") else panic("no seat in {reply}")
-  expect key.size == 32 and key.bytes.all(byte => byte is '0'..='9' | 'a'..='f')
-  key
-}
-
-// Returns all that a new connection is sent before the server closes it.
-fn turned_away(greeting: Str) -> Text {
-  reply = write_bytes("stranger", "{greeting}\nSHOW\n", 1s)
-  expect reply.is_closed()
-  close("stranger")
-  lines_in(reply)
-}
-
 test "a name has one seat, which only its own key opens" {
   with_one_box(() => {
     reply = send("ann", "JOIN ann")
@@ -740,44 +709,6 @@ test "twenty WHOs at once each get the whole of the longest list" {
 
 // ## Timing
 
-// A client that reads a line as it arrives, where `send` waits 100 ms for more. The simulated
-// network takes up to 2 ms for each piece that it carries.
-type Wire { socket: net.Conn, unread: List<u8> = [] }
-
-fn Wire.new(greeting: Str) -> Wire {
-  var wire = Wire { socket: net.connect("127.0.0.1", 8090) }
-  _ = wire.run(greeting)
-  wire
-}
-
-// Returns none if no line arrives by the deadline.
-fn Wire.next_line(edit self, deadline: MonotonicTime) -> Text? {
-  loop {
-    if @unread.find('\n') is some(end) {
-      line = @unread[..end].utf8_lossy()
-      @unread.remove_range(0, end + 1)
-      return line
-    }
-
-    time_left = deadline - Clock.monotonic()
-    :ok(_) =
-      tasks.limit_waits(time_left, () => Net.read(@socket, edit @unread, 4096)) else return none
-  }
-}
-
-// Sends some commands together, and returns the lines up to the end of the last one's reply.
-fn Wire.run(edit self, script: Str) -> Text {
-  expect Net.write(@socket, "{script.replace("; ", "\n")}\n") is :sent
-  var lines = List<Text>(), awaited = script.count("; ") + 1
-  while awaited > 0 {
-    line = @next_line(Clock.monotonic() + 1s) else panic("no reply to {script}")
-    if line == "OK" or line.starts_with("ERR ") { awaited -= 1 }
-    lines.push(line)
-  }
-
-  lines.join("; ")
-}
-
 // Draws a list of five boxes and opens a question. Returns the teacher who did.
 fn open_question() -> Wire {
   var teacher = Wire("TEACH {token}")
@@ -802,15 +733,6 @@ test "a student's replies are held for 5 ms, and the delays of commands or class
       expect if is_teacher { elapsed < 5ms } else { 5ms <= elapsed <= 50ms }
     })
   })
-}
-
-// Returns all the lines that arrive in this time.
-fn Wire.listen(edit self, time: Duration) -> List<Text> {
-  deadline = Clock.monotonic() + time
-  var lines = List<Text>()
-  while @next_line(deadline) is some(line) { lines.push(line) }
-
-  lines
 }
 
 fn repeat_for_three_seconds(nuisance: fn()) {
@@ -915,7 +837,7 @@ test "away seats fill the class until they're pruned, and one can always return"
     _ = send("teacher", "ASK q")
     var keys = List<Text>()
     for number in 1..=500 {
-      var student = Wire { socket: net.connect("127.0.0.1", 8090) }
+      var student = Wire.connect()
       keys.push(key_in(student.run("JOIN s{number}; VALUE a {number}; SUBMIT"), "s{number}"))
     }
 
