@@ -282,12 +282,13 @@ test "when two teachers edit at once, everyone hears it in the same order" {
   })
 }
 
+// A teacher's script that sends each student about 50 KB.
+const fifty_long_questions = List.filled(50, "ASK {"?".repeat(1000)}; CANCEL").join("; ")
+
 test "a student who stops reading is dropped, and holds nobody up" {
   with_class(() => {
-    question = "?".repeat(1000)
     for _ in 0..25 {
-      expect send("teacher", List.filled(50, "ASK {question}; CANCEL").join("; ")).count("OK")
-        == 100
+      expect send("teacher", fifty_long_questions).count("OK") == 100
       expect receive("bo").count("CANCELED 0") == 50
     }
 
@@ -299,12 +300,11 @@ test "a student who stops reading is dropped, and holds nobody up" {
 test "a student who reads a little now and then is dropped at 1 MiB behind too" {
   with_server(() => {
     var teacher = Wire("TEACH {token}"), student = Wire("JOIN")
-    fifty_kilobytes = List.filled(50, "ASK {"?".repeat(1000)}; CANCEL").join("; ")
-    for _ in 0..18 { _ = teacher.run(fifty_kilobytes) }
+    for _ in 0..18 { _ = teacher.run(fifty_long_questions) }
     for _ in 0..400 { expect student.next_line(Clock.monotonic() + 1s) is not none }
     expect teacher.run("WHO") == "GUESTS 1; OK"
 
-    for _ in 0..10 { _ = teacher.run(fifty_kilobytes) }
+    for _ in 0..10 { _ = teacher.run(fifty_long_questions) }
     expect teacher.run("WHO") == "GUESTS 0; OK"
   })
 }
@@ -385,9 +385,7 @@ test "a student who reads nothing for a minute is dropped, even if they aren't f
     close("bo")
 
     // This is more than the network holds, and far less than an outbox does.
-    for _ in 0..2 {
-      _ = send("teacher", List.filled(50, "ASK {"?".repeat(1000)}; CANCEL").join("; "))
-    }
+    for _ in 0..2 { _ = send("teacher", fifty_long_questions) }
 
     wait(50s)
     expect send("teacher", "ASK who is left?") == "ASKED who is left?; COUNT 0/1; OK"
@@ -735,59 +733,52 @@ test "a student's replies are held for 5 ms, and the delays of commands or class
   })
 }
 
-fn repeat_for_three_seconds(nuisance: fn()) {
+// Repeats a nuisance for three seconds, and then closes any connections that it has left in its
+// list. The teacher has to get only a few counts from all that, and this returns the last.
+fn last_of_few_counts(edit teacher: Wire, nuisance: fn(edit List<Wire>)) -> Text {
+  var connections = List<Wire>()
   end = Clock.monotonic() + 3s
-  while tasks.sleep(20ms) is :woke and Clock.monotonic() < end { nuisance() }
+  while tasks.sleep(20ms) is :woke and Clock.monotonic() < end { nuisance(edit connections) }
+  connections.clear()
+
+  counts = teacher.listen(1s)
+  expect counts.size <= 9
+  counts.last() else ""
+}
+
+// Opens one more connection, or closes them all if there are already this many.
+fn come_and_go(edit connections: List<Wire>, greeting: Str, most: Int) {
+  if connections.size < most { connections.push(Wire(greeting)) } else { connections.clear() }
 }
 
 test "a student who keeps submitting causes only a few counts, and the last is right" {
   with_server(() => {
     var teacher = open_question(), student = Wire("JOIN")
-    repeat_for_three_seconds(() => {
+    last = last_of_few_counts(edit teacher, _ => {
       expect student.run("MOVE n0 1 1; SUBMIT").ends_with("; OK; OK")
     })
 
-    counts = teacher.listen(1s)
-    expect counts.size <= 9
-
-    last = counts.last() else ""
     expect last.starts_with("COUNT 1/1 ") and teacher.run("SHOW").ends_with("next?; {last}; OK")
   })
 }
 
 test "students who keep joining and leaving cause only a few counts, and the last is right" {
   with_server(() => {
-    var teacher = open_question(), visitors = List<Wire>()
+    var teacher = open_question()
     _ = send("ann", "JOIN; SUBMIT")
     expect teacher.listen(1s).last() == "COUNT 1/1 1:1"
-
-    repeat_for_three_seconds(() => {
-      if visitors.size < 6 { visitors.push(Wire("JOIN")) } else { visitors.clear() }
-    })
-
-    visitors.clear()
-
-    counts = teacher.listen(1s)
-    expect counts.size <= 9
-    expect counts.last() == "COUNT 1/1 1:1"
+    expect last_of_few_counts(edit teacher, guests => come_and_go(edit guests, "JOIN", 6))
+      == "COUNT 1/1 1:1"
   })
 }
 
 test "a seat that keeps going away and returning causes only a few counts, and the last is right" {
   with_server(() => {
-    var teacher = open_question(), devices = List<Wire>()
-    key = take_seat("ann")
+    var teacher = open_question()
+    greeting = "JOIN ann {take_seat("ann")}"
     expect teacher.listen(1s) == ["COUNT 0/1"]
-
-    repeat_for_three_seconds(() => {
-      if devices.size < 2 { devices.push(Wire("JOIN ann {key}")) } else { devices.clear() }
-    })
-
-    devices.clear()
-
-    counts = teacher.listen(1s)
-    expect counts.size <= 9
-    expect counts.last() == "COUNT 0/0"
+    expect last_of_few_counts(edit teacher, devices => come_and_go(edit devices, greeting, 2))
+      == "COUNT 0/0"
   })
 }
 
