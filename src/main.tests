@@ -1,5 +1,6 @@
 // These tests run the real main on a simulated network and clock, so a wait takes no time and a
 // race can be repeated.
+import net
 import tasks
 import server/scenarios { checkpoint, close, send_sigterm, wait, write_bytes }
 import ./scenes/clients {
@@ -8,17 +9,17 @@ import ./scenes/clients {
 
 with scenarios
 
-const token = "0123456789abcdef0123456789abcdef"
+pub const token = "0123456789abcdef0123456789abcdef"
 
-fn with_token(secret: Str, scenario: fn()) {
+pub fn with_token(secret: Str, scenario: fn()) {
   settings: [Str] = ["TEACHERS=ms-lee:{secret}", "--listen", "127.0.0.1:8090"]
   scenarios.run(main, settings: settings, scenario)
 }
 
-fn with_server(scenario: fn()) { with_token(token, scenario) }
+pub fn with_server(scenario: fn()) { with_token(token, scenario) }
 
 // Starts the server with a teacher, two students, and the list head -> a:1 -> b:2 on the board.
-fn with_class(scenario: fn()) {
+pub fn with_class(scenario: fn()) {
   with_server(() => {
     _ = send("teacher", "TEACH {token}; NEW a 1 0 0; NEW b 2 1 0; LINK a next b; VAR head a")
     for student in ["ann", "bo"] {
@@ -30,110 +31,30 @@ fn with_class(scenario: fn()) {
   })
 }
 
-test "the teacher's edits are mirrored to everyone, and a refused one to nobody" {
-  with_class(() => {
-    expect send("teacher", "VAR p b; NEW a 5 0 0; oops; DELETE b")
-      == "VAR p b; OK; ERR name_taken; ERR bad_command; DELETE b; OK"
-    expect receive("ann") == "VAR p b; DELETE b"
-    expect receive("bo") == "VAR p b; DELETE b"
-    expect send("bo", "SHOW") == "CLEAR; NEW a 1 0 0; VAR head a; VAR p null; OK"
-  })
-}
-
-test "a student can't change the board" {
-  with_class(() => {
-    expect send("ann", "DELETE a; TEACH {token}") == "ERR no_question; ERR bad_command"
-    expect receive("teacher") == "" and receive("bo") == ""
-  })
-}
-
 // Opens a question whose hidden answer is that head moves to b.
-fn ask() {
+pub fn ask() {
   expect send("teacher", "ASK head = head.next; ANSWER VAR head b")
     == "ASKED head = head.next; COUNT 0/2; OK; ANSWER VAR head b; OK"
   for student in ["ann", "bo"] { expect receive(student) == "ASKED head = head.next" }
 }
 
-test "guesses and the answer stay private, and then each student gets their own correction" {
-  with_class(() => {
-    ask()
-    expect send("ann", "DELETE a; VAR p b") == "DELETE a; OK; VAR p b; OK"
-    expect send("ann", "REVEAL; ANSWER DELETE b") == "ERR bad_command; ERR bad_command"
-    expect receive("bo") == ""
-
-    unchanged =
-      "CLEAR; NEW a 1 0 0; NEW b 2 1 0; LINK a next b; VAR head a; ASKED head = head.next; OK"
-    expect send("bo", "SHOW") == unchanged and send("late", "JOIN") == unchanged
-    expect receive("teacher") == "COUNT 0/3"
-
-    expect send("teacher", "REVEAL") == "VERDICT no_idea; REVEALED 1; VAR head b; OK"
-    expect receive("ann")
-      == "VERDICT wrong; REVEALED 4; UNVAR p; NEW a 1 0 0; LINK a next b; VAR head b"
-    for student in ["bo", "late"] {
-      expect receive(student) == "VERDICT wrong; REVEALED 1; VAR head b"
-    }
-
-    expect send("ann", "DELETE a") == "ERR no_question"
+// Starts the server with a teacher, and head -> a:1 on the board.
+pub fn with_one_box(scenario: fn()) {
+  with_server(() => {
+    _ = send("teacher", "TEACH {token}; NEW a 1 0 0; VAR head a")
+    scenario()
   })
 }
 
-test "the teacher has a live count of each idea, and can look at one" {
-  with_class(() => {
-    ask()
-    expect send("ann", "VAR head null; SUBMIT; SUBMIT") == "VAR head null; OK; OK; OK"
-    expect receive("teacher") == "COUNT 1/2 1:1"
-    _ = send("bo", "VAR head b; SUBMIT")
-    expect receive("teacher") == "COUNT 2/2 1:1 2:1"
-    _ = send("cy", "JOIN")
-    expect receive("teacher") == "COUNT 2/3 1:1 2:1"
-    _ = send("cy", "NEW mine 2 7 7; VAR head mine; SUBMIT")
-    expect receive("teacher") == "COUNT 3/3 2:2 1:1"
-    expect send("teacher", "IDEA 1; IDEA 3") == "IDEA 1 VAR head null; OK; ERR no_such_idea"
+pub fn one_box(value: Int) -> Text { "CLEAR; NEW a {value} 0 0; VAR head a" }
 
-    expect send("ann", "IDEA 2; DELETE z; VAR head a")
-      == "ERR bad_command; ERR no_such_box; VAR head a; WITHDRAWN; OK"
-    expect receive("teacher") == "COUNT 2/3 2:2"
-    close("bo")
-    expect receive("teacher") == "COUNT 1/2 2:1"
-    expect receive("ann") == "" and receive("cy") == ""
-
-    expect send("teacher", "REVEAL") == "VERDICT idea 2; REVEALED 1; VAR head b; OK"
-    expect receive("cy")
-      == "VERDICT right; REVEALED 4; DELETE b; RENAME mine b; MOVE b 1 0; LINK a next b"
-  })
-}
-
-test "the verdict names the right idea, though it's neither the first, the last nor the most popular" {
-  with_class(() => {
-    ask()
-    for student in ["ann", "bo"] { _ = send(student, "VAR head null; SUBMIT") }
-    _ = send("cy", "JOIN; VAR head b; SUBMIT")
-    _ = send("di", "JOIN; SUBMIT")
-    expect receive("teacher").ends_with("COUNT 4/4 1:2 2:1 3:1")
-    expect send("teacher", "REVEAL") == "VERDICT idea 2; REVEALED 1; VAR head b; OK"
-  })
-}
-
-test "a right guess that was withdrawn is right for its student, but isn't an idea" {
-  with_class(() => {
-    ask()
-    _ = send("ann", "VAR head b; SUBMIT; MOVE a 0 0")
-    _ = send("bo", "SUBMIT")
-    expect receive("teacher").ends_with("COUNT 1/2 2:1")
-    expect send("teacher", "REVEAL") == "VERDICT no_idea; REVEALED 1; VAR head b; OK"
-    expect receive("ann") == "VERDICT right; REVEALED 0"
-  })
-}
-
-test "students who submit at once are each counted once" {
-  with_class(() => {
-    ask()
-    simulate(only: [], () => {
-      _ = tasks.map(["ann", "bo"], name => send(name, "NEW {name} 2 0 0; VAR head {name}; SUBMIT"))
-    })
-
-    expect receive("teacher").ends_with("COUNT 2/2 1:2")
-  })
+// Draws a list of five boxes and opens a question. Returns the teacher who did.
+pub fn open_question() -> Wire {
+  var teacher = Wire("TEACH {token}")
+  for i in 0..5 { _ = teacher.run("NEW n{i} {i} 0 0") }
+  for i in 0..4 { _ = teacher.run("LINK n{i} next n{i + 1}") }
+  expect teacher.run("VAR head n0; ASK next?") == "VAR head n0; OK; ASKED next?; COUNT 0/0; OK"
+  teacher
 }
 
 test "a reply that's being held comes before a goodbye" {
@@ -164,65 +85,6 @@ test "a prediction whose OK is still being held at the reveal is counted" {
     )
     expect student == "VAR head b; OK; OK; VERDICT right; REVEALED 0"
     expect teacher == "COUNT 1/2 1:1; VERDICT idea 1; REVEALED 1; VAR head b; OK"
-  })
-}
-
-test "RESET and CANCEL take a copy back to the board, and the answer is never shown" {
-  with_class(() => {
-    ask()
-    expect send("ann", "VALUE a 7; RESET; UNVAR head")
-      == "VALUE a 7; OK; VALUE a 1; OK; UNVAR head; OK"
-    expect send("teacher", "CANCEL") == "CANCELED 0; OK"
-    expect receive("ann") == "CANCELED 1; VAR head a" and receive("bo") == "CANCELED 0"
-  })
-}
-
-test "an edit that's meant for the answer never lands on the board" {
-  with_class(() => {
-    expect send("teacher", "AKS oops; ANSWER DELETE a; REVEAL; CANCEL")
-      == "ERR bad_command; ERR no_question; ERR no_question; ERR no_question"
-    ask()
-    expect send("teacher", "DELETE a; ASK again") == "ERR question_open; ERR question_open"
-    expect receive("ann") == ""
-  })
-}
-
-test "a teacher who reconnects finds the question and its answer" {
-  with_class(() => {
-    ask()
-    close("teacher")
-    expect send("teacher", "TEACH {token}")
-      .ends_with("VAR head a; ASKED head = head.next; ANSWER VAR head b; COUNT 0/2; OK")
-  })
-}
-
-test "a second teacher hears all that's meant for teachers, and none of the first one's replies" {
-  with_class(() => {
-    _ = send("projector", "TEACH {token}")
-    _ = send("teacher", "VAR p b; SHOW; oops; ASK next?; ANSWER VAR head b")
-    expect receive("projector") == "VAR p b; ASKED next?; COUNT 0/2; ANSWER VAR head b"
-
-    _ = send("ann", "VAR head b; SUBMIT")
-    expect send("teacher", "IDEA 1") == "COUNT 1/2 1:1; IDEA 1 VAR head b; OK"
-    expect receive("projector") == "COUNT 1/2 1:1"
-
-    _ = send("teacher", "REVEAL")
-    expect receive("projector") == "VERDICT idea 1; REVEALED 1; VAR head b"
-
-    _ = send("projector", "ASK again?; CANCEL")
-    expect receive("teacher") == "ASKED again?; COUNT 0/2; CANCELED 0"
-  })
-}
-
-test "an edit that races the reveal is either corrected or refused" {
-  with_class(() => {
-    ask()
-    (heard, _) = simulate(
-      only: [],
-      () => tasks.all(() => send("ann", "VALUE b 7"), () => send("teacher", "REVEAL")),
-    )
-    expect heard == "VALUE b 7; OK; VERDICT wrong; REVEALED 2; VALUE b 2; VAR head b"
-      or heard == "VERDICT wrong; REVEALED 1; VAR head b; ERR no_question"
   })
 }
 
@@ -263,22 +125,6 @@ test "a line that's too long closes the connection" {
     expect send("ann", "x".repeat(1024)) == "ERR bad_command"
     reply = write_bytes("ann", "{"x".repeat(1025)}\n", 1s)
     expect lines_in(reply) == "BYE line_too_long" and reply.is_closed()
-  })
-}
-
-test "when two teachers edit at once, everyone hears it in the same order" {
-  with_class(() => {
-    _ = send("assistant", "TEACH {token}")
-    simulate(only: [], () => {
-      _ = tasks.map(["teacher", "assistant"], name => send(name, "VALUE a {name}; VALUE b {name}"))
-    })
-
-    heard = receive("ann")
-    expect heard.count("VALUE") == 4 and receive("bo") == heard
-
-    last_value =
-      heard.split(';').list().last_where(line => line.contains("VALUE a"))?.words().last()
-    expect send("bo", "SHOW").contains("NEW a {last_value else "?"} 0 0")
   })
 }
 
@@ -410,16 +256,6 @@ test "a shutdown doesn't wait for idle clients, or for one that was refused and 
 }
 
 // ## Seats
-
-// Starts the server with a teacher, and head -> a:1 on the board.
-fn with_one_box(scenario: fn()) {
-  with_server(() => {
-    _ = send("teacher", "TEACH {token}; NEW a 1 0 0; VAR head a")
-    scenario()
-  })
-}
-
-fn one_box(value: Int) -> Text { "CLEAR; NEW a {value} 0 0; VAR head a" }
 
 test "a name has one seat, which only its own key opens" {
   with_one_box(() => {
@@ -706,15 +542,6 @@ test "twenty WHOs at once each get the whole of the longest list" {
 }
 
 // ## Timing
-
-// Draws a list of five boxes and opens a question. Returns the teacher who did.
-fn open_question() -> Wire {
-  var teacher = Wire("TEACH {token}")
-  for i in 0..5 { _ = teacher.run("NEW n{i} {i} 0 0") }
-  for i in 0..4 { _ = teacher.run("LINK n{i} next n{i + 1}") }
-  expect teacher.run("VAR head n0; ASK next?") == "VAR head n0; OK; ASKED next?; COUNT 0/0; OK"
-  teacher
-}
 
 test "a student's replies are held for 5 ms, and the delays of commands or classmates don't add up" {
   with_server(() => {
