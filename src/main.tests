@@ -7,10 +7,12 @@ with scenarios
 
 pub const token = "0123456789abcdef0123456789abcdef"
 
-pub fn with_token(secret: Str, scenario: fn()) {
-  settings: [Str] = ["TEACHERS=ms-lee:{secret}", "--listen", "127.0.0.1:8090"]
+pub fn with_teachers(teachers: Str, scenario: fn()) {
+  settings: [Str] = ["TEACHERS={teachers}", "--listen", "127.0.0.1:8090"]
   scenarios.run(main, settings: settings, scenario)
 }
+
+pub fn with_token(secret: Str, scenario: fn()) { with_teachers("ms-lee:{secret}", scenario) }
 
 pub fn with_server(scenario: fn()) { with_token(token, scenario) }
 

@@ -1,8 +1,8 @@
 // Mirroring the board, and teaching a question from ASK to its end.
 import tasks
 import server/scenarios { close }
-import /src/main { ask, token, with_class }
-import ./clients { receive, send }
+import /src/main { ask, token, with_class, with_one_box }
+import ./clients { receive, send, take_seat }
 
 with scenarios
 
@@ -38,6 +38,45 @@ test "when two teachers edit at once, everyone hears it in the same order" {
     last_value =
       heard.split(';').list().last_where(line => line.contains("VALUE a"))?.words().last()
     expect send("bo", "SHOW").contains("NEW a {last_value else "?"} 0 0")
+  })
+}
+
+// ## Names, values and numbers
+
+test "direction marks and line separators are refused in a value or a question" {
+  with_one_box(() => {
+    for mark in ["\u{200f}", "\u{202e}", "\u{2028}", "\u{2029}"] {
+      expect send("teacher", "VALUE a x{mark}y; ASK x{mark}y") == "ERR bad_command; ERR bad_command"
+    }
+  })
+}
+
+test "a no-break space or a joiner is kept in a value or a question" {
+  word = each("x\u{a0}y", "x\u{200d}y")
+  with_one_box(() => {
+    expect send("teacher", "VALUE a {word}; ASK {word}")
+      == "VALUE a {word}; OK; ASKED {word}; COUNT 0/0; OK"
+  })
+}
+
+test "a value's limit is in bytes" {
+  with_one_box(() => {
+    longest = "VALUE a {"é".repeat(32)}"
+    expect send("teacher", "{longest}; {longest}é") == "{longest}; OK; ERR bad_command"
+  })
+}
+
+test "a place is echoed in its plain form, and has to fit in 32 bits" {
+  with_one_box(() => {
+    expect send("teacher", "MOVE a 007 -0; MOVE a +5 0; MOVE a -2147483649 0")
+      == "MOVE a 7 0; OK; MOVE a 5 0; OK; ERR bad_command"
+  })
+}
+
+test "a box's name is taken even for itself, but not for a variable or in another case" {
+  with_one_box(() => {
+    expect send("teacher", "RENAME a a; VAR a a; NEW A 1 0 0")
+      == "ERR name_taken; VAR a a; OK; NEW A 1 0 0; OK"
   })
 }
 
@@ -187,5 +226,19 @@ test "an edit that races the reveal is either corrected or refused" {
     )
     expect heard == "VALUE b 7; OK; VERDICT wrong; REVEALED 2; VALUE b 2; VAR head b"
       or heard == "VERDICT wrong; REVEALED 1; VAR head b; ERR no_question"
+  })
+}
+
+test "a late guess, and a second teacher's late REVEAL, apply to the next question" {
+  with_one_box(() => {
+    _ = send("assistant", "TEACH {token}")
+    _ = take_seat("ann")
+    _ = send("teacher", "ASK q; REVEAL; ASK r; ANSWER VALUE a 7")
+    expect send("ann", "VALUE a 7; SUBMIT")
+      == "ASKED q; VERDICT right; REVEALED 0; ASKED r; VALUE a 7; OK; OK"
+    expect send("assistant", "REVEAL")
+      .ends_with("; COUNT 1/1 1:1; VERDICT idea 1; REVEALED 1; VALUE a 7; OK")
+    expect send("assistant", "WHO; IDEA 1")
+      == "STUDENT ann here - 1/2; GUESTS 0; OK; ERR no_question"
   })
 }

@@ -162,6 +162,19 @@ test "a copy that wasn't submitted earns nothing, and a canceled question doesn'
   })
 }
 
+test "moving a box after SUBMIT withdraws a right guess, which then earns nothing" {
+  with_one_box(() => {
+    _ = take_seat("ann")
+    _ = send("teacher", "ASK q; ANSWER VALUE a 7")
+    _ = send("ann", "VALUE a 7; SUBMIT")
+    expect send("ann", "MOVE a 1 0") == "MOVE a 1 0; WITHDRAWN; OK"
+
+    _ = send("teacher", "REVEAL")
+    expect receive("ann") == "VERDICT right; REVEALED 1; MOVE a 0 0"
+    expect send("teacher", "WHO") == "STUDENT ann here - 0/1; GUESTS 0; OK"
+  })
+}
+
 // ## DROP, PRUNE and LOCK
 
 test "DROP ends a seat, with its prediction, its score and its key, and frees the name" {
@@ -182,6 +195,19 @@ test "DROP ends a seat, with its prediction, its score and its key, and frees th
     expect reply == "SEAT ann {new_key}; {one_box(1)}; ASKED r; OK; ERR no_recap"
     expect new_key != key and turned_away("JOIN ann {key}") == "BYE wrong_key"
     expect send("teacher", "WHO") == "COUNT 0/1; STUDENT ann here - 0/0; GUESTS 0; OK"
+  })
+}
+
+test "a student who misses the SEAT line needs a teacher to free the name" {
+  with_one_box(() => {
+    unread = Wire.connect()
+    expect Net.write(unread.socket, "JOIN cy\n") is :sent
+    Net.close(unread.socket)
+    wait(1s)
+
+    expect turned_away("JOIN cy") == "BYE name_taken"
+    expect send("teacher", "DROP cy") == "OK"
+    _ = take_seat("cy")
   })
 }
 
@@ -221,5 +247,19 @@ test "a locked class takes no new student, but lets seats return and puts nobody
     expect send("guest", "WHO") == "STUDENT ann here - 0/0; GUESTS 1; OK"
     expect send("assistant", "UNLOCK; UNLOCK") == "OK; OK"
     _ = take_seat("bob")
+  })
+}
+
+test "a guest stays through LOCK and PRUNE, but can't come back to a locked class" {
+  with_one_box(() => {
+    _ = send("guest", "JOIN")
+    _ = send("teacher", "ASK q")
+    _ = send("guest", "SUBMIT")
+    expect send("teacher", "LOCK; PRUNE") == "COUNT 1/1 1:1; OK; OK"
+    expect send("teacher", "IDEA 1; WHO") == "OK; GUESTS 1; OK"
+
+    close("guest")
+    expect receive("teacher") == "COUNT 0/0"
+    expect turned_away("JOIN") == "BYE class_locked"
   })
 }

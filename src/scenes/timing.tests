@@ -175,3 +175,10 @@ test "a count that's on its way holds back no other line, not even a goodbye" {
     }
   })
 }
+
+test "a count isn't held back by a line that has all but its end, even at the limit" {
+  with_fresh_predictions((_, silent) => {
+    expect Net.write(silent.socket, "x".repeat(1024) + each("", "\r", "x")) is :sent
+    expect silent.listen(950ms) == [final_count]
+  })
+}
