@@ -65,12 +65,22 @@ pub type Refusal =
   | no_recap
   | no_such_student
 
-// Why a student isn't let in, or a client that was is put out.
+// Every reason that a BYE can give.
 pub type Farewell =
+  // The greeting is refused.
+  | bad_greeting
+  | wrong_token
+  | try_later
   | class_locked
   | name_taken
   | class_full
   | wrong_key
+  // The client is put out, by closing its outbox.
   | replaced
   | dropped
   | too_slow
+  // The listener ends the connection.
+  | full
+  | line_too_long
+  | idle
+  | shutting_down

@@ -3,6 +3,8 @@
 import shared_state
 import tasks
 import server/listener
+import ./messages { Farewell }
+import ./protocol
 import ./state { Shared }
 
 // How long a client that has been told goodbye may be silent, and how long it may go on sending.
@@ -30,15 +32,15 @@ pub fn wait_until_needed() {
 }
 
 // The listener would do this too, but wouldn't stop for a newcomer while the client keeps sending.
-pub fn hang_up(edit connection: listener.Connection, last_words: Str = "") {
-  tasks.cancel_when(() => close_gently(edit connection, last_words), wait_until_needed) catch _ {}
+pub fn hang_up(edit connection: listener.Connection, farewell: Farewell? = none) {
+  tasks.cancel_when(() => close_gently(edit connection, farewell), wait_until_needed) catch _ {}
   Net.close(connection.socket)
 }
 
 // Closing with input unread would reset the client, which could then miss its last lines. So this
 // reads until a read fails, which is however the wait ends.
-fn close_gently(edit connection: listener.Connection, last_words: Str) {
-  connection.send(last_words)
+fn close_gently(edit connection: listener.Connection, farewell: Farewell?) {
+  if farewell is some(reason) { connection.send(protocol.format_farewell(reason)) }
   connection.flush()
   Net.shutdown(connection.socket)
   connection.idle_timeout = close_wait

@@ -6,7 +6,7 @@ import tasks
 import server/auth_throttle
 import server/config
 import server/listener
-import ./messages { Refusal }
+import ./messages { Farewell, Refusal }
 import ./outbox
 import ./protocol
 import ./slots
@@ -40,21 +40,20 @@ fn leave(client: Client) {
 
 pub fn handle_connection(edit connection: listener.Connection, teachers: config.Tokens) {
   // The role that a greeting gave is the one that every later line is run with.
-  claim before State.join(_, _, joined) { sign_in returned some(joined) }
+  claim before State.join(_, _, joined) { sign_in returned joined }
   claim before run_line(_, _, sender, _) { State.join returned sender }
 
   _slot = slots.take_slot()
   attend(edit connection, teachers) catch reason {
     if reason is :aborted | :draining { fail reason }
-    return slots.hang_up(edit connection, goodbye_for(reason))
+    return slots.hang_up(edit connection, farewell_for(reason))
   }
 
   slots.hang_up(edit connection)
 }
 
 fn attend(edit connection: listener.Connection, teachers: config.Tokens) {
-  entrant = sign_in(edit connection, teachers) else return
-  client = shared_state.change(Shared, (state, tx) => state.join(edit tx, entrant)) catch farewell {
+  client = admit(edit connection, teachers) catch Farewell(farewell) {
     return connection.send(protocol.format_farewell(farewell))
   }
 
@@ -169,8 +168,8 @@ fn handle_line(client: Client, line: [u8]) {
   }
 }
 
-// Returns none if the client has been turned away.
-fn sign_in(edit connection: listener.Connection, teachers: config.Tokens) -> Entrant? {
+// Returns who the first line shows the client to be, or fails with a Farewell.
+fn sign_in(edit connection: listener.Connection, teachers: config.Tokens) -> Entrant {
   // **Signing in.** Nobody becomes a teacher without a token that was found valid.
   claim if succeeds and result == :teacher {
     auth_throttle.verify_token_text(tokens: teachers) returned :valid(_)
@@ -178,22 +177,22 @@ fn sign_in(edit connection: listener.Connection, teachers: config.Tokens) -> Ent
 
   connection.mark_idle()
   line = connection.read_line(max_line_size)
-  reason: Str = match protocol.parse_greeting(line) {
-    some(:join) => return :student(:guest)
-    some(:take_seat(name)) => return :student(:new_seat(name, codec.hex(Random.bytes(16))))
-    some(:return_to_seat(name, key)) => return :student(:returning(name, key))
-    some(:teach(token)) => match auth_throttle.verify_token_text(
-      connection.socket, token, teachers,
-    ) {
-      :valid(_) => return :teacher
-      :invalid => "wrong_token"
-      :try_later => "try_later"
+  greeting = protocol.parse_greeting(line) else fail Farewell.bad_greeting
+  match greeting {
+    :join => :student(:guest)
+    :take_seat(name) => :student(:new_seat(name, codec.hex(Random.bytes(16))))
+    :return_to_seat(name, key) => :student(:returning(name, key))
+    :teach(token) => match auth_throttle.verify_token_text(connection.socket, token, teachers) {
+      :valid(_) => :teacher
+      :invalid => fail Farewell.wrong_token
+      :try_later => fail Farewell.try_later
     }
-    none => "bad_greeting"
   }
+}
 
-  connection.send("BYE {reason}\n")
-  none
+fn admit(edit connection: listener.Connection, teachers: config.Tokens) -> Client {
+  entrant = sign_in(edit connection, teachers)
+  shared_state.change(Shared, (state, tx) => state.join(edit tx, entrant))
 }
 
 fn run_line(edit state: State, edit tx: Tx, client: Client, line: [u8]) fails Refusal {
@@ -209,16 +208,16 @@ fn run_line(edit state: State, edit tx: Tx, client: Client, line: [u8]) fails Re
   }
 }
 
-table goodbye_for(reason: listener.EndReason) -> Str {
-  :full                              => "BYE full\n"
-  :too_long                          => "BYE line_too_long\n"
-  :draining                          => "BYE shutting_down\n"
-  :idle                              => "BYE idle\n"
-  :stopped(_) or :closed or :aborted => ""
+table farewell_for(reason: listener.EndReason) -> Farewell? {
+  :full                              => :full
+  :too_long                          => :line_too_long
+  :draining                          => :shutting_down
+  :idle                              => :idle
+  :stopped(_) or :closed or :aborted => none
 }
 
 // The listener calls this for a client that it has no room for, and if handle_connection fails.
 pub fn send_goodbye(socket: net.Conn, reason: listener.EndReason) {
-  goodbye = goodbye_for(reason)
-  if not goodbye.is_empty() { _ = Net.write(socket, goodbye) }
+  farewell = farewell_for(reason) else return
+  _ = Net.write(socket, protocol.format_farewell(farewell))
 }
