@@ -4,6 +4,8 @@ import ./messages {
   Count, Event, Farewell, Question, Refusal, Roll, StudentCommand, TeacherCommand,
 }
 
+pub const max_line_size = 1024  // For a client's line, without its LF or CR LF.
+
 // A connection's first line.
 pub type Greeting =
   | join

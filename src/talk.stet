@@ -1,19 +1,16 @@
 // Handles one connection: it signs the client in, and then runs its commands and sends its outbox.
-import codec
 import net
 import shared_state { Tx }
 import tasks
-import server/auth_throttle
 import server/config
 import server/listener
 import ./messages { Farewell, Refusal }
 import ./outbox
-import ./protocol
+import ./protocol { max_line_size }
+import ./signing_in { admit, sign_in }
 import ./slots
-import ./state { Client, Entrant, Shared, State }
+import ./state { Client, Shared, State }
 import ./uptake { Uptake }
-
-const max_line_size = 1024
 
 // How long a student's reply is held. It's several times what their slowest command takes.
 const reply_delay = 5ms
@@ -166,33 +163,6 @@ fn handle_line(client: Client, line: [u8]) {
   ) catch refusal {
     shared_state.change(Shared, (state, tx) => state.refuse(edit tx, client, refusal))
   }
-}
-
-// Returns who the first line shows the client to be, or fails with a Farewell.
-fn sign_in(edit connection: listener.Connection, teachers: config.Tokens) -> Entrant {
-  // **Signing in.** Nobody becomes a teacher without a token that was found valid.
-  claim if succeeds and result == :teacher {
-    auth_throttle.verify_token_text(tokens: teachers) returned :valid(_)
-  }
-
-  connection.mark_idle()
-  line = connection.read_line(max_line_size)
-  greeting = protocol.parse_greeting(line) else fail Farewell.bad_greeting
-  match greeting {
-    :join => :student(:guest)
-    :take_seat(name) => :student(:new_seat(name, codec.hex(Random.bytes(16))))
-    :return_to_seat(name, key) => :student(:returning(name, key))
-    :teach(token) => match auth_throttle.verify_token_text(connection.socket, token, teachers) {
-      :valid(_) => :teacher
-      :invalid => fail Farewell.wrong_token
-      :try_later => fail Farewell.try_later
-    }
-  }
-}
-
-fn admit(edit connection: listener.Connection, teachers: config.Tokens) -> Client {
-  entrant = sign_in(edit connection, teachers)
-  shared_state.change(Shared, (state, tx) => state.join(edit tx, entrant))
 }
 
 fn run_line(edit state: State, edit tx: Tx, client: Client, line: [u8]) fails Refusal {
