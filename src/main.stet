@@ -7,8 +7,8 @@ import net
 import tasks
 import server/config
 import server/listener
+import ./session
 import ./state { Shared }
-import ./talk
 
 data Options is cli.Cli {
   listen: net.Address,  // where clients connect
@@ -18,14 +18,14 @@ data Options is cli.Cli {
 fn main() {
   address = cli.read<Options>("pointer-board").listen
   teachers = config.tokens_from_env("TEACHERS")
-  with Shared = state.new(talk.options.effective_max_connections()) {
+  with Shared = state.new(session.options.effective_max_connections()) {
     has_listened = listener.serve(
       address.host,
       address.port,
-      talk.options,
+      session.options,
       port => Console.line("listening on {address.line_with_port(port)}"),
-      connection => talk.handle_connection(edit connection, teachers),
-      talk.send_goodbye,
+      connection => session.handle_connection(edit connection, teachers),
+      session.on_listener_end,
     )
     if not has_listened { tasks.quit(1) }
   }

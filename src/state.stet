@@ -12,7 +12,6 @@ import ./protocol
 
 const output_added = tasks.Notify.new()
 const outbox_closed = tasks.Notify.new()
-pub const room_needed = tasks.Notify.new()
 
 pub type Role = teacher | student
 
@@ -61,10 +60,7 @@ pub fn State.is_room_short(self) -> Bool { @connections > room_for_students(@max
 // Only clients that have signed in count here, so that a stranger can't make the machine seem full.
 pub fn State.is_full(self) -> Bool { @outboxes.size() >= @max_clients }
 
-pub fn State.add_connection(edit self, edit tx: Tx) {
-  @connections += 1
-  if @is_room_short() { tx.wake_all(room_needed) }
-}
+pub fn State.add_connection(edit self) { @connections += 1 }
 
 pub fn State.remove_connection(edit self) { @connections -= 1 }
 

@@ -29,10 +29,10 @@ test "an away seat keeps its place on a small machine" {
 }
 
 test "room is short while fewer than eight connections are free" {
-  var server = State(20), tx = Tx.for_test()
-  for _ in 0..12 { server.add_connection(edit tx) }
+  var server = State(20)
+  for _ in 0..12 { server.add_connection() }
   expect not server.is_room_short()
-  server.add_connection(edit tx)
+  server.add_connection()
   expect server.is_room_short()
   server.remove_connection()
   expect not server.is_room_short()

@@ -1,98 +1,23 @@
-// Handles one connection: it signs the client in, and then runs its commands and sends its outbox.
-import net
+// Talks with a client that has signed in: it runs the client's lines, and sends its outbox.
 import shared_state { Tx }
 import tasks
-import server/config
 import server/listener
 import ./messages { Farewell, Refusal }
-import ./outbox
 import ./protocol { max_line_size }
-import ./signing_in { admit, sign_in }
-import ./slots
 import ./state { Client, Shared, State }
-import ./uptake { Uptake }
 
 // How long a student's reply is held. It's several times what their slowest command takes.
 const reply_delay = 5ms
 
-// A client that takes nothing for a minute is disconnected. This allows for the time between looks.
-const max_stall = 65s
-const max_stall_when_full = 5s  // Then it's keeping others out.
-
 const no_event = tasks.Notify.new()
 
-pub const options: listener.Options = listener.Options {
-  shutdown_timeout: 4s,
-  files_per_connection: 0,
-  // A full outbox takes a little over its size, and a student has a copy and a recap besides.
-  memory_per_connection: 2 * outbox.max_size,
-}
-
-// However the connection ends, even in a panic, its Member is dropped, and that runs the cleanup.
-unique type Member { client: Client } cleanup leave(client)
-
-fn leave(client: Client) {
-  shared_state.change(Shared, (state, tx) => state.leave(edit tx, client))
-}
-
-pub fn handle_connection(edit connection: listener.Connection, teachers: config.Tokens) {
-  // The role that a greeting gave is the one that every later line is run with.
-  claim before State.join(_, _, joined) { sign_in returned joined }
-  claim before run_line(_, _, sender, _) { State.join returned sender }
-
-  _slot = slots.take_slot()
-  attend(edit connection, teachers) catch reason {
-    if reason is :aborted | :draining { fail reason }
-    return slots.hang_up(edit connection, farewell_for(reason))
-  }
-
-  slots.hang_up(edit connection)
-}
-
-fn attend(edit connection: listener.Connection, teachers: config.Tokens) {
-  client = admit(edit connection, teachers) catch Farewell(farewell) {
-    return connection.send(protocol.format_farewell(farewell))
-  }
-
-  member = Member { client }
-
-  // A student may only listen for a whole lesson. TCP keepalive drops a dead one.
-  connection.read_timeout = connection.idle_timeout
-  connection.idle_timeout = forever
-  socket = copy connection.socket
-  tasks.cancel_when(
-    () => converse(edit connection, member.client),
-    () => tasks.cancel_when(() => wait_until_in_the_way(client), () => reset_if_stalled(socket)),
-  )
-}
-
-// The listener only notices a client that takes nothing once a write to it is stuck, and TCP sends
-// no keepalive while there's something to acknowledge.
-fn reset_if_stalled(socket: net.ConnId) {
-  var progress = Uptake(Clock.monotonic())
-  while tasks.sleep(1s) is :woke {
-    stall = progress.look(Clock.monotonic(), Net.bytes_written(socket), Net.unacked_bytes(socket))
-    is_full = shared_state.read(Shared, state => state.is_full())
-    limit = if is_full { max_stall_when_full } else { max_stall }
-    if stall >= limit { return net.reset(socket) }
-  }
-}
-
-// A connection that's being put out can be stuck in a write for minutes.
-fn wait_until_in_the_way(client: Client) {
-  _ = client.outbox_closed()
-    .wait_until(forever, () => shared_state.read(Shared, state => state.is_outbox_closed(client)))
-  slots.wait_until_needed()
-}
-
-fn converse(edit connection: listener.Connection, client: Client) {
+// Returns the reason once the client has been put out, and has been sent all that came before.
+pub fn converse(edit connection: listener.Connection, client: Client) -> Farewell {
   loop {
     delivery = shared_state.change(Shared, (state, _) => state.take_output(client))
     connection.send(delivery.text)
     if delivery.has_more { continue }
-    if delivery.farewell is some(farewell) {
-      return connection.send(protocol.format_farewell(farewell))
-    }
+    if delivery.farewell is some(farewell) { return farewell }
 
     connection.mark_idle()
     line = next_line(edit connection, client) else continue
@@ -165,7 +90,7 @@ fn handle_line(client: Client, line: [u8]) {
   }
 }
 
-fn run_line(edit state: State, edit tx: Tx, client: Client, line: [u8]) fails Refusal {
+pub fn run_line(edit state: State, edit tx: Tx, client: Client, line: [u8]) fails Refusal {
   match client.role {
     :teacher => {
       command = protocol.parse_teacher_command(line) else fail Refusal.bad_command
@@ -176,18 +101,4 @@ fn run_line(edit state: State, edit tx: Tx, client: Client, line: [u8]) fails Re
       state.run_student(edit tx, client, command)
     }
   }
-}
-
-table farewell_for(reason: listener.EndReason) -> Farewell? {
-  :full                              => :full
-  :too_long                          => :line_too_long
-  :draining                          => :shutting_down
-  :idle                              => :idle
-  :stopped(_) or :closed or :aborted => none
-}
-
-// The listener calls this for a client that it has no room for, and if handle_connection fails.
-pub fn send_goodbye(socket: net.Conn, reason: listener.EndReason) {
-  farewell = farewell_for(reason) else return
-  _ = Net.write(socket, protocol.format_farewell(farewell))
 }
