@@ -6,6 +6,17 @@ import ./messages {
 
 pub const max_line_size = 1024  // For a client's line, without its LF or CR LF.
 
+pub type LineStatus = unfinished | whole | too_long
+
+// Judges the first line of some input. Reading it only has to wait if it's unfinished.
+pub fn first_line_status(input: [u8]) -> LineStatus {
+  (line, rest) = input.cut('\n')
+
+  // Until the LF has arrived, the last byte is taken for a CR, as the listener takes it.
+  size = if rest is none or line.ends_with("\r") { line.size - 1 } else { line.size }
+  if size > max_line_size { :too_long } else if rest is none { :unfinished } else { :whole }
+}
+
 // A connection's first line.
 pub type Greeting =
   | join

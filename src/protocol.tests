@@ -44,6 +44,17 @@ expect parse_student_command(concat(["VALUE a ", [0xff]])) is none
 expect format_refusal(:too_many_boxes) == "ERR too_many_boxes\n"
 expect format_refusal(:too_many_variables) == "ERR too_many_variables\n"
 
+test first_line_status {
+  ""                       => :unfinished
+  "x".repeat(1025)         => :unfinished
+  "x".repeat(1026)         => :too_long
+  "\n{"x".repeat(2000)}"   => :whole
+  "{"x".repeat(1024)}\n"   => :whole
+  "{"x".repeat(1024)}\r\n" => :whole
+  "{"x".repeat(1025)}\n"   => :too_long
+  "{"x".repeat(1025)}\r\n" => :too_long
+}
+
 test "a greeting has to be exact" {
   line = each("", "join", "JOIN a-b", "JOIN null k", "JOIN ann k k", "TEACH", "TEACHa b")
   expect parse_greeting(line) is none

@@ -3,7 +3,7 @@ import shared_state { Tx }
 import tasks
 import server/listener
 import ./messages { Farewell, Refusal }
-import ./protocol { max_line_size }
+import ./protocol { first_line_status, max_line_size }
 import ./state { Client, Shared, State }
 
 // How long a student's reply is held. It's several times what their slowest command takes.
@@ -37,8 +37,7 @@ fn next_line(edit connection: listener.Connection, client: Client) -> List<u8>? 
   )
 
   // `read_line_or` has no time limit, so while a count is on its way, only read what won't wait.
-  input = connection.buffered()
-  if input.has('\n') or input.size > max_line_size + "\r".size {
+  if first_line_status(connection.buffered()) is not :unfinished {
     return connection.read_line(max_line_size)
   }
 
@@ -77,8 +76,7 @@ fn handle_student_lines(edit connection: listener.Connection, student: Client, f
 fn has_whole_line(edit connection: listener.Connection) -> Bool {
   // A wait of no time just takes in what has arrived.
   if not connection.buffered().has('\n') { _ = connection.wait_for(no_event, 0s, () => false) }
-  (line, rest) = connection.buffered().cut('\n')
-  rest is not none and (line.strip_suffix("\r") else line).size <= max_line_size
+  first_line_status(connection.buffered()) is :whole
 }
 
 fn handle_line(client: Client, line: [u8]) {
