@@ -105,7 +105,7 @@ fn reset_once_stalled(socket: net.ConnId) {
   var progress = Uptake(Clock.monotonic())
   while tasks.sleep(1s) is :woke {
     stall = progress.look(Clock.monotonic(), Net.bytes_written(socket), Net.unacked_bytes(socket))
-    is_full = shared_state.read(Shared, state => state.is_full())
+    is_full = shared_state.read(Shared, state => state.is_full_of_signed_in_clients())
     limit = if is_full { max_stall_when_full } else { max_stall }
     if stall >= limit { return net.reset(socket) }
   }
@@ -165,7 +165,7 @@ const room_needed = tasks.Notify.new()
 fn take_slot() -> Slot {
   shared_state.change(Shared, (state, tx) => {
     state.add_connection()
-    if state.is_room_short() { tx.wake_all(room_needed) }
+    if state.has_few_free_connections() { tx.wake_all(room_needed) }
   })
 
   Slot {}
@@ -175,11 +175,11 @@ fn release_slot() {
   shared_state.change(Shared, (state, _) => state.remove_connection())
 }
 
-// Returns once room is short, and other tasks have had a turn in which to say goodbye.
+// Returns once few connections are free, and other tasks have had a turn in which to say goodbye.
 fn wait_until_room_is_needed() {
   _ = room_needed.wait_until(
     forever,
-    () => shared_state.read(Shared, state => state.is_room_short()),
+    () => shared_state.read(Shared, state => state.has_few_free_connections()),
   )
   _ = tasks.sleep(0s)
 }

@@ -29,8 +29,8 @@ pub shared port Shared = SharedState<State>
 
 // The classroom is Frozen so that a change that only empties an outbox doesn't copy it.
 pub type State {
-  max_clients: Int,       // How many connections the machine has room for.
-  connections: Size = 0,  // This includes those that haven't signed in, and those that are closing.
+  max_connections: Int,        // How many the machine has room for.
+  open_connections: Size = 0,  // Including those that haven't signed in, or are closing.
   classroom: Frozen<Classroom> = Frozen.of(Classroom()),
   outboxes: Table<Client, Outbox> = Table(),
   feeds: Table<Client, CountFeed> = Table(),  // One for each teacher.
@@ -40,7 +40,7 @@ pub type State {
   student_ids: Table<Client, Int> = Table(),
 }
 
-pub fn State.new(max_clients: Int) -> State { State { max_clients } }
+pub fn State.new(max_connections: Int) -> State { State { max_connections } }
 
 fn State.visit_tables(edit self, edit visitor: Visitor) {
   @outboxes.visit_with_rows(edit visitor, Outbox.visit_tables)
@@ -48,36 +48,43 @@ fn State.visit_tables(edit self, edit visitor: Visitor) {
   @student_ids.visit(edit visitor)
 }
 
-pub fn new(max_clients: Int) -> SharedState<State> {
-  shared_state.new(State(max_clients), State.visit_tables)
+pub fn new(max_connections: Int) -> SharedState<State> {
+  shared_state.new(State(max_connections), State.visit_tables)
 }
 
 // Students can't take the machine's last few connections, or they could shut the teachers out.
-fn room_for_students(max_clients: Int) -> Int { max_clients - min(8, max_clients / 2) }
+fn room_for_students(max_connections: Int) -> Int { max_connections - min(8, max_connections / 2) }
 
-pub fn State.is_room_short(self) -> Bool { @connections > room_for_students(@max_clients) }
+// Whether open connections of any kind have reached into the room that's kept for teachers.
+pub fn State.has_few_free_connections(self) -> Bool {
+  @open_connections > room_for_students(@max_connections)
+}
 
-// Only clients that have signed in count here, so that a stranger can't make the machine seem full.
-pub fn State.is_full(self) -> Bool { @outboxes.size() >= @max_clients }
+// Connections that haven't signed in don't count here, so a stranger can't make this true.
+pub fn State.is_full_of_signed_in_clients(self) -> Bool { @outboxes.size() >= @max_connections }
 
-pub fn State.add_connection(edit self) { @connections += 1 }
+pub fn State.add_connection(edit self) { @open_connections += 1 }
 
-pub fn State.remove_connection(edit self) { @connections -= 1 }
+pub fn State.remove_connection(edit self) { @open_connections -= 1 }
 
 // A teacher is never turned away.
 pub fn State.join(edit self, edit tx: Tx, entrant: Entrant) -> Client fails Farewell {
   claim if succeeds { (result.role is :teacher) == (entrant is :teacher) }
   claim if entrant is :student(_) { Classroom.count never called }
 
-  @last_number += 1
   match entrant {
     :teacher => @admit_teacher(edit tx)
     :student(arrival) => @admit_student(edit tx, arrival)
   }
 }
 
+fn State.new_client(edit self, role: Role) -> Client {
+  @last_number += 1
+  Client { role, number: @last_number }
+}
+
 fn State.admit_teacher(edit self, edit tx: Tx) -> Client {
-  teacher = Client { role: :teacher, number: @last_number }
+  teacher = @new_client(:teacher)
   @outboxes.put(teacher, Outbox())
   @feeds.put(teacher, CountFeed())
   @run_teacher(edit tx, teacher, :show) catch _ { panic("SHOW is never refused") }
@@ -85,8 +92,8 @@ fn State.admit_teacher(edit self, edit tx: Tx) -> Client {
 }
 
 fn State.admit_student(edit self, edit tx: Tx, arrival: Arrival) -> Client fails Farewell {
-  student = Client { role: :student, number: @last_number }
-  capacity = room_for_students(@max_clients)
+  student = @new_client(:student)
+  capacity = room_for_students(@max_connections)
   id = @classroom.edit_value(room => room.join(student.number, arrival, capacity))
   @dismiss(edit tx, id, :replaced)
   @outboxes.put(student, Outbox())

@@ -31,11 +31,11 @@ test "an away seat keeps its place on a small machine" {
 test "room is short while fewer than eight connections are free" {
   var server = State(20)
   for _ in 0..12 { server.add_connection() }
-  expect not server.is_room_short()
+  expect not server.has_few_free_connections()
   server.add_connection()
-  expect server.is_room_short()
+  expect server.has_few_free_connections()
   server.remove_connection()
-  expect not server.is_room_short()
+  expect not server.has_few_free_connections()
 }
 
 expect room_for_students(8) == 4
