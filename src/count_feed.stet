@@ -19,10 +19,20 @@ pub fn CountFeed.schedule(edit self, now: MonotonicTime) {
   @due_at = now + delay
 }
 
+pub fn CountFeed.is_due(self, now: MonotonicTime) -> Bool {
+  @due_at is some(due_at) and due_at <= now
+}
+
+// The teacher is up to date with this count, so no earlier one will be sent.
+pub fn CountFeed.mark_told(edit self, count: Count?) {
+  @due_at = none
+  @last_told = Frozen.of(count)
+}
+
 // Returns the count to send, unless the teacher already has it.
 pub fn CountFeed.catch_up(edit self, latest: Count?) -> Count? {
   @due_at = none
   if latest == @last_told.value { return none }
-  @last_told = Frozen.of(latest)
+  @mark_told(latest)
   latest
 }

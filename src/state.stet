@@ -4,7 +4,7 @@
 // A command and all that it sends are one change, so every client hears of events in one order.
 import shared_state { SharedState, Table, Tx, Visitor }
 import tasks
-import ./classroom { Classroom }
+import ./classroom { Classroom, StudentNews }
 import ./count_feed { CountFeed }
 import ./messages { Arrival, Count, Event, Farewell, Refusal, StudentCommand, TeacherCommand }
 import ./outbox { Delivery, Outbox }
@@ -24,6 +24,12 @@ pub data Client { role: Role, number: Int }
 pub fn Client.output_added(self) -> tasks.Notify { output_added.derive(@number) }
 
 pub fn Client.outbox_closed(self) -> tasks.Notify { outbox_closed.derive(@number) }
+
+// Tells the client's tasks that this outbox of theirs has changed.
+fn Client.wake(self, edit tx: Tx, changed: Outbox) {
+  tx.wake_all(@output_added())
+  if changed.is_closed() { tx.wake_all(@outbox_closed()) }
+}
 
 pub shared port Shared = SharedState<State>
 
@@ -134,7 +140,17 @@ pub fn State.run_teacher(edit self, edit tx: Tx, teacher: Client, command: Teach
 
   count_before = @classroom.count()
   news = @classroom.edit_value(room => room.run_teacher(command))
-  match news.to_students {
+  @tell_students(edit tx, news.to_students)
+  count_after = @classroom.count()  // The news may have been too much for a slow student.
+
+  @settle_earlier_count(edit tx, teacher, command, count_before, count_after)
+  @tell_all(edit tx, :teacher, news.to_teachers)
+  if count_after != count_before { @announce_count(edit tx, count_after) }
+  @reply(edit tx, teacher, news.reply)
+}
+
+fn State.tell_students(edit self, edit tx: Tx, news: StudentNews) {
+  match news {
     :nothing => {}
     :same(events) => @tell_all(edit tx, :student, events)
     :separate(letters) => for student in @student_ids.keys() {
@@ -142,22 +158,6 @@ pub fn State.run_teacher(edit self, edit tx: Tx, teacher: Client, command: Teach
     }
     :dropped(id) => @dismiss(edit tx, id, :dropped)
   }
-
-  // Every teacher gets a count that the command changes, and a question's final one. The sender
-  // also gets any other.
-  count_after = @classroom.count()
-  has_changed = count_after != count_before
-  audience: List<Client> = if has_changed { @feeds.keys() } else { [teacher] }
-
-  // The earlier count is skipped if it's in SHOW's reply, or if a new one takes its place.
-  if command is :show or (has_changed and count_after is not none) {
-    for other in audience { _ = @feeds.at_to_edit(other).catch_up(count_before) }
-  }
-
-  @tell_count(edit tx, audience, count_before)
-  @tell_all(edit tx, :teacher, news.to_teachers)
-  @tell_count(edit tx, audience, count_after)
-  @reply(edit tx, teacher, news.reply)
 }
 
 pub fn State.run_student(edit self, edit tx: Tx, student: Client, command: StudentCommand) {
@@ -171,7 +171,7 @@ pub fn State.run_student(edit self, edit tx: Tx, student: Client, command: Stude
 }
 
 pub fn State.refuse(edit self, edit tx: Tx, client: Client, refusal: Refusal) {
-  if client.role is :teacher { @tell_count(edit tx, [client], @classroom.count()) }
+  if client.role is :teacher { @send_count_if_new(edit tx, client, @classroom.count()) }
   @send(edit tx, client, protocol.format_refusal(refusal))
 }
 
@@ -182,12 +182,42 @@ fn State.schedule_counts(edit self, edit tx: Tx) {
   }
 }
 
-// Sends a count to those of these teachers who haven't had it.
-fn State.tell_count(edit self, edit tx: Tx, teachers: [Client], latest: Count?) {
-  for teacher in teachers {
-    count = @feeds.at_to_edit(teacher).catch_up(latest) else continue
-    @send(edit tx, teacher, protocol.format_events([:count(count)]))
+// Decides who still needs the count from before a teacher's command, ahead of that command's news.
+fn State.settle_earlier_count(
+  edit self,
+  edit tx: Tx,
+  sender: Client,
+  command: TeacherCommand,
+  before: Count?,
+  after: Count?,
+) {
+  if command is :show {
+    @feeds.at_to_edit(sender).mark_told(before)  // It's in the reply.
+  } else if after == before {
+    @send_count_if_new(edit tx, sender, before)
+  } else if after is none {
+    // The question has ended, and this is its final count.
+    for teacher in @feeds.keys() { @send_count_if_new(edit tx, teacher, before) }
   }
+
+  // Otherwise it's skipped, since the new count takes its place.
+}
+
+// Every teacher gets a count that a command has changed, even if it's the same as their last.
+fn State.announce_count(edit self, edit tx: Tx, latest: Count?) {
+  for teacher in @feeds.keys() { @feeds.at_to_edit(teacher).mark_told(latest) }
+  if latest is some(count) { @tell_all(edit tx, :teacher, [:count(count)]) }
+}
+
+fn State.send_count_if_new(edit self, edit tx: Tx, teacher: Client, latest: Count?) {
+  if @add_count_if_new(teacher, latest) { teacher.wake(edit tx, @outboxes.at(teacher)) }
+}
+
+// Returns whether the teacher hadn't had this count, and so it was added to their outbox.
+fn State.add_count_if_new(edit self, teacher: Client, latest: Count?) -> Bool {
+  count = @feeds.at_to_edit(teacher).catch_up(latest) else return false
+  @outboxes.at_to_edit(teacher).add(protocol.format_events([:count(count)]))
+  true
 }
 
 fn State.clients(self, role: Role) -> List<Client> {
@@ -227,10 +257,8 @@ pub fn State.count_due_at(self, client: Client) -> MonotonicTime? { @feeds.get(c
 
 // A count that students cause is only added here, so they can't fill a slow teacher's outbox.
 pub fn State.take_output(edit self, client: Client) -> Delivery {
-  if @count_due_at(client) is some(due_at)
-      and due_at <= Clock.monotonic()
-      and @feeds.at_to_edit(client).catch_up(@classroom.count()) is some(count) {
-    @outboxes.at_to_edit(client).add(protocol.format_events([:count(count)]))
+  if @feeds.get(client) is some(feed) and feed.is_due(Clock.monotonic()) {
+    _ = @add_count_if_new(client, @classroom.count())
   }
 
   @outboxes.at_to_edit(client).take_some()
