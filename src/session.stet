@@ -78,10 +78,10 @@ fn attend(edit connection: listener.Connection, teachers: config.Tokens) {
 }
 
 // However the connection ends, even in a panic, its Member is dropped, and that runs the cleanup.
-unique type Member { client: Client } cleanup leave(client)
+unique type Member { client: Client } cleanup remove_client(client)
 
-fn leave(client: Client) {
-  shared_state.change(Shared, (state, tx) => state.leave(edit tx, client))
+fn remove_client(client: Client) {
+  shared_state.change(Shared, (state, tx) => state.remove_client(edit tx, client))
 }
 
 // ## Cutting a client off

@@ -42,7 +42,7 @@ pub type State {
   feeds: Table<Client, CountFeed> = Table(),  // One for each teacher.
   last_number: Int = 0,
 
-  // The student that each connection speaks for. One that has been dismissed speaks for nobody.
+  // The student that each connection speaks for. One that has been put out speaks for nobody.
   student_ids: Table<Client, Int> = Table(),
 }
 
@@ -101,34 +101,36 @@ fn State.admit_student(edit self, edit tx: Tx, arrival: Arrival) -> Client fails
   student = @new_client(:student)
   capacity = room_for_students(@max_connections)
   id = @classroom.edit_value(room => room.join(student.number, arrival, capacity))
-  @dismiss(edit tx, id, :replaced)
+  @put_out_connection_of(edit tx, id, :replaced)
   @outboxes.put(student, Outbox())
   @student_ids.put(student, id)
   @schedule_counts(edit tx)
-  @reply(edit tx, student, @classroom.welcome(id))
+  @send_or_take_out_of_class(edit tx, student, protocol.format_reply(@classroom.welcome(id)))
   student
 }
 
-// Ends any connection that speaks for this student. Nothing more from it is run.
-fn State.dismiss(edit self, edit tx: Tx, id: Int, farewell: Farewell) {
+// Puts out any connection that speaks for this student, and runs nothing more from it. This doesn't
+// change the classroom, where the student has already been dropped, or has just returned.
+fn State.put_out_connection_of(edit self, edit tx: Tx, id: Int, farewell: Farewell) {
   for client in @student_ids.keys_where((_, other) => other == id) {
     @student_ids.remove(client)
-    @outboxes.at_to_edit(client).close(farewell)
-    tx.wake_all(client.output_added())
-    tx.wake_all(client.outbox_closed())
+    edit outbox = @outboxes.at_to_edit(client)
+    outbox.close(farewell)
+    client.wake(edit tx, outbox)
   }
 }
 
-pub fn State.leave(edit self, edit tx: Tx, client: Client) {
+// The connection has ended.
+pub fn State.remove_client(edit self, edit tx: Tx, client: Client) {
   claim Classroom.count never called
 
   @outboxes.remove(client)
   @feeds.remove(client)
-  @leave_class(edit tx, client)
+  @take_out_of_class(edit tx, client)
 }
 
 // If this connection speaks for a student, their seat is away or the guest is gone.
-fn State.leave_class(edit self, edit tx: Tx, client: Client) {
+fn State.take_out_of_class(edit self, edit tx: Tx, client: Client) {
   id = copy @student_ids.get(client) else return
   @student_ids.remove(client)
   @classroom.edit_value(room => room.leave(id))
@@ -141,23 +143,33 @@ pub fn State.run_teacher(edit self, edit tx: Tx, teacher: Client, command: Teach
   count_before = @classroom.count()
   news = @classroom.edit_value(room => room.run_teacher(command))
   @tell_students(edit tx, news.to_students)
-  count_after = @classroom.count()  // The news may have been too much for a slow student.
+  count_after = @classroom.count()  // This leaves out any student who was too slow for the news.
 
   @settle_earlier_count(edit tx, teacher, command, count_before, count_after)
-  @tell_all(edit tx, :teacher, news.to_teachers)
+  @tell_teachers(edit tx, news.to_teachers)
   if count_after != count_before { @announce_count(edit tx, count_after) }
-  @reply(edit tx, teacher, news.reply)
+  @send(edit tx, teacher, protocol.format_reply(news.reply))
 }
 
 fn State.tell_students(edit self, edit tx: Tx, news: StudentNews) {
   match news {
     :nothing => {}
-    :same(events) => @tell_all(edit tx, :student, events)
-    :separate(letters) => for student in @student_ids.keys() {
-      @send(edit tx, student, protocol.format_events(letters[@student_ids.at(student)]))
+    :same(events) => {
+      message = protocol.format_events(events)
+      for student in @student_ids.keys() { @send_or_take_out_of_class(edit tx, student, message) }
     }
-    :dropped(id) => @dismiss(edit tx, id, :dropped)
+    :separate(letters) => for student in @student_ids.keys() {
+      message = protocol.format_events(letters[@student_ids.at(student)])
+      @send_or_take_out_of_class(edit tx, student, message)
+    }
+    :dropped(id) => @put_out_connection_of(edit tx, id, :dropped)
   }
+}
+
+fn State.tell_teachers(edit self, edit tx: Tx, events: [Event]) {
+  if events.is_empty() { return }
+  message = protocol.format_events(events)
+  for teacher in @feeds.keys() { @send(edit tx, teacher, message) }
 }
 
 pub fn State.run_student(edit self, edit tx: Tx, student: Client, command: StudentCommand) {
@@ -167,12 +179,18 @@ pub fn State.run_student(edit self, edit tx: Tx, student: Client, command: Stude
   id = copy @student_ids.get(student) else return
   events = @classroom.edit_value(room => room.run_student(id, command))
   @schedule_counts(edit tx)
-  @reply(edit tx, student, events)
+  @send_or_take_out_of_class(edit tx, student, protocol.format_reply(events))
 }
 
 pub fn State.refuse(edit self, edit tx: Tx, client: Client, refusal: Refusal) {
-  if client.role is :teacher { @send_count_if_new(edit tx, client, @classroom.count()) }
-  @send(edit tx, client, protocol.format_refusal(refusal))
+  message = protocol.format_refusal(refusal)
+  match client.role {
+    :teacher => {
+      @send_count_if_new(edit tx, client, @classroom.count())
+      @send(edit tx, client, message)
+    }
+    :student => @send_or_take_out_of_class(edit tx, client, message)
+  }
 }
 
 fn State.schedule_counts(edit self, edit tx: Tx) {
@@ -206,7 +224,7 @@ fn State.settle_earlier_count(
 // Every teacher gets a count that a command has changed, even if it's the same as their last.
 fn State.announce_count(edit self, edit tx: Tx, latest: Count?) {
   for teacher in @feeds.keys() { @feeds.at_to_edit(teacher).mark_told(latest) }
-  if latest is some(count) { @tell_all(edit tx, :teacher, [:count(count)]) }
+  if latest is some(count) { @tell_teachers(edit tx, [:count(count)]) }
 }
 
 fn State.send_count_if_new(edit self, edit tx: Tx, teacher: Client, latest: Count?) {
@@ -220,29 +238,17 @@ fn State.add_count_if_new(edit self, teacher: Client, latest: Count?) -> Bool {
   true
 }
 
-fn State.clients(self, role: Role) -> List<Client> {
-  @outboxes.keys_where((client, _) => client.role == role)
-}
-
-fn State.reply(edit self, edit tx: Tx, client: Client, events: [Event]) {
-  @send(edit tx, client, protocol.format_reply(events))
-}
-
-fn State.tell_all(edit self, edit tx: Tx, role: Role, events: [Event]) {
-  if events.is_empty() { return }
-  message = protocol.format_events(events)
-  for client in @clients(role) { @send(edit tx, client, message) }
-}
-
+// If the message doesn't fit, the outbox closes with `too_slow`.
 fn State.send(edit self, edit tx: Tx, client: Client, message: Str) {
-  @outboxes.at_to_edit(client).add(message)
-  tx.wake_all(client.output_added())
+  edit outbox = @outboxes.at_to_edit(client)
+  outbox.add(message)
+  client.wake(edit tx, outbox)
+}
 
-  // A student who is too far behind will see no more questions, however long their goodbye takes.
-  if @is_outbox_closed(client) {
-    @leave_class(edit tx, client)
-    tx.wake_all(client.outbox_closed())
-  }
+// A student who is too far behind will see no more questions, however long their goodbye takes.
+fn State.send_or_take_out_of_class(edit self, edit tx: Tx, student: Client, message: Str) {
+  @send(edit tx, student, message)
+  if @is_outbox_closed(student) { @take_out_of_class(edit tx, student) }
 }
 
 pub fn State.is_outbox_closed(self, client: Client) -> Bool { @outboxes.at(client).is_closed() }

@@ -5,7 +5,7 @@ test "a client who leaves, or is turned away, has no outbox to fill up" {
   }
 
   expect clients.size == 501 and clients.last()?.role == :teacher
-  for client in clients { server.leave(edit tx, client) }
+  for client in clients { server.remove_client(edit tx, client) }
   expect server.outboxes.is_empty() and server.feeds.is_empty() and server.student_ids.is_empty()
 }
 
@@ -19,7 +19,7 @@ test "students leave eight of a small machine's connections for teachers, who ta
 test "an away seat keeps its place on a small machine" {
   var server = State(20), tx = Tx.for_test()
   ann = server.join(edit tx, :student(:new_seat("ann", "key")))
-  server.leave(edit tx, ann)
+  server.remove_client(edit tx, ann)
   for _ in 0..11 { expect server.join(edit tx, :student(:guest)) succeeds }
   expect server.join(edit tx, :student(each(:guest, :new_seat("bob", "other")))) fails :class_full
   expect server.join(edit tx, :student(:new_seat("ann", "other"))) fails :name_taken

@@ -37,7 +37,7 @@ fn Lesson.say(edit self, client: Client, line: [u8]) {
 
 fn Lesson.rejoin(edit self, teacher: Client) -> Client {
   var tx = Tx.for_test()
-  @server.leave(edit tx, teacher)
+  @server.remove_client(edit tx, teacher)
   @server.join(edit tx, :teacher)
 }
 
@@ -65,7 +65,7 @@ fn Lesson.join(edit self, pupil: Pupil) {
 
 fn Lesson.leave(edit self, pupil: Pupil) {
   var tx = Tx.for_test()
-  if @devices[Int(pupil)].client.take() is some(client) { @server.leave(edit tx, client) }
+  if @devices[Int(pupil)].client.take() is some(client) { @server.remove_client(edit tx, client) }
 }
 
 // A connection that's told goodbye tries some more commands before it ends.
