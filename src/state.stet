@@ -58,6 +58,8 @@ pub fn new(max_connections: Int) -> SharedState<State> {
   shared_state.new(State(max_connections), State.visit_tables)
 }
 
+// ## Room on the machine
+
 // Students can't take the machine's last few connections, or they could shut the teachers out.
 fn room_for_students(max_connections: Int) -> Int { max_connections - min(8, max_connections / 2) }
 
@@ -73,6 +75,8 @@ pub fn State.add_connection(edit self) { @open_connections += 1 }
 
 pub fn State.remove_connection(edit self) { @open_connections -= 1 }
 
+// ## Joining
+
 // A teacher is never turned away.
 pub fn State.join(edit self, edit tx: Tx, entrant: Entrant) -> Client fails Farewell {
   claim if succeeds { (result.role is :teacher) == (entrant is :teacher) }
@@ -82,11 +86,6 @@ pub fn State.join(edit self, edit tx: Tx, entrant: Entrant) -> Client fails Fare
     :teacher => @admit_teacher(edit tx)
     :student(arrival) => @admit_student(edit tx, arrival)
   }
-}
-
-fn State.new_client(edit self, role: Role) -> Client {
-  @last_number += 1
-  Client { role, number: @last_number }
 }
 
 fn State.admit_teacher(edit self, edit tx: Tx) -> Client {
@@ -109,16 +108,12 @@ fn State.admit_student(edit self, edit tx: Tx, arrival: Arrival) -> Client fails
   student
 }
 
-// Puts out any connection that speaks for this student, and runs nothing more from it. This doesn't
-// change the classroom, where the student has already been dropped, or has just returned.
-fn State.put_out_connection_of(edit self, edit tx: Tx, id: Int, farewell: Farewell) {
-  for client in @student_ids.keys_where((_, other) => other == id) {
-    @student_ids.remove(client)
-    edit outbox = @outboxes.at_to_edit(client)
-    outbox.close(farewell)
-    client.wake(edit tx, outbox)
-  }
+fn State.new_client(edit self, role: Role) -> Client {
+  @last_number += 1
+  Client { role, number: @last_number }
 }
+
+// ## Leaving
 
 // The connection has ended.
 pub fn State.remove_client(edit self, edit tx: Tx, client: Client) {
@@ -137,6 +132,19 @@ fn State.take_out_of_class(edit self, edit tx: Tx, client: Client) {
   @schedule_counts(edit tx)
 }
 
+// Puts out any connection that speaks for this student, and runs nothing more from it. This doesn't
+// change the classroom, where the student has already been dropped, or has just returned.
+fn State.put_out_connection_of(edit self, edit tx: Tx, id: Int, farewell: Farewell) {
+  for client in @student_ids.keys_where((_, other) => other == id) {
+    @student_ids.remove(client)
+    edit outbox = @outboxes.at_to_edit(client)
+    outbox.close(farewell)
+    client.wake(edit tx, outbox)
+  }
+}
+
+// ## Commands
+
 pub fn State.run_teacher(edit self, edit tx: Tx, teacher: Client, command: TeacherCommand) {
   proved require teacher.role == :teacher
 
@@ -149,27 +157,6 @@ pub fn State.run_teacher(edit self, edit tx: Tx, teacher: Client, command: Teach
   @tell_teachers(edit tx, news.to_teachers)
   if count_after != count_before { @announce_count(edit tx, count_after) }
   @send(edit tx, teacher, protocol.format_reply(news.reply))
-}
-
-fn State.tell_students(edit self, edit tx: Tx, news: StudentNews) {
-  match news {
-    :nothing => {}
-    :same(events) => {
-      message = protocol.format_events(events)
-      for student in @student_ids.keys() { @send_or_take_out_of_class(edit tx, student, message) }
-    }
-    :separate(letters) => for student in @student_ids.keys() {
-      message = protocol.format_events(letters[@student_ids.at(student)])
-      @send_or_take_out_of_class(edit tx, student, message)
-    }
-    :dropped(id) => @put_out_connection_of(edit tx, id, :dropped)
-  }
-}
-
-fn State.tell_teachers(edit self, edit tx: Tx, events: [Event]) {
-  if events.is_empty() { return }
-  message = protocol.format_events(events)
-  for teacher in @feeds.keys() { @send(edit tx, teacher, message) }
 }
 
 pub fn State.run_student(edit self, edit tx: Tx, student: Client, command: StudentCommand) {
@@ -193,12 +180,16 @@ pub fn State.refuse(edit self, edit tx: Tx, client: Client, refusal: Refusal) {
   }
 }
 
+// ## The teachers' counts
+
 fn State.schedule_counts(edit self, edit tx: Tx) {
   for teacher in @feeds.keys_where((_, feed) => feed.due_at is none) {
     @feeds.at_to_edit(teacher).schedule(Clock.monotonic())
     tx.wake_all(teacher.output_added())
   }
 }
+
+pub fn State.count_due_at(self, client: Client) -> MonotonicTime? { @feeds.get(client)?.due_at }
 
 // Decides who still needs the count from before a teacher's command, ahead of that command's news.
 fn State.settle_earlier_count(
@@ -238,11 +229,27 @@ fn State.add_count_if_new(edit self, teacher: Client, latest: Count?) -> Bool {
   true
 }
 
-// If the message doesn't fit, the outbox closes with `too_slow`.
-fn State.send(edit self, edit tx: Tx, client: Client, message: Str) {
-  edit outbox = @outboxes.at_to_edit(client)
-  outbox.add(message)
-  client.wake(edit tx, outbox)
+// ## Outboxes
+
+fn State.tell_students(edit self, edit tx: Tx, news: StudentNews) {
+  match news {
+    :nothing => {}
+    :same(events) => {
+      message = protocol.format_events(events)
+      for student in @student_ids.keys() { @send_or_take_out_of_class(edit tx, student, message) }
+    }
+    :separate(letters) => for student in @student_ids.keys() {
+      message = protocol.format_events(letters[@student_ids.at(student)])
+      @send_or_take_out_of_class(edit tx, student, message)
+    }
+    :dropped(id) => @put_out_connection_of(edit tx, id, :dropped)
+  }
+}
+
+fn State.tell_teachers(edit self, edit tx: Tx, events: [Event]) {
+  if events.is_empty() { return }
+  message = protocol.format_events(events)
+  for teacher in @feeds.keys() { @send(edit tx, teacher, message) }
 }
 
 // A student who is too far behind will see no more questions, however long their goodbye takes.
@@ -251,15 +258,12 @@ fn State.send_or_take_out_of_class(edit self, edit tx: Tx, student: Client, mess
   if @is_outbox_closed(student) { @take_out_of_class(edit tx, student) }
 }
 
-pub fn State.is_outbox_closed(self, client: Client) -> Bool { @outboxes.at(client).is_closed() }
-
-pub fn State.is_outbox_half_full(self, client: Client) -> Bool {
-  @outboxes.at(client).is_half_full()
+// If the message doesn't fit, the outbox closes with `too_slow`.
+fn State.send(edit self, edit tx: Tx, client: Client, message: Str) {
+  edit outbox = @outboxes.at_to_edit(client)
+  outbox.add(message)
+  client.wake(edit tx, outbox)
 }
-
-pub fn State.has_output(self, client: Client) -> Bool { not @outboxes.at(client).is_empty() }
-
-pub fn State.count_due_at(self, client: Client) -> MonotonicTime? { @feeds.get(client)?.due_at }
 
 // A count that students cause is only added here, so they can't fill a slow teacher's outbox.
 pub fn State.take_output(edit self, client: Client) -> Delivery {
@@ -268,4 +272,12 @@ pub fn State.take_output(edit self, client: Client) -> Delivery {
   }
 
   @outboxes.at_to_edit(client).take_some()
+}
+
+pub fn State.has_output(self, client: Client) -> Bool { not @outboxes.at(client).is_empty() }
+
+pub fn State.is_outbox_closed(self, client: Client) -> Bool { @outboxes.at(client).is_closed() }
+
+pub fn State.is_outbox_half_full(self, client: Client) -> Bool {
+  @outboxes.at(client).is_half_full()
 }
