@@ -150,6 +150,16 @@ test "every teacher gets the count at once when DROP or PRUNE changes it, and no
   })
 }
 
+test "a count that DROP changes is sent even if it's the same as the teachers' last" {
+  with_fresh_predictions((teacher, silent) => {
+    expect silent.listen(1s) == [final_count] and teacher.listen(10ms) == [final_count]
+
+    _ann = Wire("JOIN ann")
+    expect teacher.run("DROP ann") == "{final_count}; OK"
+    expect silent.listen(1s) == [final_count]
+  })
+}
+
 test "a teacher gets the latest count before an ERR, and a silent one gets it within a second" {
   with_fresh_predictions((teacher, silent) => {
     // Half a line doesn't keep the count from its sender.
