@@ -386,7 +386,8 @@ fn Classroom.settle_on(edit self, board: Frozen<Diagram>) {
   @board = board
   @round = none
   for _, edit student in @students {
-    student = Student { diagram: board, seat: student.seat }
+    student.diagram = board
+    student.has_submitted = false
     if student.seat?.presence == :left_during_question { student.set_presence(:away) }
   }
 }
@@ -441,19 +442,19 @@ pub fn Classroom.run_student(edit self, id: Int, command: StudentCommand) -> Lis
 
   claim changes_only(id, old self, self), identical(@students[id].seat, before.seat)
 
-  var student = @students[id]
-  if command is :who { return [:roll(@roll(shows_ideas: false))] }
-  events = student.run(@board, @round?.question, command)
-  if edit @round is some(round) {
-    if not student.has_submitted {
-      round.tally.withdraw(id)
-    } else if not round.tally.predictions.has(id) {
-      round.tally.submit(id, student.diagram)
+  student = @students[id]
+  match command {
+    :show => student_view(student.diagram, @round?.question)
+    :who => [:roll(@roll(shows_ideas: false))]
+    :recap => (student.seat?.recap else fail Refusal.no_recap).reply()
+    :submit => {
+      @submit(id)
+      []
     }
+    :reset | :change(_) if @round is none => fail Refusal.no_question
+    :reset => @change_copy(id, @board, edits_between(student.diagram, @board))
+    :change(change) => @change_copy(id, edited(student.diagram, change), [change])
   }
-
-  @students[id] = student
-  events
 }
 
 // **Only the teacher** changes the board, the question or the answer, and nobody changes a
@@ -470,33 +471,6 @@ spec fn has_same_lesson(before: Classroom, after: Classroom) -> Bool {
     and identical(after.round?.answer, before.round?.answer)
 }
 
-// This is given only what the student may see.
-fn Student.run(
-  edit self,
-  board: Frozen<Diagram>,
-  question: Question?,
-  command: StudentCommand,
-) -> List<Event> fails Refusal {
-  proved require command is not :who
-  claim if succeeds { brings(old @diagram, result, @diagram) }
-  claim if command is :show {
-    succeeds and every shown: Diagram { brings(shown, result, @diagram) }
-  }
-
-  match command {
-    :show => student_view(@diagram, question)
-    :recap => (@seat?.recap else fail Refusal.no_recap).reply()
-    :who => panic("WHO is about the whole class")
-    _ if question is none => fail Refusal.no_question
-    :change(change) => @change_to(edited(@diagram, change), [change])
-    :reset => @change_to(board, edits_between(@diagram, board))
-    :submit => {
-      @has_submitted = true
-      []
-    }
-  }
-}
-
 fn student_view(drawn: Diagram, question: Question?) -> List<Event> {
   claim every shown: Diagram { brings(shown, result, drawn) }
 
@@ -505,15 +479,43 @@ fn student_view(drawn: Diagram, question: Question?) -> List<Event> {
   events
 }
 
+fn Classroom.submit(edit self, id: Int) fails Refusal {
+  edit round = @round else fail Refusal.no_question
+  edit student = @students[id]
+  if student.has_submitted { return }
+  student.has_submitted = true
+  round.tally.submit(id, student.diagram)
+}
+
 // Changing a copy withdraws its prediction, so the teacher never counts a half-made one.
-fn Student.change_to(edit self, changed: Frozen<Diagram>, edits: [Edit]) -> List<Event> {
-  proved require leads_to(@diagram, edits, changed)
-  claim brings(old @diagram, result, @diagram)
+fn Classroom.change_copy(
+  edit self,
+  id: Int,
+  changed: Frozen<Diagram>,
+  edits: [Edit],
+) -> List<Event> {
+  proved require @round is not none, is_within_limits(changed)
+
+  // The reply comes from this student alone, as the proofs in secrecy.stet need to know.
+  claim identical(result, (old @students)[id].echo(edits))
+
+  edit student = @students[id]
+  reply = student.echo(edits)
+  student.diagram = changed
+  student.has_submitted = false
+  if edit @round is some(round) { round.tally.withdraw(id) }
+  reply
+}
+
+// The reply to a change in this student's copy.
+fn Student.echo(self, edits: [Edit]) -> List<Event> {
+  claim every changed: Diagram {
+    if leads_to(@diagram, edits, changed) { brings(@diagram, result, changed) }
+  }
 
   proof screen.follows_edits(@diagram, [], @diagram, edits)
   var events = edits.map(change => Event.change(change))
   if @has_submitted { events.push(:withdrawn) }
-  self = Student { diagram: changed, seat: @seat }
   events
 }
 
