@@ -107,6 +107,46 @@ pub data News {
 fn to_everyone(event: Event) -> News { News { to_students: :same([event]), to_teachers: [event] } }
 
 pub fn Classroom.run_teacher(edit self, command: TeacherCommand) -> News fails Refusal {
+  // The claims go by command, in the order of the match below. Those for all commands come last.
+
+  // SHOW makes a teacher's screen the same as the board, whatever it was.
+  claim if command is :show {
+    succeeds
+      and identical(self, old self)
+      and every shown: Diagram { brings(shown, result.reply, @board) }
+  }
+
+  // **Edits.** One is accepted exactly when it should be, and lands where it was meant to.
+  claim if command is :change_board(change) {
+    succeeds == (old @round is none and allows(old @board, change))
+      and if succeeds { leads_to(old @board, [change], @board) }
+  }
+
+  // **Questions.** The answer starts as the board, and no work is lost while the question is open.
+  claim if command is :ask(question) {
+    succeeds == (old @round is none)
+      and has_same_board_and_students(old self, self)
+      and if succeeds {
+        @round is some(round) and round.question == question and identical(round.answer, old @board)
+      }
+  }
+
+  claim if command is :change_answer(change) {
+    has_same_board_and_students(old self, self)
+      and identical(@round?.tally, (old @round)?.tally)
+      and if old @round is some(round) {
+        succeeds == allows(round.answer, change)
+          and if succeeds {
+            @round is some(now) and leads_to(round.answer, [change], now.answer)
+          }
+      } else {
+        fails
+      }
+  }
+
+  claim if command is :show_idea(_) { identical(self, old self) }
+
+  claim if command is :reveal_answer and old @round is none { fails }
   claim if command is :reveal_answer and old @round is some(round) {
     succeeds
       and corrects_everyone(old @students, result.to_students, round.answer)
@@ -115,57 +155,32 @@ pub fn Classroom.run_teacher(edit self, command: TeacherCommand) -> News fails R
       and @round is none
   }
 
-  // An edit is accepted exactly when it should be, and lands where it was meant to.
-  claim if command is :change_board(change) {
-    succeeds == (old @round is none and allows(old @board, change))
-      and if succeeds { leads_to(old @board, [change], @board) }
+  claim if command is :cancel {
+    @round is none and identical(@board, old @board) and if old @round is none { fails }
   }
 
-  claim if command is :change_answer(change) and old @round is some(round) {
-    succeeds == allows(round.answer, change)
-      and if succeeds {
-        @round is some(now) and leads_to(round.answer, [change], now.answer)
-      }
-  }
-
-  // **Questions.** The answer starts as the board, and no work is lost while the question is open.
-  claim if command is :ask(question) {
-    succeeds == (old @round is none)
-      and if succeeds {
-        @round is some(round) and round.question == question and identical(round.answer, old @board)
-      }
-  }
-
-  claim if command is :show | :show_idea(_) | :who { identical(self, old self) }
   claim if command is :who {
-    succeeds and result.reply is [:roll(roll)] and lists_everyone(roll, @students)
-  }
-
-  claim if command is :ask(_) | :change_answer(_) {
-    identical(@board, old @board) and identical(@students, old @students)
-  }
-
-  claim if command is :change_answer(_) { identical(@round?.tally, (old @round)?.tally) }
-  claim if command is :cancel { @round is none and identical(@board, old @board) }
-  claim if command is :change_answer(_) | :reveal_answer | :cancel and old @round is none { fails }
-
-  // **Seats.** Only DROP and PRUNE put anyone out, and they leave everyone else as they were.
-  claim every id: Int {
-    @students.has(id)
-      == ((old @students).get(id) is some(student) and not puts_out(command, student))
-  }
-
-  claim if command is :drop(_) | :prune | :set_lock(_) {
-    has_same_lesson(old self, self)
-      and every id, student in @students { identical((old @students).get(id), student) }
+    succeeds
+      and identical(self, old self)
+      and result.reply is [:roll(roll)]
+      and lists_everyone(roll, @students)
   }
 
   claim if command is :drop(name) {
-    if succeeds {
-      result.to_students is :dropped(id) and (old @students)[id].is_named(name)
-    } else {
-      not (old self).has_seat(name)
-    }
+    leaves_the_rest_alone(old self, self)
+      and if succeeds {
+        result.to_students is :dropped(id) and (old @students)[id].is_named(name)
+      } else {
+        not (old self).has_seat(name)
+      }
+  }
+
+  claim if command is :prune | :set_lock(_) { leaves_the_rest_alone(old self, self) }
+
+  // **Dropping.** Only DROP and PRUNE put anyone out.
+  claim every id: Int {
+    @students.has(id)
+      == ((old @students).get(id) is some(student) and not puts_out(command, student))
   }
 
   // **Scores and recaps.** Only a reveal changes them, and no command changes who is connected.
@@ -183,14 +198,10 @@ pub fn Classroom.run_teacher(edit self, command: TeacherCommand) -> News fails R
   claim @is_locked == if command is :set_lock(is_locked) { is_locked } else { old @is_locked }
 
   // **Screens.** What's sent keeps each student's screen the same as the record of their copy, and
-  // each teacher's the same as the board. SHOW makes a teacher's the same whatever it was.
+  // each teacher's the same as the board.
   claim if succeeds { keeps_screens(old @students, result.to_students, @students) }
   claim if succeeds {
     brings(old @board, result.to_teachers, @board) and brings(@board, result.reply, @board)
-  }
-
-  claim if command is :show {
-    succeeds and every shown: Diagram { brings(shown, result.reply, @board) }
   }
 
   claim if fails { identical(self, old self) }
@@ -234,6 +245,16 @@ pub fn Classroom.run_teacher(edit self, command: TeacherCommand) -> News fails R
       News {}
     }
   }
+}
+
+spec fn has_same_board_and_students(before: Classroom, after: Classroom) -> Bool {
+  identical(after.board, before.board) and identical(after.students, before.students)
+}
+
+// The lesson is as it was, and so is every student who is still in class.
+spec fn leaves_the_rest_alone(before: Classroom, after: Classroom) -> Bool {
+  has_same_lesson(before, after)
+    and every id, student in after.students { identical(before.students.get(id), student) }
 }
 
 spec fn keeps_screens(

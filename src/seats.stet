@@ -179,7 +179,8 @@ spec fn puts_out(command: TeacherCommand, student: Student) -> Bool {
 }
 
 fn Classroom.prune(edit self) {
-  claim every _, student in @students { student.is_here() }
+  claim every id, student in old @students { @students.has(id) == student.is_here() }
+  claim leaves_the_rest_alone(old self, self)
 
   everyone = copy @students
   for id, student in everyone {

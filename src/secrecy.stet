@@ -50,7 +50,7 @@ pub fn teacher_shows_nothing(
   command: TeacherCommand,
 ) -> ProofOnly<Bool> fails nothing {
   proved require look_the_same(a, b, viewer), command is not :reveal_answer
-  claim result
+  claim result by { cases command }  // One search over all of the commands is slow.
 
   (in_a, in_b) = (a.overhear(viewer, command), b.overhear(viewer, command))
   is_out_of_both =
