@@ -12,7 +12,7 @@ import sys
 import time
 
 sys.path.insert(0, str(pathlib.Path(__file__).resolve().parent.parent / "test"))
-from harness import ONE_BOX, TOKEN, Client, reply_to, running_server
+from harness import Client, reply_to, running_server, start_lesson
 
 HABITS = ["listens", "trickles", "blips", "is_lost", "talks_but_is_deaf", "stalls"]
 BURST = ["ASK " + "q" * 1000, "CANCEL"] * 200  # It's more than a narrow network holds.
@@ -50,8 +50,7 @@ class Student:
 
 
 with running_server():
-    teacher, generator = Client(f"TEACH {TOKEN}"), random.Random(1)
-    teacher.run(ONE_BOX)
+    teacher, generator = start_lesson(), random.Random(1)
     students = [Student(f"s{number:02}", generator) for number in range(60)]
     start = time.monotonic()
     for second in range(1, 101):

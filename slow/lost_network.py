@@ -8,12 +8,11 @@ import sys
 import time
 
 sys.path.insert(0, str(pathlib.Path(__file__).resolve().parent.parent / "test"))
-from harness import ONE_BOX, TOKEN, Client, reply_to, running_server
+from harness import Client, reply_to, running_server, start_lesson
 
 
 def lose_network(is_editing):
-    teacher = Client(f"TEACH {TOKEN}")
-    teacher.run(ONE_BOX)
+    teacher = start_lesson()
     ann, bob, cy, guest = [Client(greeting) for greeting in ("JOIN ann", "JOIN bob", "JOIN cy", "JOIN")]
     for student in (ann, cy, guest):
         student.lose_network()

@@ -18,7 +18,7 @@ import sys
 import time
 
 sys.path.insert(0, str(pathlib.Path(__file__).resolve().parent.parent / "test"))
-from harness import FIVE_BOXES, PORT, TOKEN, Client, predict, running_server
+from harness import FIVE_BOXES, PORT, predict, running_server, start_lesson
 
 LESSONS, SECONDS = 30, 3
 MOST_BY_CHANCE = 13  # Chance is 6, and gives more than this about one time in a thousand.
@@ -131,8 +131,7 @@ def rank_in_lesson(spy, others, has_teacher):
     secret = random.choice(values)
     times = collections.defaultdict(list)
     with running_server():
-        teacher = Client(f"TEACH {TOKEN}")
-        teacher.run(FIVE_BOXES + ["ASK what next?"])
+        teacher = start_lesson(FIVE_BOXES + ["ASK what next?"])
         classmates = [predict(f"VALUE n4 {value}") for value in [secret] + [f"word{n}" for n in range(others)]]
         if has_teacher:  # Another process reads for the teacher, so as not to disturb the spy.
             teacher.socket.setblocking(True)

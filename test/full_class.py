@@ -4,7 +4,7 @@ import socket
 import time
 
 from harness import (
-    BOXES, FIVE_BOXES, PORT, STUDENTS, TOKEN, Client, box, largest_diagram, next_reply, reply_to, running_server,
+    BOXES, FIVE_BOXES, PORT, STUDENTS, Client, box, largest_diagram, next_reply, reply_to, running_server, start_lesson,
 )
 
 
@@ -31,8 +31,7 @@ def reveal(teacher, students):
 
 
 def teach():
-    teacher = Client(f"TEACH {TOKEN}")
-    teacher.run(largest_diagram())
+    teacher = start_lesson(largest_diagram())
     students = timed("joining", lambda: [Client("JOIN") for _ in range(STUDENTS)])
     with socket.create_connection(("127.0.0.1", PORT), timeout=60) as extra:
         extra.sendall(b"JOIN\n")
@@ -58,8 +57,7 @@ def teach():
 
 
 def submit_at_once():
-    teacher = Client(f"TEACH {TOKEN}")
-    teacher.run(FIVE_BOXES + ["ASK what next?"])
+    teacher = start_lesson(FIVE_BOXES + ["ASK what next?"])
     students = [Client("JOIN") for _ in range(STUDENTS)]
     start = time.monotonic()
     submit_all(students, lambda _: [])
@@ -71,8 +69,7 @@ def submit_at_once():
 
 def miss_the_reveal():
     """Every seat is away for the reveal of the slowest correction, and then returns for its recap."""
-    teacher = Client(f"TEACH {TOKEN}")
-    teacher.run(largest_diagram() + ["ASK " + "?" * 1020])
+    teacher = start_lesson(largest_diagram() + ["ASK " + "?" * 1020])
     teacher.run([f"ANSWER RENAME {box(i)} {box(i + 1)}" for i in reversed(range(BOXES))])
     students = timed("taking seats", lambda: [Client(f"JOIN {box(n, 's')}") for n in range(STUDENTS)])
     submit_all(students, lambda n: [f"MOVE {box(0)} {n} {n}"])
@@ -102,8 +99,7 @@ def miss_the_reveal():
 
 def ask_who_is_in_class():
     """The longest list, while every seat has an idea of its own."""
-    teacher = Client(f"TEACH {TOKEN}")
-    teacher.run(largest_diagram() + ["ASK what next?"])
+    teacher = start_lesson(largest_diagram() + ["ASK what next?"])
     names = [box(n, "s") for n in range(STUDENTS)]
     students = [Client(f"JOIN {name}") for name in reversed(names)]
     submit_all(students, lambda n: [f"VALUE {box(0)} {n}"])

@@ -5,13 +5,9 @@ import contextlib
 import socket
 import time
 
-from harness import ONE_BOX, PORT, TOKEN, Client, linger, reply_to, running_server, send_a_byte, sign_in_and_leave
-
-
-def start_lesson():
-    teacher = Client(f"TEACH {TOKEN}")
-    teacher.run(ONE_BOX)
-    return teacher
+from harness import (
+    PORT, TOKEN, Client, linger, reply_to, running_server, send_a_byte, sign_in, sign_in_and_leave, start_lesson,
+)
 
 
 def submit_and_lose_network(teacher, seats):
@@ -112,7 +108,7 @@ def lost_teachers_fill_the_machine():
     """A teacher with bad wifi reconnects until no connection is free, while the lesson goes on."""
     teacher = start_lesson()
     students = [Client(f"JOIN s{number}") for number in range(120)]
-    lost = [Client(f"TEACH {TOKEN}") for _ in range(7)]
+    lost = [sign_in() for _ in range(7)]
     for client in lost:
         client.lose_network()
     teacher.run(["MOVE a 1 0"])

@@ -50,6 +50,11 @@ class Client:
     def regain_network(self):
         self.socket.setsockopt(socket.SOL_SOCKET, SO_DETACH_FILTER, 0)
 
+    def stall(self):
+        """Asks for more of the largest diagram than a narrow network holds, and reads only its first line."""
+        self.send(["SHOW"] * 8)
+        self.read()
+
     def close(self):
         self.lines.close()
         self.socket.close()
@@ -112,8 +117,19 @@ class Client:
             self.read()
 
 
+def sign_in():
+    return Client(f"TEACH {TOKEN}")
+
+
 def sign_in_and_leave():
-    Client(f"TEACH {TOKEN}").close()
+    sign_in().close()
+
+
+def start_lesson(commands=ONE_BOX):
+    """Returns a teacher who has signed in and run these commands."""
+    teacher = sign_in()
+    teacher.run(commands)
+    return teacher
 
 
 def linger(greeting):
@@ -123,6 +139,15 @@ def linger(greeting):
         connection.sendall(f"{greeting}\n".encode())
         connection.recv(4096)
     return connection
+
+
+def last_word(client):
+    """Reads on to the BYE, and returns its reason."""
+    try:
+        while True:
+            client.read()
+    except Goodbye as reason:
+        return str(reason)
 
 
 def send_a_byte(connections):

@@ -6,14 +6,14 @@ However many there are, a teacher and a seat with its key get in at the first tr
 import random
 import socket
 
-from harness import TOKEN, Client, largest_diagram, linger, running_server, send_a_byte, sign_in_and_leave
+from harness import Client, largest_diagram, linger, running_server, send_a_byte, sign_in, sign_in_and_leave
 
 MEMORY_MB, SEATS, LEFTOVERS = 128, 24, 40  # The machine has room for 32 connections.
 
 
 class Lesson:
     def __init__(self):
-        self.teacher = Client(f"TEACH {TOKEN}")
+        self.teacher = sign_in()
         self.students = [Client(f"JOIN s{number}") for number in range(SEATS - 1)]
         self.ann = Client("JOIN ann")
         self.teacher.run(largest_diagram())
@@ -51,17 +51,12 @@ def dropped(misbehave):
 
 def teacher_who(misbehaves):
     def leave(_):
-        teacher = Client(f"TEACH {TOKEN}")
+        teacher = sign_in()
         misbehaves(teacher)
         teacher.lines.readline()
         return teacher.socket
 
     return leave
-
-
-def stall(client):
-    client.send(["SHOW"] * 8)
-    client.read()
 
 
 def overrun_a_line(client):
@@ -73,7 +68,7 @@ def half_close(client):
 
 
 GREETINGS = ["HELLO", "TEACH guess", "JOIN", "JOIN ann", "JOIN ann guess", "x" * 2000, "GET / HTTP/1.1"]
-HABITS = [lambda _: None, Client.lose_network, stall, lambda client: client.send(["WHO"]), overrun_a_line, half_close]
+HABITS = [lambda _: None, Client.lose_network, Client.stall, lambda client: client.send(["WHO"]), overrun_a_line, half_close]
 WAYS = (
     [refused(greeting) for greeting in GREETINGS]
     + [end(habit) for end in (replaced, dropped) for habit in HABITS]

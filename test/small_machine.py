@@ -2,7 +2,9 @@
 """Runs the built server with too few files or too little memory for the largest class."""
 import time
 
-from harness import BOXES, STUDENTS, TOKEN, VARIABLES, Client, Goodbye, box, largest_diagram, running_server
+from harness import (
+    BOXES, STUDENTS, VARIABLES, Client, Goodbye, box, largest_diagram, last_word, running_server, sign_in, start_lesson,
+)
 
 
 def fill_class(is_narrow=False):
@@ -19,14 +21,14 @@ def teachers_arrive_last():
     """However many students get in, eight teachers still can. Returns how many did."""
     students, reason = fill_class()
     assert reason == "class_full" and students, reason
-    teachers = [Client(f"TEACH {TOKEN}") for _ in range(8)]
+    teachers = [sign_in() for _ in range(8)]
     teachers[-1].run(["ASK who is here?"])
     assert teachers[-1].latest["COUNT"] == [f"0/{len(students)}"]
 
     # No more is kept from students than that, so a ninth teacher finds the machine full.
     if len(students) < STUDENTS:
         try:
-            Client(f"TEACH {TOKEN}")
+            sign_in()
             assert False, "a student was turned away needlessly"
         except Goodbye as goodbye:
             assert str(goodbye) == "full"
@@ -39,36 +41,27 @@ def teachers_arrive_last():
     return len(students)
 
 
-def stall(greeting):
-    student = Client(greeting, is_narrow=True)
-    student.send(["SHOW"] * 8)
-    time.sleep(0.05)
-    return student
-
-
-def last_word(student):
-    try:
-        while True:
-            student.read()
-    except Goodbye as reason:
-        return str(reason)
-
-
 def dismissed_connections_stall():
     """Connections that were replaced or dropped, and read nothing, don't shut the teachers out."""
-    teacher = Client(f"TEACH {TOKEN}")
-    teacher.run(largest_diagram())
-    first = stall("JOIN ann")
+    teacher = start_lesson(largest_diagram())
+
+    def join_and_get_stuck(greeting):
+        student = Client(greeting, is_narrow=True)
+        student.stall()
+        time.sleep(0.05)  # By then the server's write is stuck.
+        return student
+
+    first = join_and_get_stuck("JOIN ann")
     _, key = first.latest["SEAT"]
 
     # While there's room, a slow one still gets its goodbye.
-    stalled = [stall(f"JOIN ann {key}")]
+    stalled = [join_and_get_stuck(f"JOIN ann {key}")]
     assert last_word(first) == "replaced"
 
     for _ in range(20):
-        stalled += [stall(f"JOIN ann {key}"), stall("JOIN bob")]
+        stalled += [join_and_get_stuck(f"JOIN ann {key}"), join_and_get_stuck("JOIN bob")]
         teacher.run(["DROP bob"])
-    _teachers = [Client(f"TEACH {TOKEN}") for _ in range(7)]
+    _teachers = [sign_in() for _ in range(7)]
 
 
 def a_full_class_returns():
@@ -77,7 +70,7 @@ def a_full_class_returns():
     new = [Client(student.return_greeting()) for student in old]
     assert [last_word(student) for student in old] == ["replaced"] * len(new)
     assert fill_class() == ([], "class_full")
-    _teacher = Client(f"TEACH {TOKEN}")
+    _teacher = sign_in()
 
 
 def redraw(old, new):
@@ -91,7 +84,7 @@ def redraw(old, new):
 
 def students_hold_all_they_can():
     """The lesson goes on for one student, while all the others hold as much memory as they can."""
-    teacher, attentive = Client(f"TEACH {TOKEN}"), Client("JOIN")
+    teacher, attentive = sign_in(), Client("JOIN")
     teacher.run(largest_diagram() + ["ASK what next?"])
     stalled, _ = fill_class(is_narrow=True)
     for number, student in enumerate(stalled):

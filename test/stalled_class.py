@@ -3,7 +3,7 @@
 import time
 from concurrent.futures import ThreadPoolExecutor
 
-from harness import ONE_BOX, TOKEN, Client, reply_to, running_server, sign_in_and_leave
+from harness import Client, reply_to, running_server, sign_in_and_leave, start_lesson
 
 EDITS = 200_000
 
@@ -21,8 +21,7 @@ def read_a_little(student):
 
 
 def all_but_one_stall(seats, is_trickling=False):
-    teacher = Client(f"TEACH {TOKEN}")
-    teacher.run(ONE_BOX)
+    teacher = start_lesson()
     ann = Client("JOIN ann")
     stalled = [Client(f"JOIN s{number}", is_narrow=True) for number in range(1, seats)]
     last_read = time.monotonic()

@@ -7,7 +7,7 @@ import pathlib
 import random
 from concurrent.futures import ThreadPoolExecutor
 
-from harness import ONE_BOX, TOKEN, Client, running_server
+from harness import Client, running_server, start_lesson
 
 STALLED, MOST_MIB_EACH, BEHIND = 16, 2, 1_000_000
 
@@ -28,8 +28,7 @@ def peak_mib(server):
 
 
 def mib_each(server, draw):
-    teacher = Client(f"TEACH {TOKEN}")
-    teacher.run(ONE_BOX)
+    teacher = start_lesson()
     students = [Client("JOIN", is_narrow=True) for _ in range(STALLED)]
     before = peak_mib(server)
 

@@ -6,7 +6,7 @@ Each check compares two times that are measured in turns, so a slow or busy mach
 import statistics
 import time
 
-from harness import BOXES, FIVE_BOXES, TOKEN, Client, box, largest_diagram, predict, running_server
+from harness import BOXES, FIVE_BOXES, Client, box, largest_diagram, predict, running_server, start_lesson
 
 
 def expect_same_time(one_edit, other_edit, tries):
@@ -26,8 +26,7 @@ def expect_same_time(one_edit, other_edit, tries):
 
 def spy_on_a_classmate():
     """A spy fills the tally with decoys, and then times a classmate's guess and one that nobody has."""
-    teacher = Client(f"TEACH {TOKEN}")
-    teacher.run(FIVE_BOXES + ["ASK what next?"])
+    _teacher = start_lesson(FIVE_BOXES + ["ASK what next?"])
     _classmate = predict("VALUE n4 7")
     _decoys = [predict(f"VALUE n4 decoy{number}") for number in range(400)]
     expect_same_time("VALUE n4 7", "VALUE n4 8", tries=200)
@@ -35,8 +34,7 @@ def spy_on_a_classmate():
 
 def submit_among_near_misses():
     """One guess differs from its classmates' only in the last box, and the other in the first too."""
-    teacher = Client(f"TEACH {TOKEN}")
-    teacher.run(largest_diagram() + ["ASK what next?"])
+    _teacher = start_lesson(largest_diagram() + ["ASK what next?"])
     _classmates = [predict(f"VALUE {box(BOXES - 1)} {number}") for number in range(100)]
     expect_same_time(f"VALUE {box(0)} b{0:063}", f"VALUE {box(0)} c{0:063}", tries=100)
 
