@@ -132,6 +132,16 @@ def start_lesson(commands=ONE_BOX):
     return teacher
 
 
+def fill_class(is_narrow=False):
+    """Returns the students who got in, and what the next one was told."""
+    students = []
+    while True:
+        try:
+            students.append(Client("JOIN", is_narrow))
+        except Goodbye as reason:
+            return students, str(reason)
+
+
 def linger(greeting):
     """Returns a connection that has had its first reply, or been closed, and stays open."""
     connection = socket.create_connection(("127.0.0.1", PORT), timeout=60)

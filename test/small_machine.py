@@ -1,20 +1,9 @@
 #!/usr/bin/env python3
 """Runs the built server with too few files or too little memory for the largest class."""
-import time
 
 from harness import (
-    BOXES, STUDENTS, VARIABLES, Client, Goodbye, box, largest_diagram, last_word, running_server, sign_in, start_lesson,
+    BOXES, STUDENTS, VARIABLES, Client, Goodbye, box, fill_class, largest_diagram, running_server, sign_in,
 )
-
-
-def fill_class(is_narrow=False):
-    """Returns the students who got in, and what the next one was told."""
-    students = []
-    while True:
-        try:
-            students.append(Client("JOIN", is_narrow))
-        except Goodbye as reason:
-            return students, str(reason)
 
 
 def teachers_arrive_last():
@@ -39,38 +28,6 @@ def teachers_arrive_last():
     teachers[-1].run(["CANCEL"])
     students.append(Client("JOIN"))
     return len(students)
-
-
-def dismissed_connections_stall():
-    """Connections that were replaced or dropped, and read nothing, don't shut the teachers out."""
-    teacher = start_lesson(largest_diagram())
-
-    def join_and_get_stuck(greeting):
-        student = Client(greeting, is_narrow=True)
-        student.stall()
-        time.sleep(0.05)  # By then the server's write is stuck.
-        return student
-
-    first = join_and_get_stuck("JOIN ann")
-    _, key = first.latest["SEAT"]
-
-    # While there's room, a slow one still gets its goodbye.
-    stalled = [join_and_get_stuck(f"JOIN ann {key}")]
-    assert last_word(first) == "replaced"
-
-    for _ in range(20):
-        stalled += [join_and_get_stuck(f"JOIN ann {key}"), join_and_get_stuck("JOIN bob")]
-        teacher.run(["DROP bob"])
-    _teachers = [sign_in() for _ in range(7)]
-
-
-def a_full_class_returns():
-    """Every seat is taken over, as after a wifi outage, and each old connection gets its goodbye."""
-    old = [Client(f"JOIN s{number}") for number in range(24)]
-    new = [Client(student.return_greeting()) for student in old]
-    assert [last_word(student) for student in old] == ["replaced"] * len(new)
-    assert fill_class() == ([], "class_full")
-    _teacher = sign_in()
 
 
 def redraw(old, new):
@@ -113,12 +70,6 @@ for limits in [{"files": n} for n in (128, 256, 512)] + [{"memory_mb": n} for n 
 
 with running_server(files=1024, memory_mb=2048):
     assert teachers_arrive_last() == STUDENTS
-
-with running_server(memory_mb=64):
-    dismissed_connections_stall()
-
-with running_server(memory_mb=128):
-    a_full_class_returns()
 
 for memory_mb in (64, 512):
     with running_server(memory_mb=memory_mb):

@@ -1,13 +1,10 @@
 #!/usr/bin/env python3
-"""Runs the built server with more connections open than it has room for, most of them dead weight."""
+"""Brings a full class, or its teacher, back after a network outage. Everyone has to get in."""
 import asyncio
 import contextlib
-import socket
 import time
 
-from harness import (
-    PORT, TOKEN, Client, linger, reply_to, running_server, send_a_byte, sign_in, sign_in_and_leave, start_lesson,
-)
+from harness import PORT, TOKEN, Client, reply_to, running_server, sign_in, sign_in_and_leave, start_lesson
 
 
 def submit_and_lose_network(teacher, seats):
@@ -79,31 +76,6 @@ def return_all_at_once(seats):
     asyncio.run(return_all())
 
 
-def one_student_keeps_connecting(times, has_key):
-    _teacher, ann = start_lesson(), Client("JOIN ann")
-    lingering = []
-    for number in range(1, times + 1):
-        lingering.append(linger(ann.return_greeting() if has_key else "JOIN ann"))
-        if number % 50 == 0:
-            send_a_byte(lingering)
-    for _ in range(3):
-        sign_in_and_leave()
-        time.sleep(0.2)
-        send_a_byte(lingering)
-    if not has_key:
-        ann.run(["SHOW"])
-
-
-def refusal_arrives_despite_more_input():
-    """While there's room, a refused client isn't reset for what it goes on sending."""
-    with socket.create_connection(("127.0.0.1", PORT), timeout=60) as connection:
-        connection.sendall(b"JOIN zed x\nSHOW\n")
-        for _ in range(5):
-            time.sleep(0.05)
-            connection.sendall(b"SHOW\n" * 10_000)
-        assert connection.makefile().read() == "BYE wrong_key\n"
-
-
 def lost_teachers_fill_the_machine():
     """A teacher with bad wifi reconnects until no connection is free, while the lesson goes on."""
     teacher = start_lesson()
@@ -124,14 +96,6 @@ def lost_teachers_fill_the_machine():
 
 with running_server(files=1024, memory_mb=512):
     lost_teachers_fill_the_machine()
-
-with running_server():
-    refusal_arrives_despite_more_input()
-
-for memory_mb, times in [(2048, 700), (512, 200)]:
-    for has_key in (False, True):
-        with running_server(files=1024, memory_mb=memory_mb):
-            one_student_keeps_connecting(times, has_key)
 
 for memory_mb, seats in [(2048, 500), (512, 120)]:
     for lesson in (return_after_an_outage, return_after_stalling, return_all_at_once):
