@@ -66,6 +66,14 @@ def teacher_who(misbehaves):
     return leave
 
 
+def do_nothing(_):
+    pass
+
+
+def ask_who(client):
+    client.send(["WHO"])
+
+
 def overrun_a_line(client):
     client.send(["x" * 2000])
 
@@ -75,12 +83,12 @@ def half_close(client):
 
 
 GREETINGS = ["HELLO", "TEACH guess", "JOIN", "JOIN ann", "JOIN ann guess", "x" * 2000, "GET / HTTP/1.1"]
-HABITS = [lambda _: None, Client.lose_network, Client.stall, lambda client: client.send(["WHO"]), overrun_a_line, half_close]
-WAYS = (
-    [refused(greeting) for greeting in GREETINGS]
-    + [end(habit) for end in (replaced, dropped) for habit in HABITS]
-    + [teacher_who(habit) for habit in (overrun_a_line, half_close)]
-)
+HABITS = [do_nothing, Client.lose_network, Client.stall, ask_who, overrun_a_line, half_close]
+WAYS = {
+    **{f"refused after {greeting[:20]}": refused(greeting) for greeting in GREETINGS},
+    **{f"{end.__name__} after {habit.__name__}": end(habit) for end in (replaced, dropped) for habit in HABITS},
+    **{f"a teacher after {habit.__name__}": teacher_who(habit) for habit in (overrun_a_line, half_close)},
+}
 
 
 def leave_behind(ways):
@@ -157,13 +165,14 @@ def every_seat_is_taken_over():
     _teacher = sign_in()
 
 
-for number, way in enumerate(WAYS):
-    print("way", number, flush=True)
+for name, way in WAYS.items():
+    print(name, flush=True)
     with running_server(memory_mb=MEMORY_MB):
         leave_behind([way] * LEFTOVERS)
 
+print("a random mix of those", flush=True)
 with running_server(memory_mb=MEMORY_MB):
-    leave_behind(random.Random(1).choices(WAYS, k=5 * LEFTOVERS))
+    leave_behind(random.Random(1).choices(list(WAYS.values()), k=5 * LEFTOVERS))
 
 for memory_mb, times in [(2048, 700), (512, 200)]:
     for has_key in (False, True):
