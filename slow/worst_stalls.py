@@ -1,7 +1,7 @@
 #!/usr/bin/env python3
 """Runs test/stalled_class.py's lesson with students who read a trickle, and with the largest class.
 
-    PROGRAM=tmp/main PORT=7000 slow/stalled_classes.py
+    PROGRAM=tmp/main PORT=7000 slow/worst_stalls.py
 """
 import pathlib
 import sys
