@@ -2,7 +2,7 @@
 """Leaves connections open after they've been refused, replaced, dropped or otherwise ended.
 
 However many there are, a teacher and a seat with its key get in at the first try. While there's
-room, each of them also gets its BYE.
+room, a refused or replaced connection also gets its BYE.
 """
 import random
 import socket

@@ -1,6 +1,5 @@
 #!/usr/bin/env python3
 """Runs the built server with too few files or too little memory for the largest class."""
-
 from harness import (
     BOXES, STUDENTS, VARIABLES, Client, Goodbye, box, fill_class, largest_diagram, running_server, sign_in,
 )
