@@ -1,37 +1,78 @@
 # Predict The Pointer Board
 
-A TCP server for teaching linked lists. It mirrors the teacher's diagram of variables, boxes and arrows to a class. When the teacher asks a question, each student edits a private copy to show what they expect, and the teacher sees a live count of each idea. At the reveal, every student gets the edits that turn their guess into the true diagram.
+This is a TCP server for teaching linked lists. It mirrors the teacher's diagram of variables, boxes and arrows, called the board, to a class. When the teacher asks a question, each student edits a private copy to show what they expect. The server groups predictions that have the same structure into ideas, and the teacher sees a live count of each. At the reveal, every student gets the edits that turn their guess into the true diagram.
 
-## Running it
+## Teaching one question
+Build the server, and start it with a teacher's name and secret token:
+
     stet build
-    export TEACHERS="ms-lee:$(openssl rand -hex 16)"; echo "$TEACHERS"
-    tmp/main --listen 127.0.0.1:7000
+    TEACHERS="ms-lee:correct horse battery staple" tmp/main --listen 127.0.0.1:7000
 
-The teacher's token is the part after the colon. It may be a passphrase with spaces, but only a token of up to 1,018 bytes fits in a line. For more teachers, add more pairs with commas. Connect with any line-based client, such as `nc 127.0.0.1 7000`. Nothing is saved to disk, and the connection isn't encrypted, so use a network that you trust, or a tunnel.
+Open two more terminals, for the teacher and a student, and run `nc 127.0.0.1 7000` in each. Type the lines that follow a `>`, from top to bottom. The rest is everything that the server sends.
 
-In this lesson, `>` marks what's typed. The server's echo of each edit and its `OK` are left out.
+The teacher signs in and draws a list with one box. Then the student joins.
 
-    Teacher                             Student
-    > TEACH <token>
+    Teacher                                 Student
+    > TEACH correct horse battery staple
     CLEAR
+    OK
     > NEW a 1 0 0
-    > VAR head a                        > JOIN
-                                        CLEAR
-                                        NEW a 1 0 0
-                                        VAR head a
+    NEW a 1 0 0
+    OK
+    > VAR head a
+    VAR head a
+    OK
+                                            > JOIN
+                                            CLEAR
+                                            NEW a 1 0 0
+                                            VAR head a
+                                            OK
+
+The teacher asks what pushing 0 will do, and draws the answer in secret.
+
+    Teacher                                 Student
     > ASK push(0)
-    ASKED push(0)                       ASKED push(0)
+    ASKED push(0)                           ASKED push(0)
     COUNT 0/1
-    > ANSWER NEW b 0 -1 0               > NEW mine 0 5 5
-    > ANSWER LINK b next a              > VAR head mine
-    > ANSWER VAR head b                 > SUBMIT
+    OK
+    > ANSWER NEW b 0 -1 0
+    ANSWER NEW b 0 -1 0
+    OK
+    > ANSWER LINK b next a
+    ANSWER LINK b next a
+    OK
+    > ANSWER VAR head b
+    ANSWER VAR head b
+    OK
+
+The student makes a new head, but forgets to link it to the old one. The teacher's count then says that one student of one has submitted, and that idea 1 is held by one.
+
+    Teacher                                 Student
+                                            > NEW mine 0 5 5
+                                            NEW mine 0 5 5
+                                            OK
+                                            > VAR head mine
+                                            VAR head mine
+                                            OK
+                                            > SUBMIT
+                                            OK
     COUNT 1/1 1:1
+
+At the reveal, the teacher learns that no idea was right, and each gets three edits that lead to the answer.
+
+    Teacher                                 Student
     > REVEAL
-    VERDICT no_idea                     VERDICT wrong
-    REVEALED 3                          REVEALED 3
-    NEW b 0 -1 0                        RENAME mine b
-    LINK b next a                       MOVE b -1 0
-    VAR head b                          LINK b next a
+    VERDICT no_idea                         VERDICT wrong
+    REVEALED 3                              REVEALED 3
+    NEW b 0 -1 0                            RENAME mine b
+    LINK b next a                           MOVE b -1 0
+    VAR head b                              LINK b next a
+    OK
+
+### Before a real class
+Choose your own token, such as the output of `openssl rand -hex 16`, and listen on an address that the class can reach. The connection isn't encrypted, so use a network that you trust, or a tunnel. Seats, the board and an open question outlast any connection, but nothing is saved when the server stops.
+
+For more teachers, add more `name:token` pairs to `TEACHERS`, with commas between them. A token that has a comma or a quote needs the form `{"token":"name"}`. All teachers share one board and one question, and each may connect several times. The server exits with code 2 if a setting is missing or malformed, and with 1 if it can't listen.
 
 ## The protocol
 Lines are UTF-8, with words separated by spaces. A client's first line is `JOIN` for a guest, `JOIN name` or `JOIN name key` for a student with a [seat](#seats), or `TEACH token`, and is answered as `SHOW` is. The token is all of the line after `TEACH`, without the whitespace around it, and has to match exactly. The reply to each command ends with `OK`, or is just `ERR reason` if the command changed nothing. Other lines can arrive between replies. `BYE reason` means that the server is closing the connection.

@@ -201,11 +201,11 @@ def largest_diagram(prefix="b"):
 
 
 @contextlib.contextmanager
-def running_server(files=None, memory_mb=None):
+def running_server(files=None, memory_mb=None, teachers=f"teacher:{TOKEN}"):
     """Runs the server, with any limits that are given on its open files and its memory. It mustn't panic."""
     _, most_files = resource.getrlimit(resource.RLIMIT_NOFILE)
     resource.setrlimit(resource.RLIMIT_NOFILE, (min(most_files, 4096), most_files))
-    settings = {"TEACHERS": f"teacher:{TOKEN}"}
+    settings = {"TEACHERS": teachers}
     if memory_mb:
         settings["STET_MEMORY"] = f"{memory_mb}M"
 
