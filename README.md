@@ -75,79 +75,130 @@ Choose your own token, such as the output of `openssl rand -hex 16`, and listen 
 For more teachers, add more `name:token` pairs to `TEACHERS`, with commas between them. A token that has a comma or a quote needs the form `{"token":"name"}`. All teachers share one board and one question, and each may connect several times. The server exits with code 2 if a setting is missing or malformed, and with 1 if it can't listen.
 
 ## The protocol
-Lines are UTF-8, with words separated by spaces. A client's first line is `JOIN` for a guest, `JOIN name` or `JOIN name key` for a student with a [seat](#seats), or `TEACH token`, and is answered as `SHOW` is. The token is all of the line after `TEACH`, without the whitespace around it, and has to match exactly. The reply to each command ends with `OK`, or is just `ERR reason` if the command changed nothing. Other lines can arrive between replies. `BYE reason` means that the server is closing the connection.
+Lines are UTF-8, and only ASCII whitespace separates their words. The reply to each command ends with `OK`, or is just `ERR reason` if the command was refused and changed nothing. Other lines can arrive between replies. `BYE reason` means that the server is closing the connection.
 
+### Signing in
+A client's first line is one of these, and is answered as `SHOW` is.
+
+| First line | Meaning |
+|-|-|
+| `TEACH token` | Signs in as a teacher. The token is the rest of the line, without the whitespace around it, and has to match exactly. |
+| `JOIN` | Joins as a guest, whose copy and prediction end with the connection. |
+| `JOIN name` | Takes a new [seat](#seats). |
+| `JOIN name key` | Returns to a seat, even if the class is locked or full. |
+
+### Edits
 A client keeps one diagram, and applies each edit line that it *receives*. Its own edits are echoed back when they're accepted.
 
 | Edit | Meaning |
 |-|-|
-| `NEW box value x y` | Adds a box, whose arrows are null |
-| `VALUE box value`, `MOVE box x y` | Changes its value, or its place |
-| `LINK box next target`, `LINK box prev target` | Points an arrow at a box, or at `null` |
-| `RENAME box name` | Whatever pointed to the box still does |
-| `DELETE box` | Whatever pointed to the box becomes null |
-| `VAR variable target`, `UNVAR variable` | Adds or changes a variable, or removes it |
+| `NEW box value x y` | Adds a box, whose two arrows are null. |
+| `VALUE box value`, `MOVE box x y` | Changes a box's value, or its place. |
+| `LINK box next target`, `LINK box prev target` | Points an arrow at a box, or at `null`. |
+| `RENAME box name` | Renames a box. Whatever pointed to it still does. |
+| `DELETE box` | Removes a box. Whatever pointed to it becomes null. |
+| `VAR variable target`, `UNVAR variable` | Adds or changes a variable, or removes it. |
 
-A name is 1 to 32 ASCII letters, digits or underscores, and can't be `null`. A value is one word of up to 64 bytes, and x and y are 32-bit integers. Only ASCII whitespace separates words, so a value may hold a no-break space.
-
+### Commands
 | From | Command | Meaning |
 |-|-|-|
-| anyone | `SHOW` | Sends `CLEAR` and the edits that draw your diagram, and then any open question. A teacher also gets its answer and count |
-| anyone | `WHO` | Sends a `STUDENT` line for each seat, in ASCII order of name, and then `GUESTS n`. Only a teacher's list has the ideas |
-| teacher | an edit | Changes the board for everyone. It's refused while a question is open |
-| teacher | `ASK text` | Opens a question. The answer and each student's copy start as the board |
-| teacher | `ANSWER edit` | Changes the hidden answer. Teachers get the same line, which isn't for the board |
-| teacher | `IDEA n` | Sends `IDEA n edit` for each edit from the board to one student's drawing of that idea |
-| teacher | `REVEAL` | Ends the question, and makes the answer the board |
-| teacher | `CANCEL` | Ends the question, and throws the answer away unseen |
-| teacher | `DROP name`, `PRUNE` | Ends that seat, or every seat that's away, with its prediction, score and key, and frees the name |
-| teacher | `LOCK`, `UNLOCK` | Refuses new seats and guests, or takes them again. Teachers and returning seats always get past it |
-| student | an edit, `RESET` | Changes your copy, or takes it back to the board, while a question is open |
-| student | `SUBMIT` | Makes your copy your prediction |
-| student | `RECAP` | Repeats the latest revealed question that your seat took part in |
+| anyone | `SHOW` | Sends `CLEAR`, the edits that draw your diagram, and any open question. A teacher also gets its answer and count. |
+| anyone | `WHO` | Sends a `STUDENT` line for each seat, in ASCII order of name, and then `GUESTS n`. |
+| teacher | an edit | Changes the board for everyone. It's refused while a question is open. |
+| teacher | `ASK text` | Opens a question. The answer and each student's copy start as the board. |
+| teacher | `ANSWER edit` | Changes the hidden answer. Teachers get the same line, which isn't for the board. |
+| teacher | `IDEA n` | Sends `IDEA n edit` for each edit from the board to one student's drawing of that idea. |
+| teacher | `REVEAL` | Ends the question, and makes the answer the board. |
+| teacher | `CANCEL` | Ends the question, and throws the answer away unseen. |
+| teacher | `DROP name`, `PRUNE` | Ends that seat, or every seat that's away, with its prediction, score and key, and frees the name. |
+| teacher | `LOCK`, `UNLOCK` | Refuses new seats and guests, or takes them again. |
+| student | an edit, `RESET` | Changes your copy, or takes it back to the board, while a question is open. |
+| student | `SUBMIT` | Makes your copy your prediction. Until then it isn't counted. |
+| student | `RECAP` | Repeats the latest revealed question that your seat took part in. |
 
-| The server sends | Meaning |
+### What the server sends
+| Line | Meaning |
 |-|-|
-| `CLEAR` | Empty your diagram |
-| `SEAT name key` | Comes first in the reply to a seat's `JOIN`. Keep the key, to return with |
-| `SUBMITTED` | Comes just before that reply's `OK`, if your prediction is counted |
-| `STUDENT ann here 2 3/5` | In the reply to `WHO`: ann is `here` and not `away`, holds idea 2 (`-` is none), and was right in 3 of 5 questions. A student gets `-` for every idea, even their own, since the numbers would give away classmates' guesses |
-| `RECAP line` | A line of what `SHOW` would have sent just before that reveal, or of your verdict and correction. It isn't for your diagram |
-| `ASKED text` | A question is open |
-| `COUNT 5/8 2:4 1:1` | To teachers: 5 of 8 students have submitted. Four hold idea 2, and one holds idea 1. The 8 are those who are connected, and away seats that have submitted |
-| `WITHDRAWN` | You changed your copy, so it isn't counted until you submit it again |
-| `VERDICT right`, `VERDICT wrong` | To a student at the reveal: whether your copy has the answer's structure |
-| `VERDICT idea n`, `VERDICT no_idea` | To teachers at the reveal: which idea was right |
-| `REVEALED n`, `CANCELED n` | The question is over, and the next n lines are the edits that take your diagram to the board |
+| `CLEAR` | Empty your diagram. |
+| `SEAT name key` | This comes first in the reply to a seat's `JOIN`. Keep the key, to return with. |
+| `SUBMITTED` | This comes just before that reply's `OK`, if your prediction is counted. |
+| `STUDENT ann here 2 3/5` | Ann is `here` and not `away`, holds idea 2 (`-` is none), and was right in 3 of 5 questions. A student gets `-` for every idea, even their own. |
+| `RECAP line` | This is a line of what `SHOW` would have sent just before that reveal, or of your verdict and correction. It isn't for your diagram. |
+| `ASKED text` | A question is open. |
+| `COUNT 5/8 2:4 1:1` | Teachers are told that 5 of 8 students have submitted, of whom four hold idea 2 and one holds idea 1. The 8 are those who are connected, and away seats that have submitted. |
+| `WITHDRAWN` | Your prediction isn't counted until you submit it again. Any accepted edit or `RESET` withdraws it, even one that only moves a box or changes nothing. |
+| `VERDICT right`, `VERDICT wrong` | At the reveal, each student is told whether their copy has the answer's structure, even if they didn't submit it. |
+| `VERDICT idea n`, `VERDICT no_idea` | At the reveal, teachers are told which idea was right. |
+| `REVEALED n`, `CANCELED n` | The question is over, and the next n lines are the edits that take your diagram to the board. |
 
-`ERR`'s reasons are `bad_command`, `name_taken`, `no_such_box`, `no_such_variable`, `no_such_idea`, `no_such_student`, `no_recap`, `no_question`, `question_open`, `too_many_boxes` and `too_many_variables`. `BYE`'s are `bad_greeting`, `wrong_token`, `try_later`, `class_locked`, `name_taken`, `class_full`, `wrong_key`, `replaced`, `dropped`, `full`, `line_too_long`, `too_slow`, `idle` and `shutting_down`.
+### Errors and goodbyes
+An `ERR` leaves the connection open. Its reason is `bad_command`, `name_taken`, `no_such_box`, `no_such_variable`, `no_such_idea`, `no_such_student`, `no_recap`, `no_question`, `question_open`, `too_many_boxes` or `too_many_variables`.
 
-Counts that students cause reach each teacher at least half a second apart, and the latest arrives within a second. Those in between are skipped, and so is one that's the same as the last. `ASK` and `SHOW` give their count at once, and every teacher gets one at once if `DROP` or `PRUNE` changes it. A teacher who hasn't had the latest count also gets it before any `OK` or `ERR`, and before the `VERDICT` or `CANCELED` that ends the question.
+| `BYE` | Why the connection ends |
+|-|-|
+| `bad_greeting` | The first line wasn't a `TEACH` or a `JOIN`, or its name broke the rules for names. |
+| `wrong_token`, `try_later` | The token was wrong, or too many wrong ones have come from that address. |
+| `class_locked`, `name_taken`, `class_full` | A new student was refused, for the first of these that applies. |
+| `wrong_key` | No seat has that name and key. |
+| `replaced`, `dropped` | Another connection took the seat over, or a teacher ended it. Nothing more from this one is run. |
+| `line_too_long`, `idle`, `too_slow`, `full` | The client or the machine reached one of the [limits](#limits). |
+| `shutting_down` | The server is stopping. |
 
-The reply to a student's command is held for 5 ms. Commands that are sent together share that delay, and nobody else waits for it.
+### Seats
+A seat has a name, and a key of 32 random hex digits. It lasts until a teacher ends it, or the server stops. While it's away, its prediction stays counted and its copy follows the lesson.
 
-A client that only listens may do so for any time. One whose machine has taken nothing that was sent to it for a minute is disconnected, within 15 seconds more, and so is one that falls 1 MiB behind. A seat is then away, and a guest is gone. While nothing is being sent to a client, it takes up to 200 seconds to notice that its network has gone.
+A seat takes part in a question if it's connected at any time while that's open. It counts as connected until the server [notices](#silent-and-slow-clients) that it has gone. Its score is `right/asked`. It was asked the revealed questions that it took part in, and was right where its submitted prediction had the answer's structure.
 
-There's room for 500 students including away seats, 200 boxes and 100 variables in a diagram, and 1,024 bytes in a client's line. The server's `ASKED` and `COUNT` lines can be longer. With all of those at their limits, a `RECAP` took about 2 ms of work, any other command of a student's about 1 ms at most, and a reveal 0.6 s, during which other clients wait.
+### When counts and replies arrive
+No command is refused for coming too fast. Instead, the server paces what it sends.
+- The reply to a student's command is held for 5 ms. Commands that are sent together share that delay, and nobody else waits for it.
+- Counts that students cause reach each teacher at least half a second apart, and the latest arrives within a second. Those in between are skipped, and so is one that's the same as the last.
+- `ASK` and `SHOW` give their count at once. If `DROP` or `PRUNE` changes the count, every teacher gets the new one at once, and skips any older one.
+- A teacher who hasn't had the latest count gets it before any `OK` or `ERR`, and before the `VERDICT` or `CANCELED` that ends the question.
 
-A class of 500 needs a machine or container that allows 2 GiB of memory and 1,024 open files, though it uses far less memory while its clients keep up. A smaller one takes fewer students, such as 120 with 512 MiB, and keeps room for teachers.
+## Limits
+### Sizes
+| What | Limit |
+|-|-|
+| A class | 500 students, including seats that are away |
+| A diagram | 200 boxes and 100 variables |
+| The name of a box, a variable or a seat | 1 to 32 ASCII letters, digits or underscores, and not `null` |
+| A value | One word of up to 64 bytes, which may hold a no-break space |
+| A box's x and y | 32-bit integers |
+| A client's line | 1,024 bytes, which leaves 1,018 for a token |
 
-Old connections don't use that room up. One that has been refused, replaced or put out is normally given time to get its last lines and its `BYE`. But while fewer than eight connections are free, it's closed at once, and may miss them.
+The server's `ASKED` and `COUNT` lines can be longer than a client's. Control characters, direction marks and Unicode's line and paragraph separators are refused in questions and values. Pasted Hebrew or Arabic text can hide such a mark.
 
-A teacher's new connection doesn't replace their old one, which keeps its room until it's noticed to have gone. If teachers' connections take all that the students leave, newcomers get `BYE full`. While that lasts, any client that has taken nothing for about five seconds is disconnected.
+With everything at its limit, a `RECAP` took about 2 ms of work, and any other command of a student's about 1 ms at most. A reveal took 0.6 to 0.85 s, during which other clients wait.
 
-Otherwise, a class that returns in turn after an outage gets in at the first try. Only when more connect at one moment than there are free connections do some get `BYE full`, or a reset. With a full class and one teacher, 11 are free with 2 GiB, and 7 with 512 MiB. If those who are refused try again every tenth of a second, all are in within ten seconds. For 500 seats on the loopback, that took under one.
+### Silent and slow clients
+When a student is disconnected, a seat is away and a guest is gone.
 
-That room may not help a teacher who shares a public address with the class. Once three quarters of the machine's connections are taken, a public address that holds half of them gets `BYE full`, whoever is connecting. With 2 GiB, that's from 384 connections on, so allow 3 GiB for a class of 500 at one such address. Local and private addresses have no such limit.
+| A client that | Is disconnected |
+|-|-|
+| has signed in, and only listens | never |
+| is silent before it has signed in, or partway through a line | a minute after the last piece that it sent |
+| takes nothing that's sent to it | after 60 to 75 seconds |
+| loses its network while nothing is being sent to it | within 200 seconds |
+| falls 1 MiB behind | at once, though the lines before its `BYE too_slow` may still arrive |
 
-## Seats
-A guest's copy and prediction end with their connection. A seat's don't.
-- `JOIN name` takes a new seat, whose name follows the rules for a box's. Its key is 32 random hex digits. The reasons for a refusal are `class_locked`, `name_taken` and `class_full`, in that order.
-- `JOIN name key` returns to it, even if the class is locked or full. A wrong key or an unknown name gets `BYE wrong_key`. If the seat is still connected, the old connection gets `BYE replaced`, and nothing more from it is run.
-- While a seat is away, its prediction stays counted and its copy follows the lesson. It lasts until a teacher drops it, or the server stops.
-- A seat takes part in a question if it's connected at any time while that's open. Its score is `right/asked`: it was asked the revealed questions that it took part in, and was right where its submitted prediction had the answer's structure.
+### Memory and connections
+A class of 500 needs a machine or container that allows 2 GiB of memory and 1,024 open files, though it uses far less memory while its clients keep up. A smaller machine takes fewer students, such as 120 with 512 MiB, counting seats that are away. Students can't take its last eight connections, or the last half if that's fewer, and get `BYE class_full` instead.
 
-## What timing gives away
+A connection that has been refused, replaced or put out is normally given time to get its last lines and its `BYE`. While fewer than eight connections are free, it's closed at once, and may miss them.
+
+So teachers and returning seats get in at the first try, except in these cases:
+- **Too many connect at one moment.** With a full class and one teacher, 11 connections are free with 2 GiB, and 7 with 512 MiB. Any more get `BYE full` or a reset. If they try again every tenth of a second, all are in within ten seconds.
+- **Teachers' connections take all that the students leave.** A teacher's new connection doesn't replace their old one, so newcomers get `BYE full` until a lost one is noticed. Meanwhile, any client that takes nothing for about five seconds is disconnected.
+- **The class shares a public address.** Once three quarters of the machine's connections are taken, a public address that holds half of them gets `BYE full`, even for a teacher. With 2 GiB that's from 384 connections on, so allow 3 GiB for a class of 500 there. Local and private addresses have no such limit.
+
+### What the server doesn't prevent
+- A guest who joins again is a new student, and is counted twice until their old connection is noticed to have gone. A teacher can't put a guest out.
+- One person can take several seats or join as several guests, so one stranger can fill a class that isn't locked. `PRUNE` ends the stranger's seats once they're away, but it also ends real seats that are away.
+- A student who misses the `SEAT` line has no key, and needs a teacher to free the name with `DROP`.
+- A command applies to whichever question is open when it's run. So a late guess, or a second teacher's late `REVEAL`, applies to the next question.
+
+### What timing gives away
 A `SUBMIT` takes the same steps whether or not a classmate agrees, and its reply is held for a fixed time. But the work doesn't take exactly constant time, and a student can still see it through a second connection that has to wait for the server, or through a burst of commands that outlasts the delay.
 
 slow/spy.py plays a student on the server's machine who has three seconds to pick a classmate's value out of five. Chance is 1 in 5. Each row is 90 lessons: 30 with 25 other predictions, 30 more with no teacher, and 30 with 400 others.
