@@ -4,7 +4,7 @@
 1. My prediction is counted with yours exactly when the same variables reach the same values with the same sharing, whatever we called our boxes and wherever we put them.
 2. The edits that I get at the reveal bring my copy exactly to the teacher's diagram.
 3. Before the reveal, nothing that I'm sent depends on the answer or on a classmate's guess. So my `WHO` has no ideas, not even my own, since the numbers would show who agrees with whom, and who had an idea first.
-4. The teacher's count has each submitted prediction once, as it stands now, however often its student reconnects.
+4. The teacher's count has each submitted prediction once, as it stands now, however often its seat reconnects. A guest who joins again is a new student.
 5. Only the teacher changes the board, and between questions everyone's copy is the board.
 6. No arrow points to a box that isn't there.
 7. A slow, broken or flooding client doesn't hold up the class.
@@ -20,34 +20,17 @@
 14. Asking who is in class changes nothing: no copy, prediction, score or count. The list has every seat exactly once, with its true score.
 
 ## Other rules
-The owner has decided these:
+README.md has the protocol and the limits, and these add to it. The owner has decided the first three.
 - A box that no variable reaches isn't part of a prediction's structure. A student who unlinks a box and one who also deletes it have the same idea.
 - A variable that's null differs from one that isn't there.
-- A copy counts as a prediction only once the student submits it.
-- A box's arrows are `next` and `prev`.
-- A guest's copy and prediction end with their connection. Seats, the board and an open question outlast any connection, but not the server.
-- No command is refused for coming too fast. Instead, students' replies are held and teachers' counts are spaced out, as README.md says.
 - Joining takes no class code, since everyone in the class would know it and could still vote twice.
-- Any student, even a guest, may see each seat's name and score, whether it's connected, and how many guests there are.
-
-And SPEC.md is silent on these:
-- A guest or a new seat that joins during a question starts from the board.
-- One person can take several seats, or join as several guests, until the teacher locks the class.
-- A first line that reads as an HTTP request, such as `TEACH / HTTP/1.1`, closes the connection with no reply, even if that's the token.
-- A key is in lower case, and has to be given exactly. `JOIN` with a name that breaks the rules for names is `BYE bad_greeting`, with or without a key, and `DROP` with one is `ERR bad_command`.
-- A seat is connected until the server notices that its connection has ended, so one whose network has silently gone can still take part in a question that's open before then.
-- A connection that's replaced or dropped gets the lines that were already on their way to it, and then its `BYE`, unless room is short as README.md says.
-- A client that's far behind and takes its lines in steps that are over half a minute apart may be taken for one that has stopped.
-- A student who falls 1 MiB behind leaves the class at once, though their connection may still be getting the lines before its `BYE too_slow`.
-- A `DROP` or `PRUNE` that changes the count sends every teacher the new count, and skips any older one that they hadn't had.
 - Values are compared as text, so 7 and 07 differ. Boxes and variables have separate names, and case matters.
-- A student who never submits still gets a verdict and a correction, for their copy as it stands.
-- Any accepted edit or RESET withdraws a prediction, even one that changes nothing.
-- A student's command applies to the question that's open when it's run. That's as it arrives, or once their last reply has been held for its 5 ms.
-- Ideas are numbered from 1 in each question. One that nobody holds any more disappears, and its number isn't used again. COUNT lists the most popular first, and the older of two that tie.
+- Runs of ASCII whitespace in a question become one space.
+- Ideas are numbered from 1 in each question. One that nobody holds any more disappears, and its number isn't used again. `COUNT` lists the most popular first, and the older of two that tie.
 - A count that students cause is sent 600 ms after the first thing that any of them did since that teacher was last up to date. Other lines can overtake it.
+- A student's command is run as it arrives, or once their last reply has been held for its 5 ms.
 - A correction removes before it adds, so it stays within a diagram's limits. When two boxes have to trade names, one is briefly called `spare1`, or the next such name that's free.
-- Teachers may be connected several times, and all share one board and one question. Students can't take the last eight connections that the machine has room for, or the last half if that's fewer, and get `BYE class_full` instead. Away seats count toward that lower limit too.
-- Once a client has signed in, a line that isn't a command gets an error and doesn't close the connection, so that a typo doesn't cost a student their guess.
-- A client that has signed in may be silent for any time, but only for a minute before that or partway through a line. Each piece of a line starts that minute again.
-- Runs of ASCII whitespace in a question become one space. Control characters are refused in questions and values.
+- A guest or a new seat that joins during a question starts from the board.
+- A key is in lower case, and has to be given exactly. `DROP` with a name that breaks the rules for names is `ERR bad_command`.
+- A first line that reads as an HTTP request, such as `TEACH / HTTP/1.1`, closes the connection with no reply, even if that's the token.
+- A client that's far behind and takes its lines in steps that are over half a minute apart may be taken for one that has stopped.
