@@ -199,24 +199,12 @@ So teachers and returning seats get in at the first try, except in these cases:
 - A command applies to whichever question is open when it's run. So a late guess, or a second teacher's late `REVEAL`, applies to the next question.
 
 ### What timing gives away
-A `SUBMIT` takes the same steps whether or not a classmate agrees, and its reply is held for a fixed time. But the work doesn't take exactly constant time, and a student can still see it through a second connection that has to wait for the server, or through a burst of commands that outlasts the delay.
+A `SUBMIT` takes the same steps whether or not a classmate agrees, and its reply is held for a fixed time. But the work doesn't take exactly constant time. A student can still see it through a second connection that has to wait for the server, or through a burst of commands that outlasts the delay. Both ways also show roughly how many have submitted.
 
-slow/spy.py plays a student on the server's machine who has three seconds to pick a classmate's value out of five. Chance is 1 in 5. Each row is 90 lessons: 30 with 25 other predictions, 30 more with no teacher, and 30 with 400 others.
-
-| The student times | The classmate's was the slowest | The quickest |
-|-|-|-|
-| `SUBMIT` on one connection | 23% | 14% |
-| `SUBMIT` on fresh connections, 50 at once | 12% | 32% |
-| Bursts of 500 `SUBMIT`s | 13% | 26% |
-| A command on a second connection, while the first submits | 18% | 22% |
-| `JOIN`, which isn't held, on a second connection | 23% | 17% |
-
-The second row's 32% didn't repeat: 320 more lessons gave 20% and 18%.
-
-**The limit** shows with more patience. Given 18 seconds, the bursts and the second connection's `JOIN` each found the classmate's value the slowest in 7 of 15 lessons, and longer would do better. A shared guess adds about 20 ns to each `SUBMIT` in a burst, and about 2 us to the `JOIN`'s 110 us. Both ways also show roughly how many have submitted.
+A script on the server's own machine tried to pick a classmate's value out of five. Given three seconds, it did no better than chance. Given 18, it was right in 7 of 15 lessons, and longer would do better. slow/spy.py has the measurements.
 
 ## What's proved
-The proofs are about the class's rules: what each command changes, and what each client is to be told. Apart from the last two items, they don't cover connections or the text of a line, which are [only tested](#whats-only-tested). They hold for every input, but don't rule out a crash. In them, a student is connected until the server notices that they aren't, which takes over a minute if their network has gone.
+The proofs are about the class's rules: what each command changes, and what each client is to be told. Apart from the last two items, they don't cover connections or the text of a line, which are [only tested](#whats-only-tested). They hold for every input, but don't rule out a crash. In them, a student is connected until the server notices that they aren't.
 - **Grouping.** Two submitted predictions are one idea exactly when they have the same variables, every path such as `head.next.prev` finds the same value in both, and two paths that meet in one also meet in the other.
 - **Counting.** Each student who has submitted is counted once, for their copy as it stands, and nobody else holds an idea. The 8 in `COUNT 5/8` is the number who are connected or have submitted. While a question is open, `SUBMIT` makes a copy a prediction, and any accepted edit or `RESET` withdraws it.
 - **Corrections.** At a reveal, every student has a true verdict, and edits that take their copy exactly to the answer, including names and places.
@@ -236,6 +224,7 @@ The proofs are about the class's rules: what each command changes, and what each
 - **No counting for students.** Running a student's command, or their joining or leaving, never works out the teachers' count, since the time that takes could give away guesses. The proof leaves out the code that then sends the reply or the `ERR`.
 
 ## What's only tested
+Tests check these on some inputs, and no proof covers them:
 - Parsing and printing lines, including the n of `REVEALED n` and the order of a `COUNT`, and delivering each line to the right clients in order.
 - When counts are sent, including that each teacher's last is the true final one, and how long a student's reply is held.
 - That the right token gets in.
@@ -248,11 +237,30 @@ The proofs are about the class's rules: what each command changes, and what each
 - A small machine's limit on students, and that it keeps memory for the reveal and room for teachers and returning seats. That includes a full class that stalls or returns after an outage, and connections that stay open after their `BYE`.
 - That partway through a correction, a copy stays within the limits and a right guess stays right.
 
-Random lessons with two teachers and three students, each a guest or a seat, check every line that's sent against a plain model, in src/model.tests. They also check a student's bytes against a twin lesson with no secrets, with and without `WHO`, and the teachers' counts against a clock. The scripts in test/ run the built server at its limits, on small machines, and against a student who times its replies. Those in slow/ take minutes, and are run by hand. Only they wait out the minute for a lost network.
-
 No test reaches `BYE try_later` or the limit for one address, since both need a public address.
 
+## Running the checks
+These two commands take a minute or two each, and have to pass before a change lands:
+
+    stet prove --thorough
+    stet test --thorough --scripts
+
+The second runs the tests in src/ and the scripts in test/. Those in slow/ take minutes, so run each by hand after `stet build`, as in `PROGRAM=tmp/main PORT=7000 slow/lost_network.py`.
+
+| Where | What it tries |
+|-|-|
+| src/scenes/ | The whole server on a simulated network and clock, with a file for each subject |
+| src/talk.tests | Random lessons, against the plain model in src/model.tests, a twin lesson with no secrets, and a clock |
+| test/starting.py, test/readme_lesson.py | Bad settings, and the lesson above |
+| test/full_class.py, test/small_machine.py | The largest class and diagram, and machines too small for them |
+| test/ended_connections.py | Connections that stay open after they're refused, replaced or dropped |
+| test/back_from_outage.py | A whole class that returns after an outage |
+| test/stalled_class.py, test/stalled_memory.py, slow/worst_stalls.py | Students who stop reading, and the memory that they cost |
+| slow/lost_network.py, slow/drawn_outages.py | The minute that it takes to notice a lost network |
+| test/timing.py, slow/spy.py | A student who times the replies |
+
 ## The code
-- **diagram**, **structure**, **correction** and **tally** are about diagrams: editing, comparing, correcting and grouping them. The tally groups guesses by their **shape**, which is a structure written out without names or places.
-- **classroom** has the rules of a lesson, in terms of **messages**, and its part **seats** has those for who is in the class, and their scores. For its claims, **secrecy** states what they keep hidden, and **screen** what a client shows.
-- **protocol** reads and writes lines, **state** puts them in each client's **outbox**, and **talk** runs a connection. **slots** counts the connections, and closes those that are over. **uptake** tells when a client has stopped taking what it's sent. Each teacher's **count_feed** decides which counts they get, and when.
+- **diagram**, **structure**, **correction** and **tally** edit, compare, correct and group diagrams. The tally groups guesses by their **shape**, which is a structure written out without names or places.
+- **classroom** has the rules of a lesson, in terms of **messages**, and its part **seats** has those for who is in the class. For its claims, **secrecy** states what they keep hidden, and **screen** what a client shows.
+- **state** runs each command on the classroom, and puts the lines that result in each client's **outbox**. **protocol** reads and writes those lines, and each teacher's **count_feed** keeps track of which counts they've had.
+- **session** runs a connection, and has every way in which one ends. It calls **signing_in** for the first line, **talk** for the rest, and **uptake** to tell when a client has stopped taking what it's sent.

@@ -5,6 +5,18 @@
 
 Each spy takes five minutes, and with no arguments they all run. Use an idle machine. A whole run
 makes 30 comparisons, so about one in forty fails by chance: confirm a failure with more lessons.
+
+In the recorded run, where chance is 20%, this is how often the classmate's value was the slowest
+and the quickest. Each row is 90 lessons.
+
+    one_connection      23%  14%
+    fresh_connections   12%  32%  (This didn't repeat: 320 more lessons gave 20% and 18%.)
+    long_bursts         13%  26%
+    second_connection   18%  22%
+    second_greeting     23%  17%
+
+With SECONDS at 18, long_bursts and second_greeting each found it the slowest in 7 of 15 lessons. A
+shared guess adds about 20 ns to each SUBMIT in a burst, and about 2 us to the JOIN's 110 us.
 """
 import collections
 import pathlib
