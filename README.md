@@ -177,7 +177,7 @@ When a student is disconnected, a seat is away and a guest is gone.
 | A client that | Is disconnected |
 |-|-|
 | has signed in, and only listens | never |
-| is silent before it has signed in, or partway through a line | a minute after the last piece that it sent |
+| is silent before it has signed in, or partway through a line | with `BYE idle`, a minute after the last piece that it sent |
 | takes nothing that's sent to it | after 60 to 75 seconds |
 | loses its network while nothing is being sent to it | within 200 seconds |
 | falls 1 MiB behind | at once, though the lines before its `BYE too_slow` may still arrive |
@@ -245,22 +245,6 @@ These two commands take a minute or two each, and have to pass before a change l
     stet prove --thorough
     stet test --thorough --scripts
 
-The second runs the tests in src/ and the scripts in test/. Those in slow/ take minutes, so run each by hand after `stet build`, as in `PROGRAM=tmp/main PORT=7000 slow/lost_network.py`.
+The second runs the tests in src/, which include random lessons that are checked against a plain model, and the scripts in test/, which try the built server at its limits. Those in slow/ take minutes, so run each by hand after `stet build`, as in `PROGRAM=tmp/main PORT=7000 slow/lost_network.py`.
 
-| Where | What it tries |
-|-|-|
-| src/scenes/ | The whole server on a simulated network and clock, with a file for each subject |
-| src/talk.tests | Random lessons, against the plain model in src/model.tests, a twin lesson with no secrets, and a clock |
-| test/starting.py, test/readme_lesson.py | Bad settings, and the lesson above |
-| test/full_class.py, test/small_machine.py | The largest class and diagram, and machines too small for them |
-| test/ended_connections.py | Connections that stay open after they're refused, replaced or dropped |
-| test/back_from_outage.py | A whole class that returns after an outage |
-| test/stalled_class.py, test/stalled_memory.py, slow/worst_stalls.py | Students who stop reading, and the memory that they cost |
-| slow/lost_network.py, slow/drawn_outages.py | The minute that it takes to notice a lost network |
-| test/timing.py, slow/spy.py | A student who times the replies |
-
-## The code
-- **diagram**, **structure**, **correction** and **tally** edit, compare, correct and group diagrams. The tally groups guesses by their **shape**, which is a structure written out without names or places.
-- **classroom** has the rules of a lesson, in terms of **messages**, and its part **seats** has those for who is in the class. For its claims, **secrecy** states what they keep hidden, and **screen** what a client shows.
-- **state** runs each command on the classroom, and puts the lines that result in each client's **outbox**. **protocol** reads and writes those lines, and each teacher's **count_feed** keeps track of which counts they've had.
-- **session** runs a connection, and has every way in which one ends. It calls **signing_in** for the first line, **talk** for the rest, and **uptake** to tell when a client has stopped taking what it's sent.
+[AGENTS.md](AGENTS.md) says what each module does, and which file tests what.
