@@ -7,8 +7,8 @@
 // - It's cut off, because it has stalled, or has been put out and its room is needed.
 //   `wait_until_cut_off` decides when, and the client may miss its last lines.
 //
-// Then a student leaves the class, and `hang_up` closes the connection. After a reset, a cut-off or
-// a shutdown, that's left to the listener.
+// Then a student leaves the class, and `hang_up` closes the connection. If it was aborted, or the
+// server is shutting down, closing it is left to the listener.
 import net
 import shared_state
 import tasks
